@@ -1,0 +1,11 @@
+import ./span { Span }
+import ./units { ByteCount, hour, max_speed, minute }
+
+// A report is short enough to tell day from night, and long enough that a month of them is small.
+pub const shortest = minute
+pub const longest = hour
+
+// What the router saw during a span. `bytes` is all the traffic, including `server_bytes`.
+pub data Report { span: Span, bytes: ByteCount, server_bytes: ByteCount }
+  where shortest <= span.seconds() <= longest
+    and server_bytes <= bytes <= max_speed * span.seconds()

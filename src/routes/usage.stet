@@ -1,0 +1,49 @@
+// The route by which the router reports usage.
+import error
+import json { Json }
+import server/http { Anyone, NoLimit, Request, Response }
+import server/rules
+import server/verbs { Verbs }
+import ../report { Report, longest, shortest }
+import ../span { Span }
+import ../state { database }
+import ../units { ByteCount, max_speed }
+
+// How far the router's clock may be ahead of ours.
+const clock_skew = 1m
+
+pub fn add_routes(edit router: http.Router<()>) {
+  // A router that was cut off sends its backlog at once.
+  router.with(http.Options { max_body: 1 << 20 }, group => group.write("POST /usage", add))
+}
+
+data SentReport { from: Moment, to: Moment, bytes: ByteCount, server_bytes: ByteCount = 0 }
+data Usage is Json { reports: List<SentReport> }
+data Receipt is Json { stored: Int }
+
+fn add(_: Anyone<NoLimit>, request: Request, usage: Usage) -> Response {
+  database.write(request, rules.no_caller(), (state, tx) => {
+    for index, sent in usage.reports {
+      report = sent.checked(tx.now) catch e { fail error.with_field(e, "reports[{index}]") }
+      if state.overlaps_another(report) {
+        conflict = error.conflict("overlaps another report", code: "overlap")
+        fail error.with_field(conflict, "reports[{index}]")
+      }
+
+      state.reports.put(report.span.start, report)
+    }
+
+    http.json_of(200, Receipt { stored: usage.reports.size })
+  })
+}
+
+fn SentReport.checked(self, now: Moment) -> Report {
+  start = @from.seconds()
+  end = @to.seconds()
+  error.check(shortest <= end - start <= longest, "must cover from a minute to an hour")
+  error.check(start >= 0, "can't start before 1970")
+  error.check(@to <= now + clock_skew, "can't end in the future")
+  error.check(@server_bytes <= @bytes, "server_bytes can't be more than bytes")
+  error.check(@bytes <= max_speed * (end - start), "has more bytes than any line could carry")
+  Report { span: Span { start, end }, bytes: @bytes, server_bytes: @server_bytes }
+}

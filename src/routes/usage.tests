@@ -1,0 +1,41 @@
+import server/scenarios { kill, start, stored_rows }
+import ../scenes { report, send_usage, with_server }
+
+with scenarios
+
+test "reports survive a crash, and one that's sent again replaces the first" {
+  with_server(() => {
+    reply = send_usage([report("01T07:00", "01T08:00", 5), report("01T08:00", "01T08:30", 6)])
+    expect reply.int_at("stored") == 2
+    kill()
+    start([])
+    expect send_usage([report("01T08:00", "01T09:00", 7)]).status() == 200
+    expect stored_rows("reports").size == 2
+  })
+}
+
+test "a batch with an overlapping report is refused whole" {
+  with_server(() => {
+    _ = send_usage([report("01T07:00", "01T08:00", 5)])
+    (from, to) = each(("01T06:30", "01T07:01"), ("01T07:10", "01T07:20"), ("01T07:59", "01T08:30"))
+    reply = send_usage([report("01T01:00", "01T02:00", 1), report(from, to, 1)])
+    expect reply.status() == 409 and reply.text_at("field") == "reports[1]"
+    expect stored_rows("reports").size == 1
+  })
+}
+
+test "an impossible report is refused" {
+  with_server(() => {
+    for impossible in [
+      report("01T08:00", "01T08:00", 1),
+      report("01T08:00", "01T07:00", 1),
+      report("01T07:00", "01T08:01", 1),
+      report("01T09:00", "01T09:02", 1),
+      report("01T07:00", "01T08:00", -1),
+      report("01T07:00", "01T08:00", 1, server_bytes: 2),
+      report("01T07:00", "01T08:00", 1_000_000_000_000_000),
+    ] {
+      expect send_usage([impossible]).status() == 400
+    }
+  })
+}

@@ -1,0 +1,21 @@
+// Helpers for the tests that run the real server on a simulated network, disk and clock. Each scene
+// begins on Monday 2027-03-01, just after 09:00 UTC.
+import json
+import server/scenarios { Reply, anonymous }
+import ./main
+
+pub fn with_server(scene: fn()) { scenarios.run(main.main, scene) }
+
+// Returns one report as JSON. Its times are in March 2027, written as in "01T08:00".
+pub fn report(from: Str, to: Str, bytes: Int, server_bytes: Int = 0) -> Text {
+  json.object()
+    .put("from", "2027-03-{from}:00Z")
+    .put("to", "2027-03-{to}:00Z")
+    .put("bytes", bytes)
+    .put("server_bytes", server_bytes)
+    .finish()
+}
+
+pub fn send_usage(reports: [Text]) -> Reply {
+  anonymous().post("/usage", "\{\"reports\":[{reports.join(",")}]}")
+}

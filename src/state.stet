@@ -1,0 +1,35 @@
+// The stored data, and the rules that every change to it has to pass.
+import server/saved_state { Tx }
+import server/store
+import ./report { Report }
+import ./span { Span }
+
+pub type State {
+  pub reports: store.Table<Int, Report> = store.Table(),  // by the start of their span
+}
+
+pub State is store.Tables
+
+pub const database = saved_state.Database<State>.new()
+
+// Returns whether another report covers any of this one's time. One that has the same start doesn't
+// count, since it would be replaced.
+pub fn State.overlaps_another(self, report: Report) -> Bool {
+  Span { start, end } = report.span
+  previous = @reports.all().before(start).reversed().limit(1).values()
+  previous.any(other => other.span.end > start)
+    or @reports.all().after(start).before(end).count() > 0
+}
+
+pub State is saved_state.Stored {
+  fn rules(before: State, after: State, edit tx: Tx) {
+    State { reports } = after
+
+    reports_are_apart = reports.all_changes(before.reports, (start, _, new_report) => {
+      report = new_report else return true
+      start == report.span.start and not after.overlaps_another(report)
+    })
+
+    tx.guard_rule("no usage is counted twice", reports_are_apart)
+  }
+}

@@ -1,0 +1,15 @@
+// The quantities that the service counts in. Their limits are far beyond any home line, and keep
+// each number exact in JavaScript and each month's totals inside an Int.
+import time
+
+pub const max_bytes = 1_000_000_000_000_000  // a petabyte
+pub const max_speed = 12_500_000_000         // 100 Gbit/s
+
+pub type ByteCount = Int where 0 <= it <= max_bytes
+
+// A time, in whole seconds since 1970.
+pub type Second = Int where time.min_millis / 1000 <= it <= time.max_millis / 1000
+
+pub const minute = 60
+pub const hour = 60 * minute
+pub const day = 24 * hour
