@@ -1,10 +1,19 @@
 // Helpers for the tests that run the real server on a simulated network, disk and clock. Each scene
 // begins on Monday 2027-03-01, just after 09:00 UTC.
 import json
-import server/scenarios { Reply, anonymous }
+import server/scenarios { Reply, TestClient, as_user }
 import ./main
 
-pub fn with_server(scene: fn()) { scenarios.run(main.main, scene) }
+pub fn token_of(name: Str) -> Text { "a-long-token-for-the-{name}" }
+
+pub fn with_server(scene: fn()) {
+  tokens = ["owner", "router", "script"].map(name => "{name.upper_ascii()}_TOKEN={token_of(name)}")
+  scenarios.run(main.main, settings: tokens, scene)
+}
+
+pub fn client(name: Str) -> TestClient {
+  as_user(name).with_header("authorization", "Bearer {token_of(name)}")
+}
 
 // Returns one report as JSON. Its times are in March 2027, written as in "01T08:00".
 pub fn report(from: Str, to: Str, bytes: Int, server_bytes: Int = 0) -> Text {
@@ -17,5 +26,5 @@ pub fn report(from: Str, to: Str, bytes: Int, server_bytes: Int = 0) -> Text {
 }
 
 pub fn send_usage(reports: [Text]) -> Reply {
-  anonymous().post("/usage", "\{\"reports\":[{reports.join(",")}]}")
+  client("router").post("/usage", "\{\"reports\":[{reports.join(",")}]}")
 }

@@ -1,9 +1,9 @@
 // The route by which the router reports usage.
 import error
 import json { Json }
-import server/http { Anyone, NoLimit, Request, Response }
-import server/rules
+import server/http { Request, Response }
 import server/verbs { Verbs }
+import ../access
 import ../report { Report, longest, shortest }
 import ../span { Span }
 import ../state { database }
@@ -12,7 +12,7 @@ import ../units { ByteCount, max_speed }
 // How far the router's clock may be ahead of ours.
 const clock_skew = 1m
 
-pub fn add_routes(edit router: http.Router<()>) {
+pub fn add_routes(edit router: http.Router<Text>) {
   // A router that was cut off sends its backlog at once.
   router.with(http.Options { max_body: 1 << 20 }, group => group.write("POST /usage", add))
 }
@@ -21,8 +21,8 @@ data SentReport { from: Moment, to: Moment, bytes: ByteCount, server_bytes: Byte
 data Usage is Json { reports: List<SentReport> }
 data Receipt is Json { stored: Int }
 
-fn add(_: Anyone<NoLimit>, request: Request, usage: Usage) -> Response {
-  database.write(request, rules.no_caller(), (state, tx) => {
+fn add(by: access.Router, request: Request, usage: Usage) -> Response {
+  database.write(request, by.caller, (state, tx) => {
     for index, sent in usage.reports {
       report = sent.checked(tx.now) catch e { fail error.with_field(e, "reports[{index}]") }
       if state.overlaps_another(report) {
