@@ -28,6 +28,16 @@ pub fn Tokens.sign_in(self, request: http.SignInRequest) -> auth.SignIn<Text> {
   auth.by_proof(proof, 0)
 }
 
+pub check Owner { pub caller: SignedIn<Text> }
+
+pub Owner is verbs.Caller<Text> {
+  checks = ["owner"]
+  fn admit(take by: SignedIn<Text>, _given: (), edit _tx: verbs.NoDatabase) -> Owner {
+    if by.id != "owner" { fail error.forbidden() }
+    Owner { caller: by }
+  }
+}
+
 // The router, or the owner acting for it.
 pub check Router { pub caller: SignedIn<Text> }
 

@@ -4,7 +4,11 @@ import ./scenes { client, with_server }
 with scenarios
 
 // Each route, and who may call it.
-const routes: List<(Text, Text, List<Text>)> = [("POST", "/usage", ["owner", "router"])]
+const routes: List<(Text, Text, List<Text>)> = [
+  ("GET", "/connection", ["owner"]),
+  ("PUT", "/connection", ["owner"]),
+  ("POST", "/usage", ["owner", "router"]),
+]
 
 test "each route lets in only those that it's for" {
   with_server(() => {

@@ -8,10 +8,12 @@ import server/config
 import server/http
 import server/saved_state
 import ./access
+import ./routes/connection
 import ./routes/usage
 import ./state { database }
 
 fn add_routes(edit router: http.Router<Text>) {
+  connection.add_routes(edit router)
   usage.add_routes(edit router)
   router.health("/healthz", () => true)
 }

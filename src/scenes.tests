@@ -28,3 +28,10 @@ pub fn report(from: Str, to: Str, bytes: Int, server_bytes: Int = 0) -> Text {
 pub fn send_usage(reports: [Text]) -> Reply {
   client("router").post("/usage", "\{\"reports\":[{reports.join(",")}]}")
 }
+
+// A night carries 21.6 MB, and the household is expected to use 93 MB of the cap in March.
+pub const usual_connection: Text = `{"cap_bytes":100000000,"line_bytes_per_second":1000,`
+  + `"time_zone":"UTC","free_hours":{"from":"00:00","to":"06:00"},`
+  + `"household_daily_bytes":3000000}`
+
+pub fn set_connection(body: Str) -> Reply { client("owner").put("/connection", body) }

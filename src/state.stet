@@ -1,10 +1,12 @@
 // The stored data, and the rules that every change to it has to pass.
 import server/saved_state { Tx }
 import server/store
+import ./connection { Connection }
 import ./report { Report }
 import ./span { Span }
 
 pub type State {
+  pub connection: Connection? = none,
   pub reports: store.Table<Int, Report> = store.Table(),  // by the start of their span
 }
 
@@ -23,7 +25,7 @@ pub fn State.overlaps_another(self, report: Report) -> Bool {
 
 pub State is saved_state.Stored {
   fn rules(before: State, after: State, edit tx: Tx) {
-    State { reports } = after
+    State { connection: _, reports } = after
 
     reports_are_apart = reports.all_changes(before.reports, (start, _, new_report) => {
       report = new_report else return true

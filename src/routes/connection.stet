@@ -1,0 +1,27 @@
+// The routes by which the owner describes the connection.
+import error
+import tzdata
+import server/http { Request, Response }
+import server/verbs { Verbs }
+import ../access
+import ../connection { Connection }
+import ../state { database }
+
+pub fn add_routes(edit router: http.Router<Text>) {
+  router.read("GET /connection", show)
+
+  // allow(mass-assignment): every field is the owner's to set.
+  router.write("PUT /connection", set)
+}
+
+fn show(_: access.Owner, request: Request) -> Connection {
+  error.found(database.read(request, state => state.connection))
+}
+
+fn set(by: access.Owner, request: Request, connection: Connection) -> Response {
+  _ = error.check_field("time_zone", tzdata.load(connection.time_zone), "isn't an IANA time zone")
+  database.write(request, by.caller, (state, _) => {
+    state.connection = connection
+    http.json_of(200, connection)
+  })
+}
