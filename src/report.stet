@@ -9,3 +9,9 @@ pub const longest = hour
 pub data Report { span: Span, bytes: ByteCount, server_bytes: ByteCount }
   where shortest <= span.seconds() <= longest
     and server_bytes <= bytes <= max_speed * span.seconds()
+
+// Returns the reports that reach into `span`, given reports that are in order and don't overlap.
+pub fn reports_during(reports: [Report], span: Span) -> [Report] {
+  first = reports.partition_point(report => report.span.end <= span.start)
+  reports[first..reports.partition_point(report => report.span.start < span.end)]
+}

@@ -1,0 +1,44 @@
+import ./samples { hourly, march, sample_connection }
+
+fn mondays(reports: [Report], now: Second) -> Estimate {
+  estimates(Calendar(sample_connection()), reports, 1800, now)[0]
+}
+
+const guess = Estimate { bytes: 1800, days_seen: 0 }
+
+test "each weekday is the mean of its own days" {
+  reports = hourly(1, 0, 24, 10) + hourly(2, 0, 24, 500) + hourly(8, 0, 24, 30)
+  week = estimates(Calendar(sample_connection()), reports, 1800, march(10))
+  expect week[0] == Estimate { bytes: 360, days_seen: 2 }
+  expect week[1] == Estimate { bytes: 9000, days_seen: 1 }
+  expect week[2] == guess
+}
+
+test "free hours and the server's own traffic aren't household demand" {
+  reports = hourly(1, 0, 6, 9999) + hourly(1, 6, 24, 510, server_bytes: 500)
+  expect mondays(reports, march(2)).bytes == 180
+}
+
+test "a short gap is filled in, and a day with a long one is left out" {
+  expect mondays(hourly(1, 6, 23, 10), march(2)) == Estimate { bytes: 180, days_seen: 1 }
+  expect mondays(hourly(1, 6, 22, 10), march(2)) == guess
+}
+
+test "a day counts once it's over, and for four weeks" {
+  expect mondays(hourly(1, 6, 23, 10), march(1, 23)) == guess
+  expect mondays(hourly(1, 6, 24, 10), march(29, 23)).days_seen == 1
+  expect mondays(hourly(1, 6, 24, 10), march(30)) == guess
+}
+
+fn still_expected(reports: [Report], now: Second) -> Int {
+  calendar = Calendar(sample_connection())
+  observe(calendar, reports, calendar.date_at(march(1)), now).unreported_bytes(1800)
+}
+
+test "what's still expected of a day" {
+  expect still_expected([], march(1)) == 1800
+  expect still_expected(hourly(1, 6, 15, 10), march(1, 15)) == 1710  // after a quiet morning
+  expect still_expected(hourly(1, 6, 15, 900), march(1, 15)) == 900  // after a busy one
+  expect still_expected(hourly(1, 6, 23, 10), march(2)) == 100       // with an hour missing
+  expect still_expected(hourly(1, 6, 24, 10), march(2)) == 0
+}

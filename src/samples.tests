@@ -1,0 +1,33 @@
+// Sample values for the tests that need no server.
+import time { TimeOfDay }
+import ./connection { Connection, FreeHours }
+import ./report { Report }
+import ./span { Span }
+import ./units { Second, day, hour }
+
+// Returns a time that's counted from the start of Monday 2027-03-01, in UTC.
+pub fn march(date: Int, hours: Int = 0) -> Second {
+  1_803_859_200 + (date - 1) * day + hours * hour
+}
+
+// The hours from midnight to six are free, which leaves 18 that are metered.
+pub fn sample_connection() -> Connection {
+  Connection {
+    cap_bytes: 100_000,
+    line_bytes_per_second: 10,
+    time_zone: "UTC",
+    free_hours: FreeHours {
+      from: TimeOfDay { hour: 0, minute: 0, second: 0, ms: 0 },
+      to: TimeOfDay { hour: 6, minute: 0, second: 0, ms: 0 },
+    },
+    household_daily_bytes: 1800,
+  }
+}
+
+// Returns a report for each of a date's hours from `from` up to `to`.
+pub fn hourly(date: Int, from: Int, to: Int, bytes: Int, server_bytes: Int = 0) -> List<Report> {
+  List.filled_by(to - from, index => {
+    start = march(date, from + index)
+    Report { span: Span { start, end: start + hour }, bytes, server_bytes }
+  })
+}
