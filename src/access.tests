@@ -5,6 +5,7 @@ with scenarios
 
 // Each route, and who may call it.
 const routes: List<(Text, Text, List<Text>)> = [
+  ("GET", "/budget", ["owner"]),
   ("GET", "/connection", ["owner"]),
   ("PUT", "/connection", ["owner"]),
   ("POST", "/usage", ["owner", "router"]),

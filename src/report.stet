@@ -1,5 +1,5 @@
 import ./span { Span }
-import ./units { ByteCount, hour, max_speed, minute }
+import ./units { ByteCount, Speed, hour, max_speed, minute }
 
 // A report is short enough to tell day from night, and long enough that a month of them is small.
 pub const shortest = minute
@@ -9,6 +9,19 @@ pub const longest = hour
 pub data Report { span: Span, bytes: ByteCount, server_bytes: ByteCount }
   where shortest <= span.seconds() <= longest
     and server_bytes <= bytes <= max_speed * span.seconds()
+
+// Returns the most that can have been sent in some of this report's seconds. A report doesn't say
+// when its bytes went, so one that's partly metered is taken at its worst.
+pub fn Report.most_bytes_in(self, seconds: Size, line_speed: Speed) -> Size {
+  claim result <= @bytes
+  claim result * @span.seconds() >= @bytes * min(seconds, @span.seconds())
+
+  // The line may be faster than the owner said.
+  speed = max(line_speed, @bytes.ceil_div(@span.seconds()))
+  prove speed * @span.seconds() >= @bytes
+  prove seconds * speed * @span.seconds() >= seconds * @bytes
+  min(@bytes, seconds * speed)
+}
 
 // Returns the reports that reach into `span`, given reports that are in order and don't overlap.
 pub fn reports_during(reports: [Report], span: Span) -> [Report] {

@@ -1,9 +1,12 @@
 // The stored data, and the rules that every change to it has to pass.
+import error
 import server/saved_state { Tx }
 import server/store
+import ./budget { Budget }
 import ./connection { Connection }
 import ./report { Report }
 import ./span { Span }
+import ./units { Second }
 
 pub type State {
   pub connection: Connection? = none,
@@ -21,6 +24,12 @@ pub fn State.overlaps_another(self, report: Report) -> Bool {
   previous = @reports.all().before(start).reversed().limit(1).values()
   previous.any(other => other.span.end > start)
     or @reports.all().after(start).before(end).count() > 0
+}
+
+// Fails if the owner hasn't described the connection yet.
+pub fn State.budget(self, now: Second) -> Budget {
+  connection = @connection else fail error.conflict("PUT /connection first", code: "no_connection")
+  Budget(connection, @reports.all().values(), now)
 }
 
 pub State is saved_state.Stored {

@@ -14,3 +14,8 @@ pub type Second = Int where time.min_millis / 1000 <= it <= time.max_millis / 10
 pub const minute = 60
 pub const hour = 60 * minute
 pub const day = 24 * hour
+
+// Returns the time as replies show it. Unlike a Moment's, its text has no fraction of a second.
+pub fn timestamp(second: Second) -> time.Timestamp {
+  time.Timestamp.of(Moment.from_seconds(second))
+}

@@ -1,0 +1,29 @@
+import ./samples { hourly, march, sample_connection }
+
+fn march_budget(reports: [Report], now: Second) -> Month {
+  Budget(sample_connection(), reports, now).months[0]
+}
+
+test "with no reports, every day is held back at the owner's guess, even those that are past" {
+  connection = Connection { ..sample_connection(), margin_bytes: 200 }
+  months = Budget(connection, [], march(20)).months
+  expect months[0].span == Span { start: march(1), end: march(32) }
+  expect months[0].spare_bytes() == 100_000 - 31 * 1800 - 200
+  expect months[1].spare_bytes() == 100_000 - 30 * 1800 - 200
+}
+
+test "reports take the place of the guess, and set what later Mondays hold back" {
+  month = march_budget(hourly(1, 0, 6, 30_000) + hourly(1, 6, 24, 15, server_bytes: 5), march(2))
+  expect month.used_bytes == 270
+  expect month.household_bytes == 4 * 180 + 26 * 1800
+}
+
+test "last month's usage isn't counted against this month's cap" {
+  expect march_budget(hourly(0, 0, 24, 10), march(2)).used_bytes == 0
+}
+
+test "a report that runs past the free hours counts all that its metered part could have carried" {
+  span = Span { start: march(1, 5) + 2, end: march(1, 6) + 2 }
+  (bytes, counted) = each((7, 7), (30_000, 20), (360_000, 200))
+  expect march_budget([Report { span, bytes, server_bytes: 0 }], march(2)).used_bytes == counted
+}

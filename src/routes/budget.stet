@@ -1,0 +1,57 @@
+// The route that shows the owner where the cap is going.
+import json { Json }
+import time { Timestamp }
+import server/http { Request }
+import server/verbs { Verbs }
+import ../access
+import ../budget { Month }
+import ../state { database }
+import ../units { timestamp }
+
+pub fn add_routes(edit router: http.Router<Text>) { router.read("GET /budget", show) }
+
+type Weekday = monday | tuesday | wednesday | thursday | friday | saturday | sunday
+data WeekdayView { weekday: Weekday, household_bytes: Int, days_seen: Int }
+
+data MonthView {
+  from: Timestamp,
+  to: Timestamp,
+  cap_bytes: Int,
+  used_bytes: Int,
+  household_bytes: Int,
+  margin_bytes: Int,
+  left_bytes: Int,
+}
+
+data BudgetView is Json {
+  this_month: MonthView,
+  next_month: MonthView,
+  weekdays: List<WeekdayView>,
+}
+
+fn show(_: access.Owner, request: Request) -> BudgetView {
+  now = Clock.now().seconds()
+  database.read(request, state => {
+    budget = state.budget(now)
+    BudgetView {
+      this_month: view(budget.months[0]),
+      next_month: view(budget.months[1]),
+      weekdays: Weekday.all.map(weekday => {
+        estimate = budget.weekdays[Int(weekday)]
+        WeekdayView { weekday, household_bytes: estimate.bytes, days_seen: estimate.days_seen }
+      }),
+    }
+  })
+}
+
+fn view(month: Month) -> MonthView {
+  MonthView {
+    from: timestamp(month.span.start),
+    to: timestamp(month.span.end),
+    cap_bytes: month.cap_bytes,
+    used_bytes: month.used_bytes,
+    household_bytes: month.household_bytes,
+    margin_bytes: month.margin_bytes,
+    left_bytes: month.spare_bytes(),
+  }
+}
