@@ -1,8 +1,9 @@
 // Sample values for the tests that need no server.
 import time { TimeOfDay }
+import ./board { Allowance, Terms }
 import ./connection { Connection, FreeHours }
 import ./report { Report }
-import ./span { Span }
+import ./span { Span, Spans }
 import ./units { Second, day, hour }
 
 // Returns a time that's counted from the start of Monday 2027-03-01, in UTC.
@@ -30,4 +31,18 @@ pub fn hourly(date: Int, from: Int, to: Int, bytes: Int, server_bytes: Int = 0) 
     start = march(date, from + index)
     Report { span: Span { start, end: start + hour }, bytes, server_bytes }
   })
+}
+
+// Two tiny months of 20 seconds each, at 10 bytes a second. Seconds 0 to 8 and 24 to 29 are free.
+pub fn small_terms(this_month: Size, next_month: Size) -> Terms {
+  var later = Spans.of(Span { start: 20, end: 40 })
+  later.remove(Span { start: 24, end: 30 })
+  Terms {
+    open: Span { start: 0, end: 40 },
+    speed: 10,
+    allowances: [
+      Allowance { metered: Spans.of(Span { start: 9, end: 20 }), bytes: this_month },
+      Allowance { metered: later, bytes: next_month },
+    ],
+  }
 }

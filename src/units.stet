@@ -6,6 +6,7 @@ pub const max_bytes = 1_000_000_000_000_000  // a petabyte
 pub const max_speed = 12_500_000_000         // 100 Gbit/s
 
 pub type ByteCount = Int where 0 <= it <= max_bytes
+pub type TransferSize = Int where 1 <= it <= max_bytes
 pub type Speed = Int where 1 <= it <= max_speed  // in bytes per second
 
 // A time, in whole seconds since 1970.

@@ -1,0 +1,108 @@
+// The plan that's being drawn up. The planner's searches only propose slots, and a Board takes them
+// only if they keep its claims, so no search can make a plan that breaks one.
+import ./slot { Slot, metered_bytes }
+import ./span { Span, Spans }
+import ./units { Second, Speed, TransferSize }
+
+// How many bytes transfers may send during one month's metered seconds.
+pub data Allowance { metered: Spans, bytes: Size }
+
+// What there is to share out: the line during `open`, and this month's and next month's bytes.
+pub data Terms { open: Span, speed: Speed, allowances: [Allowance; 2] }
+
+// The part of a transfer that needs slots. `id` tells the jobs of one plan apart.
+pub data Job { id: Size, bytes: TransferSize, deadline: Second, can_pause: Bool }
+
+pub type Grant { pub readonly job: Job, pub readonly slots: List<Slot> }
+  // The slots add up to the job's full size, by its deadline.
+  claim @slots.sum(slot => slot.bytes) == @job.bytes
+  claim every slot in @slots { slot.span.end <= @job.deadline }
+  // A job that can't pause has one unbroken slot.
+  claim @job.can_pause or @slots.size == 1
+
+fn Grant.of(job: Job, slots: [Slot]) -> Grant? {
+  is_whole = slots.sum(slot => slot.bytes) == job.bytes and (job.can_pause or slots.size == 1)
+  if not is_whole or slots.any(slot => slot.span.end > job.deadline) { return none }
+  Grant { job, slots }
+}
+
+spec fn slots_at(slots: [Slot], time: Int) -> Int { slots.count(slot => slot.span.has(time)) }
+
+spec fn one_if(condition: Bool) -> Int {
+  if condition { 1 } else { 0 }
+}
+
+spec fn cost(grants: [Grant], metered: Spans) -> Int {
+  grants.sum(grant => grant.slots.sum(slot => slot.cost(metered)))
+}
+
+pub type Board {
+  pub readonly terms: Terms,
+  pub readonly grants: List<Grant>,
+  pub readonly idle: Spans,
+  pub readonly left: [Size; 2],  // of each month's allowance
+}
+  // Each second that's open is either idle or in exactly one slot, and no other second is in any.
+  claim every time: Int {
+    @grants.sum(grant => slots_at(grant.slots, time)) + one_if(@idle.has(time))
+      == one_if(@terms.open.has(time))
+  }
+
+  // No slot is too fast.
+  claim every grant in @grants {
+    every slot in grant.slots { slot.speed <= @terms.speed }
+  }
+
+  // Neither month's allowance is overspent, since what's left of it is never negative.
+  claim every month in 0..2 {
+    cost(@grants, @terms.allowances[month].metered) + @left[month] == @terms.allowances[month].bytes
+  }
+
+pub fn Board.new(terms: Terms) -> Board {
+  left = [terms.allowances[0].bytes, terms.allowances[1].bytes]
+  Board { terms, grants: [], idle: Spans.of(terms.open), left }
+}
+
+// Returns how many bytes of the two allowances have been granted.
+pub fn Board.spent(self) -> Int {
+  @terms.allowances[0].bytes - @left[0] + @terms.allowances[1].bytes - @left[1]
+}
+
+// Gives the job these slots, or returns false if they'd break a claim.
+pub fn Board.grant(edit self, job: Job, slots: [Slot]) -> Bool {
+  claim if not result { identical(self, old self) }
+  claim identical(@terms, old @terms)
+
+  grant = Grant.of(job, slots) else return false
+  if slots.any(slot => slot.speed > @terms.speed) { return false }
+  this_month =
+    Size.of(@left[0] - metered_bytes(slots, @terms.allowances[0].metered)) else return false
+  next_month =
+    Size.of(@left[1] - metered_bytes(slots, @terms.allowances[1].metered)) else return false
+  idle = without(@idle, slots) else return false
+  @grants.push(grant)
+  @idle = idle
+  @left = [this_month, next_month]
+  true
+}
+
+// Returns what's left of `idle` after the slots, or none if one of them needs time that's taken.
+fn without(idle: Spans, slots: [Slot]) -> Spans? {
+  claim if result is some(rest) {
+    every time: Int {
+      slots_at(slots, time) + one_if(rest.has(time)) == one_if(idle.has(time))
+    }
+  }
+
+  var rest = copy idle
+  for done, slot in slots {
+    invariant every time: Int {
+      slots_at(slots[..done], time) + one_if(rest.has(time)) == one_if(idle.has(time))
+    }
+
+    if not rest.covers(slot.span) { return none }
+    rest.remove(slot.span)
+  }
+
+  rest
+}

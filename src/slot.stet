@@ -1,0 +1,29 @@
+import ./span { Span, Spans }
+import ./units { Second, Speed, TransferSize }
+
+// Permission to send `bytes` during `span`, no faster than `speed`. It lasts just as long as that
+// takes.
+pub data Slot { span: Span, bytes: TransferSize, speed: Speed }
+  where span.seconds() == bytes.ceil_div(speed)
+
+pub fn Slot.new(start: Second, bytes: TransferSize, speed: Speed) -> Slot {
+  Slot { span: Span { start, end: start + bytes.ceil_div(speed) }, bytes, speed }
+}
+
+// Every second outside free hours is counted at full speed, up to the slot's size.
+pub spec fn Slot.cost(self, metered: Spans) -> Int {
+  min(@bytes, @speed * metered.items.sum(item => item.overlap(@span)))
+}
+
+// Returns the most that this slot can send during the metered seconds.
+pub fn Slot.metered_bytes(self, metered: Spans) -> Size {
+  claim result == @cost(metered)
+
+  min(@bytes, @speed * metered.overlap(@span))
+}
+
+pub fn metered_bytes(slots: [Slot], metered: Spans) -> Size {
+  claim result == slots.sum(slot => slot.cost(metered))
+
+  slots.sum(slot => slot.metered_bytes(metered))
+}
