@@ -1,6 +1,6 @@
 // The plan that's being drawn up. The planner's searches only propose slots, and a Board takes them
 // only if they keep its claims, so no search can make a plan that breaks one.
-import ./slot { Slot, metered_bytes }
+import ./slot { Slot, total_metered_bytes }
 import ./span { Span, Spans }
 import ./units { Second, Speed, TransferSize }
 
@@ -8,7 +8,21 @@ import ./units { Second, Speed, TransferSize }
 pub data Allowance { metered: Spans, bytes: Size }
 
 // What there is to share out: the line during `open`, and this month's and next month's bytes.
-pub data Terms { open: Span, speed: Speed, allowances: [Allowance; 2] }
+pub type Terms {
+  pub readonly open: Span,
+  pub readonly speed: Speed,
+  pub readonly allowances: [Allowance; 2],
+  pub readonly free: Spans,  // the open seconds that neither month meters
+}
+
+pub fn Terms.new(open: Span, speed: Speed, take allowances: [Allowance; 2]) -> Terms {
+  var free = Spans.of(open)
+  for allowance in allowances {
+    for span in allowance.metered.items { free.remove(span) }
+  }
+
+  Terms { open, speed, allowances, free }
+}
 
 // The part of a transfer that needs slots. `id` tells the jobs of one plan apart.
 pub data Job { id: Size, bytes: TransferSize, deadline: Second, can_pause: Bool }
@@ -76,9 +90,9 @@ pub fn Board.grant(edit self, job: Job, slots: [Slot]) -> Bool {
   grant = Grant.of(job, slots) else return false
   if slots.any(slot => slot.speed > @terms.speed) { return false }
   this_month =
-    Size.of(@left[0] - metered_bytes(slots, @terms.allowances[0].metered)) else return false
+    Size.of(@left[0] - total_metered_bytes(slots, @terms.allowances[0].metered)) else return false
   next_month =
-    Size.of(@left[1] - metered_bytes(slots, @terms.allowances[1].metered)) else return false
+    Size.of(@left[1] - total_metered_bytes(slots, @terms.allowances[1].metered)) else return false
   idle = without(@idle, slots) else return false
   @grants.push(grant)
   @idle = idle

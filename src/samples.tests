@@ -37,12 +37,10 @@ pub fn hourly(date: Int, from: Int, to: Int, bytes: Int, server_bytes: Int = 0) 
 pub fn small_terms(this_month: Size, next_month: Size) -> Terms {
   var later = Spans.of(Span { start: 20, end: 40 })
   later.remove(Span { start: 24, end: 30 })
-  Terms {
-    open: Span { start: 0, end: 40 },
-    speed: 10,
-    allowances: [
-      Allowance { metered: Spans.of(Span { start: 9, end: 20 }), bytes: this_month },
-      Allowance { metered: later, bytes: next_month },
-    ],
-  }
+  Terms(Span { start: 0, end: 40 }, 10, [
+    Allowance { metered: Spans.of(Span { start: 9, end: 20 }), bytes: this_month },
+    Allowance { metered: later, bytes: next_month },
+  ])
 }
+
+pub fn is_free(second: Int) -> Bool { second <= 8 or 24 <= second <= 29 }

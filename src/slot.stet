@@ -22,7 +22,7 @@ pub fn Slot.metered_bytes(self, metered: Spans) -> Size {
   min(@bytes, @speed * metered.overlap(@span))
 }
 
-pub fn metered_bytes(slots: [Slot], metered: Spans) -> Size {
+pub fn total_metered_bytes(slots: [Slot], metered: Spans) -> Size {
   claim result == slots.sum(slot => slot.cost(metered))
 
   slots.sum(slot => slot.metered_bytes(metered))
