@@ -24,8 +24,9 @@ pub fn Terms.new(open: Span, speed: Speed, take allowances: [Allowance; 2]) -> T
   Terms { open, speed, allowances, free }
 }
 
-// The part of a transfer that needs slots. `id` tells the jobs of one plan apart.
-pub data Job { id: Size, bytes: TransferSize, deadline: Second, can_pause: Bool }
+// The part of a transfer that needs slots. `id` tells the jobs of one plan apart, and a higher
+// `rank` comes first when there isn't room for all.
+pub data Job { id: Size, rank: Int = 0, bytes: TransferSize, deadline: Second, can_pause: Bool }
 
 pub type Grant { pub readonly job: Job, pub readonly slots: List<Slot> }
   // The slots add up to the job's full size, by its deadline.
@@ -72,9 +73,30 @@ pub type Board {
     cost(@grants, @terms.allowances[month].metered) + @left[month] == @terms.allowances[month].bytes
   }
 
-pub fn Board.new(terms: Terms) -> Board {
+pub fn Board.new(take terms: Terms) -> Board {
   left = [terms.allowances[0].bytes, terms.allowances[1].bytes]
   Board { terms, grants: [], idle: Spans.of(terms.open), left }
+}
+
+pub fn Board.has(self, job: Job) -> Bool { @grants.any(grant => grant.job == job) }
+
+pub fn Board.jobs(self) -> List<Job> { @grants.map(grant => grant.job) }
+
+// Returns a board that has only the chosen jobs, each with the slots that it has here.
+pub fn Board.keeping(self, is_chosen: pure fn(Job) -> Bool) -> Board {
+  claim identical(result.terms, @terms)
+  claim every grant in @grants {
+    if is_chosen(grant.job) { result.has(grant.job) }
+  }
+
+  var board = Board(@terms)
+  for grant in @grants {
+    if is_chosen(grant.job) and not board.grant(grant.job, grant.slots) {
+      panic("slots that fit beside others fit without them")
+    }
+  }
+
+  board
 }
 
 // Returns how many bytes of the two allowances have been granted.
@@ -86,6 +108,10 @@ pub fn Board.spent(self) -> Int {
 pub fn Board.grant(edit self, job: Job, slots: [Slot]) -> Bool {
   claim if not result { identical(self, old self) }
   claim identical(@terms, old @terms)
+  claim if result { @has(job) }
+  claim every other: Job {
+    if (old self).has(other) { @has(other) }
+  }
 
   grant = Grant.of(job, slots) else return false
   if slots.any(slot => slot.speed > @terms.speed) { return false }

@@ -10,6 +10,12 @@ const longest_piece = hour
 
 // Grants the job slots, and returns false if it doesn't fit around those that are there.
 pub fn place(edit board: Board, job: Job) -> Bool {
+  claim identical(board.terms, old board.terms)
+  claim if result { board.has(job) }
+  claim every other: Job {
+    if (old board).has(other) { board.has(other) }
+  }
+
   found = if job.can_pause { in_pieces(board, job) } else { unbroken(board, job) }
   slots = found else return false
   if not board.grant(job, slots) { panic("the slots that were found fit the board") }

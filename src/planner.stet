@@ -1,0 +1,83 @@
+// Decides which jobs get slots. A job keeps the slots that it has unless there's a reason to move.
+import ./board { Board, Job, Terms }
+import ./placing { gaps_for, place }
+import ./slot { Slot }
+
+// A job, and the slots that the last plan gave it, which are none if it was waiting.
+pub data Request { job: Job, held: List<Slot> = [] }
+
+// Returns a board with the jobs that fit. Within a rank, those that had slots come first, and then
+// the lower ids.
+pub fn plan(terms: Terms, requests: [Request]) -> Board {
+  claim identical(result.terms, terms)
+
+  ranked =
+    requests.sorted_by(request => (-request.job.rank, request.held.is_empty(), request.job.id))
+  var board = Board(terms)
+  for request in ranked { _ = board.grant(request.job, request.held) }
+  for request in ranked {
+    if not board.has(request.job) { admit(edit board, request.job) }
+  }
+
+  board
+}
+
+// Gives the job slots if it can, at the cost of jobs of a lower rank if it has to.
+fn admit(edit board: Board, job: Job) {
+  claim identical(board.terms, old board.terms)
+
+  // Nobody loses their place to a job of the same or a lower rank.
+  claim every grant in old board.grants {
+    if grant.job.rank >= job.rank { board.has(grant.job) }
+  }
+
+  if fit(edit board, job) or board.grants.all(grant => grant.job.rank >= job.rank) { return }
+  var cleared = board.keeping(other => other.rank >= job.rank)
+  if not fit(edit cleared, job) { return }
+
+  // The others come back for as long as there's room, to their own slots if those are still idle.
+  outranked = board.grants.filter(grant => grant.job.rank < job.rank)
+  for grant in outranked.sorted_by(grant => (-grant.job.rank, grant.job.id)) {
+    _ = cleared.grant(grant.job, grant.slots) or fit(edit cleared, grant.job)
+  }
+
+  board = cleared
+}
+
+// Gives the job slots if that leaves every other job with some too, though it may move them.
+fn fit(edit board: Board, job: Job) -> Bool {
+  claim identical(board.terms, old board.terms)
+  claim every grant in old board.grants { board.has(grant.job) }
+
+  if place(edit board, job) { return true }
+  board = by_deadline(board.terms, board.jobs() + [job]) else return false
+  true
+}
+
+// Places all of the jobs afresh, the most urgent first, or returns none if one doesn't fit. If they
+// can all pause, no other order does better. With unbroken jobs, another order sometimes would.
+fn by_deadline(terms: Terms, jobs: [Job]) -> Board? {
+  claim if result is some(board) {
+    identical(board.terms, terms) and every job in jobs { board.has(job) }
+  }
+
+  var board = Board(copy terms)
+  ordered = jobs.sorted_by(job => (job.deadline, job.can_pause, -job.rank, job.id))
+  for done, job in ordered {
+    invariant identical(board.terms, terms) and every i in 0..done { board.has(ordered[i]) }
+
+    if not place(edit board, job) { return none }
+  }
+
+  board
+}
+
+// Why a job has no slots: the line isn't idle for long enough before its deadline, or it is, but
+// only in metered hours that the cap can't pay for.
+pub type Obstacle = not_enough_time | not_enough_data
+
+pub fn obstacle(board: Board, job: Job) -> Obstacle {
+  lengths = gaps_for(board, job).map(gap => gap.seconds())
+  seconds = if job.can_pause { lengths.sum() } else { lengths.max() else 0 }
+  if seconds < job.bytes.ceil_div(board.terms.speed) { :not_enough_time } else { :not_enough_data }
+}

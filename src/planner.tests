@@ -1,0 +1,99 @@
+import ./samples { is_free, small_terms }
+
+fn job(id: Int, bytes: Int, deadline: Int, rank: Int = 0, can_pause: Bool = true) -> Job {
+  Job { id, rank, bytes, deadline, can_pause }
+}
+
+// Plans each job in turn, as if they were declared one after another.
+fn declare_all(terms: Terms, jobs: [Job]) -> Board {
+  var board = Board(terms)
+  for count in 1..=jobs.size { board = plan_again(terms, board, jobs[..count]) }
+  board
+}
+
+fn plan_again(terms: Terms, last: Board, jobs: [Job]) -> Board {
+  plan(terms, jobs.map(job => Request { job, held: slots_of(last, job) }))
+}
+
+fn slots_of(board: Board, job: Job) -> List<Slot> {
+  board.grants.filter(grant => grant.job == job).flat_map(grant => grant.slots)
+}
+
+fn accepted(board: Board) -> List<Int> { board.jobs().map(job => Int(job.id)).sorted() }
+
+test "a job with time to spare makes way for an urgent one" {
+  jobs = [job(0, 60, 40), job(1, 90, 9)]
+  board = declare_all(small_terms(0, 0), jobs)
+  expect slots_of(board, jobs[0]) == [Slot(24, 60, 10)]
+  expect slots_of(board, jobs[1]) == [Slot(0, 90, 10)]
+}
+
+test "a higher rank displaces no more than it needs, from the bottom up" {
+  jobs = [job(0, 30, 9, rank: 0), job(1, 30, 9, rank: 1), job(2, 30, 9, rank: 0), job(3, 30, 9, 2)]
+  expect accepted(declare_all(small_terms(0, 0), jobs)) == [0, 1, 3]
+}
+
+test "a job that can't fit anyway displaces nobody" {
+  expect accepted(declare_all(small_terms(0, 0), [job(0, 30, 9), job(1, 91, 9, rank: 1)])) == [0]
+}
+
+test "when the allowance shrinks, the lowest rank loses its place" {
+  jobs = [job(0, 70, 20, rank: 0), job(1, 70, 20, rank: 1)]
+  before = declare_all(small_terms(50, 0), jobs)
+  expect accepted(before) == [0, 1]
+  expect accepted(plan_again(small_terms(49, 0), before, jobs)) == [1]
+}
+
+test "a waiting job is told what it lacks" {
+  board = declare_all(small_terms(0, 0), [job(0, 10, 9), job(1, 10, 40)])
+  expect obstacle(board, job(2, 180, 20)) == :not_enough_data
+  expect obstacle(board, job(2, 181, 20)) == :not_enough_time
+}
+
+type Seconds = Int where 1 <= it <= 12
+type Deadline = Int where 0 <= it <= 44
+type Rank = Int where 0 <= it <= 2
+type Allowed = Int where 0 <= it <= 12
+data Drawn { seconds: Seconds, deadline: Deadline, rank: Rank, can_pause: Bool }
+
+fn jobs_of(drawn: [Drawn]) -> List<Job> {
+  List.filled_by(min(drawn.size, 10), id => {
+    job(id, 10 * drawn[id].seconds, drawn[id].deadline, drawn[id].rank, drawn[id].can_pause)
+  })
+}
+
+// Jobs that can pause all fit just if, at each deadline, those that are due need no more seconds
+// than there have been to use.
+fn could_all_fit(jobs: [Job], allowed: (Allowed, Allowed)) -> Bool {
+  jobs.all(last => {
+    seconds = List.filled_by(min(last.deadline, 40), at => at)
+    usable = seconds.count(at => is_free(at))
+      + min(allowed.0, seconds.count(at => at < 20 and not is_free(at)))
+      + min(allowed.1, seconds.count(at => at >= 20 and not is_free(at)))
+    jobs.filter(job => job.deadline <= last.deadline).sum(job => job.bytes / 10) <= usable
+  })
+}
+
+test "a job that can pause waits only if no plan has room for it and those that come first" (
+  drawn: List<Drawn>,
+  allowed: (Allowed, Allowed),
+) {
+  jobs = jobs_of(drawn).map(job => Job { ..job, can_pause: true })
+  board = declare_all(small_terms(10 * allowed.0, 10 * allowed.1), jobs)
+  for waiting in jobs.filter(job => not board.has(job)) {
+    ahead = board.jobs().filter(job => job.rank >= waiting.rank)
+    expect not could_all_fit(ahead + [waiting], allowed)
+  }
+}
+
+test "a newcomer that outranks nobody unseats nobody" (
+  drawn: List<Drawn>,
+  allowed: (Allowed, Allowed),
+  last: Drawn,
+) {
+  terms = small_terms(10 * allowed.0, 10 * allowed.1)
+  before = declare_all(terms, jobs_of(drawn))
+  newcomer = job(10, 10 * last.seconds, last.deadline, rank: 0, can_pause: last.can_pause)
+  after = plan_again(terms, before, before.jobs() + [newcomer])
+  expect before.jobs().all(job => after.has(job))
+}
