@@ -1,0 +1,92 @@
+// One transfer, from when a script declares it until it's over.
+import server/store
+import ./board { Grant, Job }
+import ./planner { Obstacle, Request }
+import ./slot { Slot }
+import ./units { Second, TransferSize, minute }
+
+const top_priority = 9
+
+pub type Name = Text where 1 <= it.size <= 200
+pub type Priority = Int where 0 <= it <= top_priority
+
+// What the script asked for.
+pub data Order {
+  name: Name,
+  bytes: TransferSize,
+  deadline: Second,
+  priority: Priority,
+  can_pause: Bool,
+}
+
+pub type Standing = accepted | waiting(Obstacle)
+
+// `slots` are in order, and include those that are past. A transfer that lost its place partway
+// through has just those.
+pub type Transfer {
+  pub readonly order: Order,
+  pub readonly standing: Standing,
+  pub readonly slots: List<Slot>,
+}
+  claim if @standing is :accepted { @slots.sum(slot => slot.bytes) == @order.bytes }
+  claim every slot in @slots { slot.span.end <= @order.deadline }
+  claim @order.can_pause or @slots.size <= 1
+
+pub Transfer is store.Row
+
+pub fn Transfer.new(take order: Order) -> Transfer {
+  Transfer { order, standing: :waiting(:not_enough_time), slots: [] }
+}
+
+pub type Status = accepted | waiting | done | missed
+
+pub fn Transfer.status(self, now: Second) -> Status {
+  match @standing {
+    :accepted => if @slots.all(slot => slot.span.end <= now) { :done } else { :accepted }
+    :waiting(_) => if @order.deadline <= now { :missed } else { :waiting }
+  }
+}
+
+pub fn Transfer.is_open(self, now: Second) -> Bool { @status(now) is :accepted | :waiting }
+
+// Returns the first time at which the plan may change. It's at least a minute away, so a script
+// that asks once a minute is never surprised.
+pub fn changeable_from(now: Second) -> Second { (now.floor_div(minute) + 2) * minute }
+
+// Returns the slots that have begun or are about to.
+pub fn Transfer.fixed_slots(self, now: Second) -> List<Slot> {
+  @slots.filter(slot => slot.span.start < changeable_from(now))
+}
+
+// Returns what's still to be planned, if anything.
+pub fn Transfer.request(self, id: Size, now: Second) -> Request? {
+  if not @is_open(now) { return none }
+  fixed = @fixed_slots(now)
+  if not @order.can_pause and not fixed.is_empty() { return none }
+  bytes = @order.bytes - fixed.sum(slot => slot.bytes)
+  if bytes == 0 { return none }
+
+  // Dropping a transfer that has begun would waste what it has sent, so it outranks the others.
+  rank = if fixed.is_empty() { @order.priority } else { @order.priority + top_priority + 1 }
+  Request {
+    job: Job { id, rank, bytes, deadline: @order.deadline, can_pause: @order.can_pause },
+    held: @slots.filter(slot => slot.span.start >= changeable_from(now)),
+  }
+}
+
+// Takes the slots that the planner found for this transfer's request.
+pub fn Transfer.accept(edit self, grant: Grant, now: Second) {
+  require @request(grant.job.id, now)?.job == grant.job
+  claim @slots == (old self).fixed_slots(now) + grant.slots
+
+  @slots = @fixed_slots(now) + grant.slots
+  @standing = :accepted
+}
+
+// Gives up the slots that can still be changed.
+pub fn Transfer.put_off(edit self, obstacle: Obstacle, now: Second) {
+  claim @slots == (old self).fixed_slots(now)
+
+  @slots = @fixed_slots(now)
+  @standing = :waiting(obstacle)
+}
