@@ -41,13 +41,13 @@ fn Grant.of(job: Job, slots: [Slot]) -> Grant? {
   Grant { job, slots }
 }
 
-spec fn slots_at(slots: [Slot], time: Int) -> Int { slots.count(slot => slot.span.has(time)) }
+spec fn running_at(slots: [Slot], time: Int) -> Int { slots.count(slot => slot.span.has(time)) }
 
 spec fn one_if(condition: Bool) -> Int {
   if condition { 1 } else { 0 }
 }
 
-spec fn cost(grants: [Grant], metered: Spans) -> Int {
+spec fn cost_of(grants: [Grant], metered: Spans) -> Int {
   grants.sum(grant => grant.slots.sum(slot => slot.cost(metered)))
 }
 
@@ -59,7 +59,7 @@ pub type Board {
 }
   // Each second that's open is either idle or in exactly one slot, and no other second is in any.
   claim every time: Int {
-    @grants.sum(grant => slots_at(grant.slots, time)) + one_if(@idle.has(time))
+    @grants.sum(grant => running_at(grant.slots, time)) + one_if(@idle.has(time))
       == one_if(@terms.open.has(time))
   }
 
@@ -70,13 +70,20 @@ pub type Board {
 
   // Neither month's allowance is overspent, since what's left of it is never negative.
   claim every month in 0..2 {
-    cost(@grants, @terms.allowances[month].metered) + @left[month] == @terms.allowances[month].bytes
+    cost_of(@grants, @terms.allowances[month].metered) + @left[month]
+      == @terms.allowances[month].bytes
   }
 
 pub fn Board.new(take terms: Terms) -> Board {
   left = [terms.allowances[0].bytes, terms.allowances[1].bytes]
   Board { terms, grants: [], idle: Spans.of(terms.open), left }
 }
+
+pub spec fn Board.slots_at(self, time: Int) -> Int {
+  @grants.sum(grant => running_at(grant.slots, time))
+}
+
+pub spec fn Board.cost(self, metered: Spans) -> Int { cost_of(@grants, metered) }
 
 pub fn Board.has(self, job: Job) -> Bool { @grants.any(grant => grant.job == job) }
 
@@ -130,14 +137,14 @@ pub fn Board.grant(edit self, job: Job, slots: [Slot]) -> Bool {
 fn without(idle: Spans, slots: [Slot]) -> Spans? {
   claim if result is some(rest) {
     every time: Int {
-      slots_at(slots, time) + one_if(rest.has(time)) == one_if(idle.has(time))
+      running_at(slots, time) + one_if(rest.has(time)) == one_if(idle.has(time))
     }
   }
 
   var rest = copy idle
   for done, slot in slots {
     invariant every time: Int {
-      slots_at(slots[..done], time) + one_if(rest.has(time)) == one_if(idle.has(time))
+      running_at(slots[..done], time) + one_if(rest.has(time)) == one_if(idle.has(time))
     }
 
     if not rest.covers(slot.span) { return none }
