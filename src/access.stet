@@ -48,3 +48,14 @@ pub Router is verbs.Caller<Text> {
     Router { caller: by }
   }
 }
+
+// A script, or the owner acting for one.
+pub check Script { pub caller: SignedIn<Text> }
+
+pub Script is verbs.Caller<Text> {
+  checks = ["script or owner"]
+  fn admit(take by: SignedIn<Text>, _given: (), edit _tx: verbs.NoDatabase) -> Script {
+    if by.id != "script" and by.id != "owner" { fail error.forbidden() }
+    Script { caller: by }
+  }
+}

@@ -8,6 +8,8 @@ const routes: List<(Text, Text, List<Text>)> = [
   ("GET", "/budget", ["owner"]),
   ("GET", "/connection", ["owner"]),
   ("PUT", "/connection", ["owner"]),
+  ("POST", "/transfers", ["owner", "script"]),
+  ("GET", "/transfers/1", ["owner", "script"]),
   ("POST", "/usage", ["owner", "router"]),
 ]
 

@@ -34,6 +34,11 @@ pub fn Calendar.span_of(self, dates: Dates) -> Span {
   Span { start, end: @zone.start_of_day(dates.end).seconds() }
 }
 
+// Returns the dates that `span` reaches into.
+pub fn Calendar.dates_of(self, span: Span) -> Dates {
+  Dates { first: @date_at(span.start), end: days_after(@date_at(span.end), 1) }
+}
+
 pub fn Calendar.day(self, date: Date) -> Span {
   @span_of(Dates { first: date, end: days_after(date, 1) })
 }

@@ -10,12 +10,14 @@ import server/saved_state
 import ./access
 import ./routes/budget
 import ./routes/connection
+import ./routes/transfers
 import ./routes/usage
 import ./state { database }
 
 fn add_routes(edit router: http.Router<Text>) {
   budget.add_routes(edit router)
   connection.add_routes(edit router)
+  transfers.add_routes(edit router)
   usage.add_routes(edit router)
   router.health("/healthz", () => true)
 }

@@ -35,3 +35,28 @@ pub const usual_connection: Text = `{"cap_bytes":100000000,"line_bytes_per_secon
   + `"household_daily_bytes":3000000}`
 
 pub fn set_connection(body: Str) -> Reply { client("owner").put("/connection", body) }
+
+pub fn with_connection(scene: fn()) {
+  with_server(() => {
+    expect set_connection(usual_connection).status() == 200
+    scene()
+  })
+}
+
+// Returns a transfer as JSON. Its deadline is written like a report's times.
+pub fn order(bytes: Int, deadline: Str, priority: Int = 5, can_pause: Bool = true) -> Text {
+  json.object()
+    .put("name", "backup")
+    .put("bytes", bytes)
+    .put("deadline", "2027-03-{deadline}:00Z")
+    .put("priority", priority)
+    .put("can_pause", can_pause)
+    .finish()
+}
+
+pub fn declare(body: Str) -> Reply { client("script").post("/transfers", body) }
+
+// Returns the transfer that `declared` created, as it is now.
+pub fn latest(declared: Reply) -> Reply {
+  client("script").get("/transfers/{declared.text_at("id")}")
+}

@@ -5,12 +5,15 @@ import server/store
 import ./budget { Budget }
 import ./connection { Connection }
 import ./report { Report }
+import ./schedule
 import ./span { Span }
+import ./transfer { Transfer }
 import ./units { Second }
 
 pub type State {
   pub connection: Connection? = none,
-  pub reports: store.Table<Int, Report> = store.Table(),  // by the start of their span
+  pub reports: store.Table<Int, Report> = store.Table(),       // by the start of their span
+  pub transfers: store.Table<Text, Transfer> = store.Table(),  // by id, so the oldest is first
 }
 
 pub State is store.Tables
@@ -26,15 +29,28 @@ pub fn State.overlaps_another(self, report: Report) -> Bool {
     or @reports.all().after(start).before(end).count() > 0
 }
 
-// Fails if the owner hasn't described the connection yet.
+pub fn State.required_connection(self) -> Connection {
+  @connection else fail error.conflict("PUT /connection first", code: "no_connection")
+}
+
 pub fn State.budget(self, now: Second) -> Budget {
-  connection = @connection else fail error.conflict("PUT /connection first", code: "no_connection")
-  Budget(connection, @reports.all().values(), now)
+  Budget(@required_connection(), @reports.all().values(), now)
+}
+
+// Brings the plan up to date. Every change ends with this, since any may alter what fits.
+pub fn State.replan(edit self, now: Second) {
+  connection = @connection else return
+  before = @transfers.all().values()
+  var after = copy before
+  schedule.reschedule(edit after, connection, Budget(connection, @reports.all().values(), now), now)
+  for index, id in @transfers.all().keys() {
+    if after[index] != before[index] { @transfers.put(id, after[index]) }
+  }
 }
 
 pub State is saved_state.Stored {
   fn rules(before: State, after: State, edit tx: Tx) {
-    State { connection: _, reports } = after
+    State { connection: _, reports, transfers: _ } = after
 
     reports_are_apart = reports.all_changes(before.reports, (start, _, new_report) => {
       report = new_report else return true

@@ -32,7 +32,7 @@ pub type Transfer {
   claim every slot in @slots { slot.span.end <= @order.deadline }
   claim @order.can_pause or @slots.size <= 1
 
-pub Transfer is store.Row
+pub Transfer is store.Row, Equal
 
 pub fn Transfer.new(take order: Order) -> Transfer {
   Transfer { order, standing: :waiting(:not_enough_time), slots: [] }

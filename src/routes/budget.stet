@@ -5,6 +5,7 @@ import server/http { Request }
 import server/verbs { Verbs }
 import ../access
 import ../budget { Month }
+import ../slot { Slot, total_metered_bytes }
 import ../state { database }
 import ../units { timestamp }
 
@@ -20,6 +21,7 @@ data MonthView {
   used_bytes: Int,
   household_bytes: Int,
   margin_bytes: Int,
+  planned_bytes: Int,
   left_bytes: Int,
 }
 
@@ -33,9 +35,10 @@ fn show(_: access.Owner, request: Request) -> BudgetView {
   now = Clock.now().seconds()
   database.read(request, state => {
     budget = state.budget(now)
+    slots = state.transfers.all().values().flat_map(transfer => transfer.slots)
     BudgetView {
-      this_month: view(budget.months[0]),
-      next_month: view(budget.months[1]),
+      this_month: view(budget.months[0], slots),
+      next_month: view(budget.months[1], slots),
       weekdays: Weekday.all.map(weekday => {
         estimate = budget.weekdays[Int(weekday)]
         WeekdayView { weekday, household_bytes: estimate.bytes, days_seen: estimate.days_seen }
@@ -44,7 +47,7 @@ fn show(_: access.Owner, request: Request) -> BudgetView {
   })
 }
 
-fn view(month: Month) -> MonthView {
+fn view(month: Month, slots: [Slot]) -> MonthView {
   MonthView {
     from: timestamp(month.span.start),
     to: timestamp(month.span.end),
@@ -52,6 +55,7 @@ fn view(month: Month) -> MonthView {
     used_bytes: month.used_bytes,
     household_bytes: month.household_bytes,
     margin_bytes: month.margin_bytes,
-    left_bytes: month.spare_bytes(),
+    planned_bytes: total_metered_bytes(slots, month.unreported),
+    left_bytes: month.bytes_left_after(slots),
   }
 }

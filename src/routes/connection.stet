@@ -20,8 +20,9 @@ fn show(_: access.Owner, request: Request) -> Connection {
 
 fn set(by: access.Owner, request: Request, connection: Connection) -> Response {
   _ = error.check_field("time_zone", tzdata.load(connection.time_zone), "isn't an IANA time zone")
-  database.write(request, by.caller, (state, _) => {
+  database.write(request, by.caller, (state, tx) => {
     state.connection = connection
+    state.replan(tx.now.seconds())
     http.json_of(200, connection)
   })
 }

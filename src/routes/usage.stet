@@ -33,6 +33,7 @@ fn add(by: access.Router, request: Request, usage: Usage) -> Response {
       state.reports.put(report.span.start, report)
     }
 
+    state.replan(tx.now.seconds())
     http.json_of(200, Receipt { stored: usage.reports.size })
   })
 }

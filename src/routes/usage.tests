@@ -1,5 +1,5 @@
 import server/scenarios { kill, start, stored_rows }
-import ../scenes { report, send_usage, with_server }
+import ../scenes { declare, order, report, send_usage, latest, with_connection, with_server }
 
 with scenarios
 
@@ -37,5 +37,16 @@ test "an impossible report is refused" {
     ] {
       expect send_usage([impossible]).status() == 400
     }
+  })
+}
+
+test "a heavy report takes back daytime bytes, and its correction restores them" {
+  with_connection(() => {
+    daytime = declare(order(7_000_000, "01T20:00"))
+    night = declare(order(7_000_000, "02T20:00"))
+    _ = send_usage([report("01T08:00", "01T09:00", 200_000_000)])
+    expect latest(daytime).text_at("status") == "waiting" and latest(night).body == night.body
+    _ = send_usage([report("01T08:00", "01T09:00", 2000)])
+    expect latest(daytime).text_at("status") == "accepted"
   })
 }

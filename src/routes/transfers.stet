@@ -1,0 +1,66 @@
+// The routes by which scripts declare transfers and get their slots.
+import error
+import json { Json }
+import server/http { Created, Reply, Request, Response }
+import server/verbs { Verbs }
+import ../access
+import ../calendar { Calendar }
+import ../state { State, database }
+import ../transfer { Name, Order, Priority, Transfer }
+import ../units { Second, TransferSize }
+import ../views { TransferView, transfer_view }
+
+// Every change plans all of the open transfers again, and reads all of the stored ones.
+const max_open = 200
+const max_stored = 10_000
+
+pub fn add_routes(edit router: http.Router<Text>) {
+  router.write("POST /transfers", add)
+  router.read("GET /transfers/:id", show)
+}
+
+data NewTransfer is Json {
+  name: Name,
+  bytes: TransferSize,
+  deadline: Moment,
+  priority: Priority = 5,
+  can_pause: Bool,
+}
+
+fn add(by: access.Script, request: Request, new: NewTransfer) -> Response {
+  database.write(request, by.caller, (state, tx) => {
+    now = tx.now.seconds()
+    deadline = error.check_field("deadline", Second.of(new.deadline.seconds()), "is out of range")
+    if deadline <= now {
+      fail error.with_field(error.bad_request("has passed"), "deadline")
+    }
+
+    check_room(state, now)
+
+    id = tx.new_id()
+    NewTransfer { name, bytes, priority, can_pause, .. } = new
+    state.transfers.insert(id, Transfer(Order { name, bytes, deadline, priority, can_pause }))
+    state.replan(now)
+    Created(view_of(state, id, now)).respond()
+  })
+}
+
+fn check_room(state: State, now: Second) {
+  if state.transfers.size() >= max_stored {
+    fail error.conflict("{max_stored} transfers are stored already", code: "too_many_stored")
+  }
+
+  if state.transfers.all().values().count(transfer => transfer.is_open(now)) >= max_open {
+    fail error.conflict("{max_open} transfers are open already", code: "too_many_open")
+  }
+}
+
+fn show(_: access.Script, request: Request, id: Str) -> TransferView {
+  now = Clock.now().seconds()
+  database.read(request, state => view_of(state, id, now))
+}
+
+fn view_of(state: State, id: Str, now: Second) -> TransferView {
+  transfer = error.found(state.transfers.get(id))
+  transfer_view(id, transfer, Calendar(state.required_connection()), now)
+}

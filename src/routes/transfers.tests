@@ -1,0 +1,72 @@
+import tasks
+import server/scenarios { power_loss, start, stored_rows }
+import ../scenes {
+  client, declare, order, set_connection, latest, usual_connection, with_connection, with_server,
+}
+
+with scenarios
+
+test "a transfer gets tonight's free hours, and keeps them through a power failure" {
+  with_connection(() => {
+    reply = declare(order(5_000_000, "03T00:00"))
+    expect reply.status() == 201 and reply.text_at("status") == "accepted"
+    expect reply.int_at("slots.size") == 2
+    expect reply.json_at("slots.1")
+      == `{"from":"2027-03-02T01:00:00Z","to":"2027-03-02T01:23:20Z",`
+        + `"bytes":1400000,"bytes_per_second":1000,"metered_bytes":0}`
+
+    power_loss()
+    start([])
+    expect latest(reply).body == reply.body
+  })
+}
+
+test "a transfer that can't pause gets one slot, whose daytime part is counted" {
+  with_connection(() => {
+    reply = declare(order(25_000_000, "03T00:00", can_pause: false))
+    expect reply.int_at("slots.size") == 1 and reply.int_at("slots.0.metered_bytes") == 3_400_000
+    budget = client("owner").get("/budget")
+    expect budget.int_at("this_month.planned_bytes") == 3_400_000
+    expect budget.int_at("this_month.left_bytes") == 3_600_000
+  })
+}
+
+test "a higher priority takes the daytime bytes, and the other transfer is told why it waits" {
+  with_connection(() => {
+    download = declare(order(7_000_000, "01T20:00", priority: 1))
+    expect download.text_at("status") == "accepted"
+    expect declare(order(1, "01T20:00", priority: 1)).text_at("status") == "waiting"
+    expect declare(order(2_000_000, "01T20:00", priority: 2)).text_at("status") == "accepted"
+    expect latest(download).text_at("reason") == "not_enough_data"
+    expect latest(download).int_at("slots.size") == 0
+  })
+}
+
+test "an impossible transfer is refused, and so is any before the connection is known" {
+  with_server(() => {
+    expect declare(order(1, "03T00:00")).text_at("error") == "no_connection"
+    _ = set_connection(usual_connection)
+    expect declare(order(0, "03T00:00")).status() == 400
+    expect declare(order(1, "01T09:00")).status() == 400
+    expect declare(order(1, "03T00:00", priority: 10)).status() == 400
+    expect client("script").get("/transfers/nothing").status() == 404
+    expect stored_rows("transfers").is_empty()
+  })
+}
+
+test "when two scripts want the last daytime bytes at once, only one gets them" {
+  with_connection(() => {
+    replies =
+      simulate(only: [], () => tasks.map_index(2, _ => declare(order(7_000_000, "01T20:00"))))
+    expect replies.map(reply => latest(reply).text_at("status")).sorted() == ["accepted", "waiting"]
+  })
+}
+
+test "whatever fails, a retry doesn't declare the transfer twice" {
+  with_connection(() => {
+    script = client("script").with_header("idempotency-key", "nightly")
+    _ = simulate(() => script.post("/transfers", order(3_000_000, "01T20:00")))
+    expect script.post("/transfers", order(3_000_000, "01T20:00")).status() == 201
+    expect client("owner").get("/budget").int_at("this_month.planned_bytes") == 3_000_000
+  })
+}

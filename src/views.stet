@@ -1,0 +1,53 @@
+// How replies show transfers and their slots.
+import json { Json }
+import time { Timestamp }
+import ./calendar { Calendar }
+import ./planner { Obstacle }
+import ./slot { Slot }
+import ./transfer { Status, Transfer }
+import ./units { Second, timestamp }
+
+pub data SlotView {
+  from: Timestamp,
+  to: Timestamp,
+  bytes: Int,
+  bytes_per_second: Int,
+  metered_bytes: Int,
+}
+
+pub fn slot_view(slot: Slot, calendar: Calendar) -> SlotView {
+  SlotView {
+    from: timestamp(slot.span.start),
+    to: timestamp(slot.span.end),
+    bytes: slot.bytes,
+    bytes_per_second: slot.speed,
+    metered_bytes: slot.metered_bytes(calendar.metered(calendar.dates_of(slot.span))),
+  }
+}
+
+pub data TransferView is Json {
+  id: Text,
+  name: Text,
+  bytes: Int,
+  deadline: Timestamp,
+  priority: Int,
+  can_pause: Bool,
+  status: Status,
+  reason: Obstacle?,
+  slots: List<SlotView>,
+}
+
+pub fn transfer_view(id: Str, transfer: Transfer, calendar: Calendar, now: Second) -> TransferView {
+  order = transfer.order
+  TransferView {
+    id,
+    name: order.name,
+    bytes: order.bytes,
+    deadline: timestamp(order.deadline),
+    priority: order.priority,
+    can_pause: order.can_pause,
+    status: transfer.status(now),
+    reason: if transfer.standing is :waiting(obstacle) { obstacle } else { none },
+    slots: transfer.slots.map(slot => slot_view(slot, calendar)),
+  }
+}
