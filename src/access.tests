@@ -10,6 +10,7 @@ const routes: List<(Text, Text, List<Text>)> = [
   ("PUT", "/connection", ["owner"]),
   ("POST", "/transfers", ["owner", "script"]),
   ("GET", "/transfers/1", ["owner", "script"]),
+  ("POST", "/transfers/1/cancel", ["owner", "script"]),
   ("POST", "/usage", ["owner", "router"]),
 ]
 

@@ -60,3 +60,7 @@ pub fn declare(body: Str) -> Reply { client("script").post("/transfers", body) }
 pub fn latest(declared: Reply) -> Reply {
   client("script").get("/transfers/{declared.text_at("id")}")
 }
+
+pub fn call_off(declared: Reply) -> Reply {
+  client("script").post("/transfers/{declared.text_at("id")}/cancel", "")
+}

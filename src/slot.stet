@@ -10,6 +10,19 @@ pub fn Slot.new(start: Second, bytes: TransferSize, speed: Speed) -> Slot {
   Slot { span: Span { start, end: start + bytes.ceil_div(speed) }, bytes, speed }
 }
 
+// Returns the part of this slot that comes before `time`.
+pub fn Slot.until(self, time: Second) -> Slot? {
+  claim if result is some(part) { part.span.end <= min(time, @span.end) }
+
+  if time <= @span.start { return none }
+  if time >= @span.end { return self }
+  Slot {
+    span: Span { start: @span.start, end: time },
+    bytes: @speed * (time - @span.start),
+    speed: @speed,
+  }
+}
+
 // Every second outside free hours is counted at full speed, up to the slot's size.
 pub spec fn Slot.cost(self, metered: Spans) -> Int {
   min(@bytes, @speed * metered.items.sum(item => item.overlap(@span)))

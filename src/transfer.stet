@@ -19,7 +19,7 @@ pub data Order {
   can_pause: Bool,
 }
 
-pub type Standing = accepted | waiting(Obstacle)
+pub type Standing = accepted | waiting(Obstacle) | canceled(Second)
 
 // `slots` are in order, and include those that are past. A transfer that lost its place partway
 // through has just those.
@@ -38,12 +38,13 @@ pub fn Transfer.new(take order: Order) -> Transfer {
   Transfer { order, standing: :waiting(:not_enough_time), slots: [] }
 }
 
-pub type Status = accepted | waiting | done | missed
+pub type Status = accepted | waiting | done | missed | canceled
 
 pub fn Transfer.status(self, now: Second) -> Status {
   match @standing {
     :accepted => if @slots.all(slot => slot.span.end <= now) { :done } else { :accepted }
     :waiting(_) => if @order.deadline <= now { :missed } else { :waiting }
+    :canceled(_) => :canceled
   }
 }
 
@@ -89,4 +90,11 @@ pub fn Transfer.put_off(edit self, obstacle: Obstacle, now: Second) {
 
   @slots = @fixed_slots(now)
   @standing = :waiting(obstacle)
+}
+
+// Frees all of the time that's still to come. What may have been sent already stays counted.
+pub fn Transfer.cancel(edit self, now: Second) {
+  if not @is_open(now) { return }
+  @slots = @slots.filter_map(slot => slot.until(now))
+  @standing = :canceled(now)
 }

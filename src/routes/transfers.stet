@@ -17,6 +17,7 @@ const max_stored = 10_000
 pub fn add_routes(edit router: http.Router<Text>) {
   router.write("POST /transfers", add)
   router.read("GET /transfers/:id", show)
+  router.write("POST /transfers/:id/cancel", cancel)
 }
 
 data NewTransfer is Json {
@@ -58,6 +59,15 @@ fn check_room(state: State, now: Second) {
 fn show(_: access.Script, request: Request, id: Str) -> TransferView {
   now = Clock.now().seconds()
   database.read(request, state => view_of(state, id, now))
+}
+
+fn cancel(by: access.Script, request: Request, id: Str) -> Response {
+  database.write(request, by.caller, (state, tx) => {
+    now = tx.now.seconds()
+    if not state.transfers.update(id, transfer => transfer.cancel(now)) { fail error.not_found() }
+    state.replan(now)
+    http.json_of(200, view_of(state, id, now))
+  })
 }
 
 fn view_of(state: State, id: Str, now: Second) -> TransferView {

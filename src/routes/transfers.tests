@@ -1,7 +1,8 @@
 import tasks
-import server/scenarios { power_loss, start, stored_rows }
+import server/scenarios { move_clock, power_loss, start, stored_rows }
 import ../scenes {
-  client, declare, order, set_connection, latest, usual_connection, with_connection, with_server,
+  call_off, client, declare, order, set_connection, latest, usual_connection, with_connection,
+  with_server,
 }
 
 with scenarios
@@ -68,5 +69,27 @@ test "whatever fails, a retry doesn't declare the transfer twice" {
     _ = simulate(() => script.post("/transfers", order(3_000_000, "01T20:00")))
     expect script.post("/transfers", order(3_000_000, "01T20:00")).status() == 201
     expect client("owner").get("/budget").int_at("this_month.planned_bytes") == 3_000_000
+  })
+}
+
+test "canceling a running transfer frees the rest of its bytes for one that waits" {
+  with_connection(() => {
+    running = declare(order(7_000_000, "01T20:00", can_pause: false))
+    waiting = declare(order(6_000_000, "01T20:00"))
+    move_clock(12m)
+    canceled = call_off(running)
+    expect canceled.text_at("status") == "canceled" and canceled.int_at("slots.0.bytes") == 600_000
+    expect latest(waiting).text_at("status") == "accepted"
+    expect client("owner").get("/budget").int_at("this_month.left_bytes") == 400_000
+    expect call_off(running).body == canceled.body
+  })
+}
+
+test "canceling a transfer that's done changes nothing" {
+  with_connection(() => {
+    done = declare(order(1000, "01T20:00"))
+    move_clock(1h)
+    expect call_off(done).text_at("status") == "done"
+    expect client("script").post("/transfers/nothing/cancel", "").status() == 404
   })
 }
