@@ -1,5 +1,7 @@
-import server/scenarios { kill, start }
-import ../scenes { client, set_connection, usual_connection, with_server }
+import server/scenarios { kill, move_clock, start }
+import ../scenes {
+  client, declare, latest, order, set_connection, usual_connection, with_connection, with_server,
+}
 
 with scenarios
 
@@ -27,5 +29,29 @@ test "an impossible connection is refused" {
     ] {
       expect set_connection(usual_connection.replace(usual, impossible)).status() == 400
     }
+  })
+}
+
+fn keep_speed_for_household() -> Int {
+  slower = usual_connection.replace(`"cap_bytes"`, `"household_bytes_per_second":750,"cap_bytes"`)
+  set_connection(slower).status()
+}
+
+test "slots are stretched when there's less speed for them" {
+  with_connection(() => {
+    backup = declare(order(900_000, "03T00:00", can_pause: false))
+    expect keep_speed_for_household() == 200
+    expect latest(backup).int_at("slots.0.bytes_per_second") == 250
+    expect latest(backup).text_at("slots.0.to") == "2027-03-02T01:00:00Z"
+  })
+}
+
+test "the speed can't be lowered under a slot that has begun" {
+  with_connection(() => {
+    _ = declare(order(900_000, "01T20:00"))
+    move_clock(5m)
+    expect keep_speed_for_household() == 409
+    move_clock(15m)
+    expect keep_speed_for_household() == 200
   })
 }
