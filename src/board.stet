@@ -10,18 +10,24 @@ pub data Allowance { metered: Spans, bytes: Size }
 // What there is to share out: the line during `open`, and this month's and next month's bytes.
 pub type Terms {
   pub readonly open: Span,
+  pub readonly month_end: Second,
   pub readonly speed: Speed,
   pub readonly allowances: [Allowance; 2],
   pub readonly free: Spans,  // the open seconds that neither month meters
 }
 
-pub fn Terms.new(open: Span, speed: Speed, take allowances: [Allowance; 2]) -> Terms {
+pub fn Terms.new(
+  open: Span,
+  month_end: Second,
+  speed: Speed,
+  take allowances: [Allowance; 2],
+) -> Terms {
   var free = Spans.of(open)
   for allowance in allowances {
     for span in allowance.metered.items { free.remove(span) }
   }
 
-  Terms { open, speed, allowances, free }
+  Terms { open, month_end, speed, allowances, free }
 }
 
 // The part of a transfer that needs slots. `id` tells the jobs of one plan apart, and a higher

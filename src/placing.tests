@@ -80,7 +80,7 @@ test "a job that can pause fits if there's room, and uses all the free time befo
 test "only a job that can pause is cut into hours" {
   can_pause = each(true, false)
   allowance = small_terms(0, 0).allowances[0]
-  var board = Board(Terms(Span { start: 100, end: 9000 }, 1, [allowance, allowance]))
+  var board = Board(Terms(Span { start: 100, end: 9000 }, 9000, 1, [allowance, allowance]))
   expect place(edit board, Job { id: 0, bytes: 7300, deadline: 9000, can_pause })
   lengths = board.grants[0].slots.map(slot => slot.span.seconds())
   if can_pause { expect lengths == [3600, 3600, 100] } else { expect lengths == [7300] }

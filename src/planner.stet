@@ -1,5 +1,5 @@
 // Decides which jobs get slots. A job keeps the slots that it has unless there's a reason to move.
-import ./board { Board, Job, Terms }
+import ./board { Board, Grant, Job, Terms }
 import ./placing { gaps_for, place }
 import ./slot { Slot }
 
@@ -19,6 +19,7 @@ pub fn plan(terms: Terms, requests: [Request]) -> Board {
     if not board.has(request.job) { admit(edit board, request.job) }
   }
 
+  improve(edit board)
   board
 }
 
@@ -70,6 +71,42 @@ fn by_deadline(terms: Terms, jobs: [Job]) -> Board? {
   }
 
   board
+}
+
+// Moves jobs for as long as that makes the plan better, as it may once room has been freed.
+fn improve(edit board: Board) {
+  claim identical(board.terms, old board.terms)
+  claim every job: Job {
+    if (old board).has(job) { board.has(job) }
+  }
+
+  while board.grants.any(grant => could_improve(board.terms, grant)) {
+    before = drawback(board)
+    movable =
+      board.grants.filter(grant => could_improve(board.terms, grant)).map(grant => grant.job)
+    for job in movable.sorted_by(job => (-job.rank, job.id)) {
+      var moved = board.keeping(other => other != job)
+      if place(edit moved, job) and drawback(moved) < drawback(board) { board = moved }
+    }
+
+    if drawback(board) < before { continue }
+    fresh = by_deadline(board.terms, board.jobs()) else return
+    if drawback(fresh) >= before { return }
+    board = fresh
+  }
+}
+
+fn could_improve(terms: Terms, grant: Grant) -> Bool {
+  grant.slots.any(slot => slot.span.end > terms.month_end or not terms.free.covers(slot.span))
+}
+
+// A plan is better if it has fewer metered bytes, or as many and leaves less for next month.
+fn drawback(board: Board) -> (Int, Int) {
+  late = board.grants.sum(grant => {
+    grant.slots.sum(slot => if slot.span.end > board.terms.month_end { slot.bytes } else { 0 })
+  })
+
+  (board.spent(), late)
 }
 
 // Why a job has no slots: the line isn't idle for long enough before its deadline, or it is, but

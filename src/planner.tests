@@ -44,6 +44,21 @@ test "when the allowance shrinks, the lowest rank loses its place" {
   expect accepted(plan_again(small_terms(49, 0), before, jobs)) == [1]
 }
 
+test "jobs swap places to save metered bytes" {
+  jobs = [job(0, 60, 40), job(1, 90, 20)]
+  expect declare_all(small_terms(100, 100), jobs).spent() == 0
+}
+
+test "a job comes forward from next month once there's room, but otherwise stays put" {
+  terms = small_terms(0, 0)
+  jobs = [job(0, 60, 9), job(1, 30, 9), job(2, 20, 40)]
+  before = declare_all(terms, jobs)
+  expect slots_of(before, jobs[2]) == [Slot(24, 20, 10)]
+  after = plan_again(terms, before, jobs[1..])
+  expect slots_of(after, jobs[1]) == [Slot(6, 30, 10)]
+  expect slots_of(after, jobs[2]) == [Slot(0, 20, 10)]
+}
+
 test "a waiting job is told what it lacks" {
   board = declare_all(small_terms(0, 0), [job(0, 10, 9), job(1, 10, 40)])
   expect obstacle(board, job(2, 180, 20)) == :not_enough_data
@@ -96,4 +111,33 @@ test "a newcomer that outranks nobody unseats nobody" (
   newcomer = job(10, 10 * last.seconds, last.deadline, rank: 0, can_pause: last.can_pause)
   after = plan_again(terms, before, before.jobs() + [newcomer])
   expect before.jobs().all(job => after.has(job))
+}
+
+test "no job keeps metered bytes when idle free time would do" (
+  drawn: List<Drawn>,
+  allowed: (Allowed, Allowed),
+  canceled: Rank,
+) {
+  terms = small_terms(10 * allowed.0, 10 * allowed.1)
+  jobs = jobs_of(drawn)
+  board = plan_again(terms, declare_all(terms, jobs), jobs.filter(job => job.id != canceled))
+  for grant in board.grants {
+    own = seconds_in(grant.slots)
+    if own.all(at => is_free(at)) { continue }
+    taken = board.grants
+      .filter(other => other.job != grant.job)
+      .flat_map(other => seconds_in(other.slots))
+    usable = List.filled_by(min(grant.job.deadline, 40), at => is_free(at) and not taken.has(at))
+    for at, is_usable in usable {
+      if grant.job.can_pause {
+        expect own.has(at) or not is_usable
+      } else {
+        expect not (usable.slice(at, at + own.size) is some(run) and run.all(each_one => each_one))
+      }
+    }
+  }
+}
+
+fn seconds_in(slots: [Slot]) -> List<Int> {
+  slots.flat_map(slot => List.filled_by(slot.span.seconds(), index => slot.span.start + index))
 }

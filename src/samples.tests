@@ -37,7 +37,7 @@ pub fn hourly(date: Int, from: Int, to: Int, bytes: Int, server_bytes: Int = 0) 
 pub fn small_terms(this_month: Size, next_month: Size) -> Terms {
   var later = Spans.of(Span { start: 20, end: 40 })
   later.remove(Span { start: 24, end: 30 })
-  Terms(Span { start: 0, end: 40 }, 10, [
+  Terms(Span { start: 0, end: 40 }, 20, 10, [
     Allowance { metered: Spans.of(Span { start: 9, end: 20 }), bytes: this_month },
     Allowance { metered: later, bytes: next_month },
   ])

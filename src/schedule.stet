@@ -59,7 +59,8 @@ fn draw_up(
   start = max(changeable_from(now), fixed.map(slot => slot.span.end).max() else now)
   open = Span { start, end: max(start, budget.months[1].span.end) }
   allowances = [allowance(budget.months[0], fixed), allowance(budget.months[1], fixed)]
-  planner.plan(Terms(open, connection.transfer_speed(), allowances), requests)
+  terms = Terms(open, budget.months[0].span.end, connection.transfer_speed(), allowances)
+  planner.plan(terms, requests)
 }
 
 fn allowance(month: Month, fixed: [Slot]) -> Allowance {

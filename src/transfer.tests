@@ -7,7 +7,7 @@ const order = Order { name: "backup", bytes: 900, deadline: 1000, priority: 3, c
 fn in_two_slots() -> Transfer {
   var transfer = Transfer(order)
   unmetered = Allowance { metered: Spans.of(Span { start: 0, end: 0 }), bytes: 0 }
-  var board = Board(Terms(Span { start: 120, end: 1000 }, 10, [unmetered, unmetered]))
+  var board = Board(Terms(Span { start: 120, end: 1000 }, 1000, 10, [unmetered, unmetered]))
   request = transfer.request(0, 0) else panic("a new transfer needs slots")
   expect board.grant(request.job, [Slot(120, 300, 10), Slot(300, 600, 10)])
   transfer.accept(board.grants[0], 0)

@@ -55,3 +55,11 @@ test "the speed can't be lowered under a slot that has begun" {
     expect keep_speed_for_household() == 200
   })
 }
+
+test "slots follow the free hours when those change" {
+  with_connection(() => {
+    backup = declare(order(900_000, "03T00:00"))
+    _ = set_connection(usual_connection.replace(`"UTC"`, `"America/New_York"`))
+    expect latest(backup).int_at("slots.0.metered_bytes") == 0
+  })
+}
