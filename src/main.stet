@@ -13,12 +13,14 @@ import ./routes/connection
 import ./routes/transfers
 import ./routes/usage
 import ./state { database }
+import ./upkeep
 
 fn add_routes(edit router: http.Router<Text>) {
   budget.add_routes(edit router)
   connection.add_routes(edit router)
   transfers.add_routes(edit router)
   usage.add_routes(edit router)
+  upkeep.add_job(edit router)
   router.health("/healthz", () => true)
 }
 

@@ -49,6 +49,8 @@ pub fn State.replan(edit self, now: Second) {
 }
 
 pub State is saved_state.Stored {
+  keeps_jobs = true
+
   fn rules(before: State, after: State, edit tx: Tx) {
     State { connection: _, reports, transfers: _ } = after
 

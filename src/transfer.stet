@@ -50,6 +50,15 @@ pub fn Transfer.status(self, now: Second) -> Status {
 
 pub fn Transfer.is_open(self, now: Second) -> Bool { @status(now) is :accepted | :waiting }
 
+// Returns when the transfer was over, or will be if nothing changes.
+pub fn Transfer.ends_at(self) -> Second {
+  match @standing {
+    :accepted => @slots.last()?.span.end else panic("an accepted transfer has slots")
+    :waiting(_) => @order.deadline
+    :canceled(time) => time
+  }
+}
+
 // Returns the first time at which the plan may change. It's at least a minute away, so a script
 // that asks once a minute is never surprised.
 pub fn changeable_from(now: Second) -> Second { (now.floor_div(minute) + 2) * minute }

@@ -1,0 +1,38 @@
+import server/scenarios { move_clock, stored_rows, wait }
+import ./scenes { call_off, declare, latest, order, report, send_usage, with_connection }
+
+with scenarios
+
+fn skip_days(days: Int) {
+  move_clock(24h * days)
+  wait(5s)
+}
+
+test "a waiting transfer is accepted, with no call, once a new month comes into view" {
+  with_connection(() => {
+    // The first archive takes all of March's and April's nights and daytime bytes.
+    first = declare(order(60 * 21_600_000 + 17_000_000, "31T00:00").replace("2027-03", "2027-12"))
+    second = declare(order(1000, "31T00:00").replace("2027-03", "2027-12"))
+    expect first.text_at("status") == "accepted" and second.text_at("status") == "waiting"
+    skip_days(30)
+    expect latest(second).text_at("status") == "waiting"
+    skip_days(1)
+    expect latest(second).text_at("slots.0.from") == "2027-05-01T00:00:00Z"
+  })
+}
+
+test "what's over is forgotten after 35 days, and what's open is kept" {
+  with_connection(() => {
+    _ = send_usage([report("01T08:00", "01T09:00", 5)])
+    done = declare(order(1000, "01T20:00"))
+    missed = declare(order(900_000_000, "01T20:00"))
+    canceled = call_off(declare(order(1000, "09T00:00")))
+    waiting = declare(order(900_000_000_000, "31T00:00").replace("2027-03", "2027-12"))
+    skip_days(34)
+    statuses = [done, missed, canceled].map(reply => latest(reply).text_at("status"))
+    expect statuses == ["done", "missed", "canceled"] and stored_rows("reports").size == 1
+    skip_days(2)
+    expect [done, missed, canceled].all(reply => latest(reply).status() == 404)
+    expect latest(waiting).text_at("status") == "waiting" and stored_rows("reports").is_empty()
+  })
+}
