@@ -8,6 +8,8 @@ const routes: List<(Text, Text, List<Text>)> = [
   ("GET", "/budget", ["owner"]),
   ("GET", "/connection", ["owner"]),
   ("PUT", "/connection", ["owner"]),
+  ("GET", "/plan", ["owner"]),
+  ("GET", "/transfers", ["owner", "script"]),
   ("POST", "/transfers", ["owner", "script"]),
   ("GET", "/transfers/1", ["owner", "script"]),
   ("POST", "/transfers/1/cancel", ["owner", "script"]),

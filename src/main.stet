@@ -10,6 +10,7 @@ import server/saved_state
 import ./access
 import ./routes/budget
 import ./routes/connection
+import ./routes/plan
 import ./routes/transfers
 import ./routes/usage
 import ./state { database }
@@ -18,6 +19,7 @@ import ./upkeep
 fn add_routes(edit router: http.Router<Text>) {
   budget.add_routes(edit router)
   connection.add_routes(edit router)
+  plan.add_routes(edit router)
   transfers.add_routes(edit router)
   usage.add_routes(edit router)
   upkeep.add_job(edit router)

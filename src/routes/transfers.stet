@@ -16,6 +16,7 @@ const max_stored = 10_000
 
 pub fn add_routes(edit router: http.Router<Text>) {
   router.write("POST /transfers", add)
+  router.read("GET /transfers", list)
   router.read("GET /transfers/:id", show)
   router.write("POST /transfers/:id/cancel", cancel)
 }
@@ -54,6 +55,22 @@ fn check_room(state: State, now: Second) {
   if state.transfers.all().values().count(transfer => transfer.is_open(now)) >= max_open {
     fail error.conflict("{max_open} transfers are open already", code: "too_many_open")
   }
+}
+
+type PageSize = Int where 1 <= it <= 200
+data Wanted is http.Query { cursor: Text = "", limit: PageSize = 50 }
+data Page is Json { transfers: List<TransferView>, next: Text? }
+
+fn list(_: access.Script, request: Request, wanted: Wanted) -> Page {
+  now = Clock.now().seconds()
+  database.read(request, state => {
+    calendar = Calendar(state.required_connection())
+    page = state.transfers.all().reversed().page(wanted.cursor, wanted.limit, (id, transfer) => {
+      some(transfer_view(id, transfer, calendar, now))
+    })
+
+    Page { transfers: page.items, next: page.next }
+  })
 }
 
 fn show(_: access.Script, request: Request, id: Str) -> TransferView {

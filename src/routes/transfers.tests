@@ -93,3 +93,13 @@ test "canceling a transfer that's done changes nothing" {
     expect client("script").post("/transfers/nothing/cancel", "").status() == 404
   })
 }
+
+test "transfers are listed in pages, the newest first" {
+  with_connection(() => {
+    for bytes in 1..=3 { _ = declare(order(bytes, "03T00:00")) }
+    first = client("script").get("/transfers?limit=2")
+    expect first.int_at("transfers.size") == 2 and first.int_at("transfers.0.bytes") == 3
+    second = client("script").get("/transfers?limit=2&cursor={first.text_at("next")}")
+    expect second.int_at("transfers.0.bytes") == 1 and not second.body.contains(`"next"`)
+  })
+}
