@@ -12,6 +12,7 @@ import ./units { Second }
 
 pub type State {
   pub connection: Connection? = none,
+  pub readonly planned_at: Second = 0,
   pub reports: store.Table<Int, Report> = store.Table(),       // by the start of their span
   pub transfers: store.Table<Text, Transfer> = store.Table(),  // by id, so the oldest is first
 }
@@ -29,6 +30,10 @@ pub fn State.overlaps_another(self, report: Report) -> Bool {
     or @reports.all().after(start).before(end).count() > 0
 }
 
+// Returns the time to plan by, which never goes back. A home server may start with its clock in the
+// past, and slots that have run mustn't then be planned again.
+pub fn State.time(self, clock: Moment) -> Second { max(clock.seconds(), @planned_at) }
+
 pub fn State.required_connection(self) -> Connection {
   @connection else fail error.conflict("PUT /connection first", code: "no_connection")
 }
@@ -39,6 +44,9 @@ pub fn State.budget(self, now: Second) -> Budget {
 
 // Brings the plan up to date. Every change ends with this, since any may alter what fits.
 pub fn State.replan(edit self, now: Second) {
+  require now >= @planned_at
+
+  @planned_at = now
   connection = @connection else return
   before = @transfers.all().values()
   var after = copy before
@@ -52,7 +60,7 @@ pub State is saved_state.Stored {
   keeps_jobs = true
 
   fn rules(before: State, after: State, edit tx: Tx) {
-    State { connection: _, reports, transfers: _ } = after
+    State { connection: _, planned_at: _, reports, transfers: _ } = after
 
     reports_are_apart = reports.all_changes(before.reports, (start, _, new_report) => {
       report = new_report else return true

@@ -11,8 +11,9 @@ const kept_seconds = 35 * day
 pub fn add_job(edit router: http.Router<Text>) {
   router.background(() => {
     jobs.every(database, "replan", 15m, (state, tx) => {
-      forget_before(edit state, tx.now.seconds() - kept_seconds)
-      state.replan(tx.now.seconds())
+      now = state.time(tx.now)
+      forget_before(edit state, now - kept_seconds)
+      state.replan(now)
     })
   })
 }

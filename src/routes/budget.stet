@@ -32,8 +32,9 @@ data BudgetView is Json {
 }
 
 fn show(_: access.Owner, request: Request) -> BudgetView {
-  now = Clock.now().seconds()
+  clock = Clock.now()
   database.read(request, state => {
+    now = state.time(clock)
     budget = state.budget(now)
     slots = state.transfers.all().values().flat_map(transfer => transfer.slots)
     BudgetView {

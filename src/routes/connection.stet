@@ -21,7 +21,7 @@ fn show(_: access.Owner, request: Request) -> Connection {
 fn set(by: access.Owner, request: Request, connection: Connection) -> Response {
   _ = error.check_field("time_zone", tzdata.load(connection.time_zone), "isn't an IANA time zone")
   database.write(request, by.caller, (state, tx) => {
-    now = tx.now.seconds()
+    now = state.time(tx.now)
     fixed = state.transfers.all().values().flat_map(transfer => transfer.fixed_slots(now))
     if fixed.any(slot => slot.span.end > now and slot.speed > connection.transfer_speed()) {
       fail error.conflict(

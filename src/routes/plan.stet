@@ -25,8 +25,8 @@ data PlanView is Json {
 }
 
 fn show(_: access.Owner, request: Request) -> PlanView {
-  now = Clock.now().seconds()
-  database.read(request, state => plan_view(state, now))
+  clock = Clock.now()
+  database.read(request, state => plan_view(state, state.time(clock)))
 }
 
 fn plan_view(state: State, now: Second) -> PlanView {

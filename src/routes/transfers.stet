@@ -31,7 +31,7 @@ data NewTransfer is Json {
 
 fn add(by: access.Script, request: Request, new: NewTransfer) -> Response {
   database.write(request, by.caller, (state, tx) => {
-    now = tx.now.seconds()
+    now = state.time(tx.now)
     deadline = error.check_field("deadline", Second.of(new.deadline.seconds()), "is out of range")
     if deadline <= now {
       fail error.with_field(error.bad_request("has passed"), "deadline")
@@ -62,8 +62,9 @@ data Wanted is http.Query { cursor: Text = "", limit: PageSize = 50 }
 data Page is Json { transfers: List<TransferView>, next: Text? }
 
 fn list(_: access.Script, request: Request, wanted: Wanted) -> Page {
-  now = Clock.now().seconds()
+  clock = Clock.now()
   database.read(request, state => {
+    now = state.time(clock)
     calendar = Calendar(state.required_connection())
     page = state.transfers.all().reversed().page(wanted.cursor, wanted.limit, (id, transfer) => {
       some(transfer_view(id, transfer, calendar, now))
@@ -74,13 +75,13 @@ fn list(_: access.Script, request: Request, wanted: Wanted) -> Page {
 }
 
 fn show(_: access.Script, request: Request, id: Str) -> TransferView {
-  now = Clock.now().seconds()
-  database.read(request, state => view_of(state, id, now))
+  clock = Clock.now()
+  database.read(request, state => view_of(state, id, state.time(clock)))
 }
 
 fn cancel(by: access.Script, request: Request, id: Str) -> Response {
   database.write(request, by.caller, (state, tx) => {
-    now = tx.now.seconds()
+    now = state.time(tx.now)
     if not state.transfers.update(id, transfer => transfer.cancel(now)) { fail error.not_found() }
     state.replan(now)
     http.json_of(200, view_of(state, id, now))

@@ -103,3 +103,15 @@ test "transfers are listed in pages, the newest first" {
     expect second.int_at("transfers.0.bytes") == 1 and not second.body.contains(`"next"`)
   })
 }
+
+test "a clock that's set back doesn't plan a finished transfer again" {
+  with_connection(() => {
+    finished = declare(order(1000, "03T00:00"))
+    move_clock(24h)
+    _ = declare(order(1000, "09T00:00"))
+    before = latest(finished)
+    move_clock(-24h * 400)
+    expect declare(order(1000, "09T00:00")).text_at("slots.0.from") == "2027-03-03T00:00:01Z"
+    expect before.text_at("status") == "done" and latest(finished).body == before.body
+  })
+}

@@ -7,10 +7,10 @@ import ../access
 import ../report { Report, longest, shortest }
 import ../span { Span }
 import ../state { database }
-import ../units { ByteCount, max_speed }
+import ../units { ByteCount, Second, max_speed, minute }
 
 // How far the router's clock may be ahead of ours.
-const clock_skew = 1m
+const clock_skew = minute
 
 pub fn add_routes(edit router: http.Router<Text>) {
   // A router that was cut off sends its backlog at once.
@@ -23,8 +23,9 @@ data Receipt is Json { stored: Int }
 
 fn add(by: access.Router, request: Request, usage: Usage) -> Response {
   database.write(request, by.caller, (state, tx) => {
+    now = state.time(tx.now)
     for index, sent in usage.reports {
-      report = sent.checked(tx.now) catch e { fail error.with_field(e, "reports[{index}]") }
+      report = sent.checked(now) catch e { fail error.with_field(e, "reports[{index}]") }
       if state.overlaps_another(report) {
         conflict = error.conflict("overlaps another report", code: "overlap")
         fail error.with_field(conflict, "reports[{index}]")
@@ -33,17 +34,17 @@ fn add(by: access.Router, request: Request, usage: Usage) -> Response {
       state.reports.put(report.span.start, report)
     }
 
-    state.replan(tx.now.seconds())
+    state.replan(now)
     http.json_of(200, Receipt { stored: usage.reports.size })
   })
 }
 
-fn SentReport.checked(self, now: Moment) -> Report {
+fn SentReport.checked(self, now: Second) -> Report {
   start = @from.seconds()
   end = @to.seconds()
   error.check(shortest <= end - start <= longest, "must cover from a minute to an hour")
   error.check(start >= 0, "can't start before 1970")
-  error.check(@to <= now + clock_skew, "can't end in the future")
+  error.check(end <= now + clock_skew, "can't end in the future")
   error.check(@server_bytes <= @bytes, "server_bytes can't be more than bytes")
   error.check(@bytes <= max_speed * (end - start), "has more bytes than any line could carry")
   Report { span: Span { start, end }, bytes: @bytes, server_bytes: @server_bytes }
