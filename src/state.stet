@@ -2,10 +2,12 @@
 import error
 import server/saved_state { Tx }
 import server/store
+import ./audit
 import ./budget { Budget }
 import ./connection { Connection }
 import ./report { Report }
 import ./schedule
+import ./slot { Slot }
 import ./span { Span }
 import ./transfer { Transfer }
 import ./units { Second }
@@ -42,6 +44,10 @@ pub fn State.budget(self, now: Second) -> Budget {
   Budget(@required_connection(), @reports.all().values(), now)
 }
 
+pub fn State.slots(self) -> List<Slot> {
+  @transfers.all().values().flat_map(transfer => transfer.slots)
+}
+
 // Brings the plan up to date. Every change ends with this, since any may alter what fits.
 pub fn State.replan(edit self, now: Second) {
   require now >= @planned_at
@@ -60,7 +66,7 @@ pub State is saved_state.Stored {
   keeps_jobs = true
 
   fn rules(before: State, after: State, edit tx: Tx) {
-    State { connection: _, planned_at: _, reports, transfers: _ } = after
+    State { connection, planned_at, reports, transfers } = after
 
     reports_are_apart = reports.all_changes(before.reports, (start, _, new_report) => {
       report = new_report else return true
@@ -68,5 +74,18 @@ pub State is saved_state.Stored {
     })
 
     tx.guard_rule("no usage is counted twice", reports_are_apart)
+
+    fixed_are_kept = transfers.all_changes(before.transfers, (_, old_one, new_one) => {
+      audit.keeps_fixed_slots(old_one, new_one, planned_at)
+    })
+
+    tx.guard_rule("a slot that has begun is kept", fixed_are_kept)
+
+    line = connection else return
+    slots = after.slots()
+    tx.guard_rule("slots fit the line", audit.fits_line(slots, line, planned_at))
+
+    budget = Budget(line, reports.all().values(), planned_at)
+    tx.guard_rule("slots leave the reserve alone", audit.keeps_reserve(slots, budget, planned_at))
   }
 }

@@ -36,7 +36,7 @@ fn show(_: access.Owner, request: Request) -> BudgetView {
   database.read(request, state => {
     now = state.time(clock)
     budget = state.budget(now)
-    slots = state.transfers.all().values().flat_map(transfer => transfer.slots)
+    slots = state.slots()
     BudgetView {
       this_month: view(budget.months[0], slots),
       next_month: view(budget.months[1], slots),

@@ -1,0 +1,66 @@
+// Each test breaks a rule in `State.rules` on purpose, so that it's noticed if one is weakened.
+import ./samples { hourly, march, sample_connection }
+import ./transfer { Order }
+
+// Returns a state that has one transfer, with a daytime slot from 09:02 to 09:52.
+fn planned() -> State {
+  var state = State { connection: sample_connection() }
+  order = Order { name: "a", bytes: 30_000, deadline: march(1, 12), priority: 5, can_pause: true }
+  state.transfers.insert("a", Transfer(order))
+  state.replan(march(1, 9))
+  state
+}
+
+fn broken_rule(before: State, change: fn(edit State)) -> Text {
+  var after = copy before, tx = saved_state.fake_tx("", Moment.from_seconds(before.planned_at))
+  change(edit after)
+  saved_state.run_rules(before, after, edit tx)
+  tx.broken_rule?.text() else "none"
+}
+
+test "a plan that's left alone breaks no rule" {
+  expect broken_rule(planned(), _ => {}) == "none"
+}
+
+test "reports can't overlap" {
+  report = hourly(1, 1, 2, 5)[0]
+  shifted = Report { ..report, span: Span { start: march(1, 1) + 60, end: march(1, 2) + 60 } }
+  broken = broken_rule(State {}, state => {
+    for each_one in [report, shifted] { state.reports.put(each_one.span.start, each_one) }
+  })
+
+  expect broken == "no usage is counted twice"
+}
+
+test "slots can't overlap, or be too fast" {
+  twice = broken_rule(planned(), state => {
+    state.transfers.insert("b", state.transfers.get("a") else panic("it's planned"))
+  })
+
+  slower = broken_rule(planned(), state => {
+    state.connection = Connection { ..sample_connection(), household_bytes_per_second: 1 }
+  })
+
+  expect twice == "slots fit the line" and slower == "slots fit the line"
+}
+
+test "slots can't be left in the household's reserve" {
+  (margin_bytes, expected) = each((14_200, "none"), (14_201, "slots leave the reserve alone"))
+  broken = broken_rule(planned(), state => {
+    state.connection = Connection { ..sample_connection(), margin_bytes }
+  })
+
+  expect broken == expected
+}
+
+test "a slot that has begun can't be dropped" {
+  var running = planned()
+  running.replan(march(1, 9) + 600)
+  removes = each(true, false)
+  broken = broken_rule(running, state => {
+    order = (state.transfers.get("a") else panic("it's planned")).order
+    if removes { state.transfers.remove("a") } else { state.transfers.put("a", Transfer(order)) }
+  })
+
+  expect broken == "a slot that has begun is kept"
+}
