@@ -14,7 +14,7 @@ import ./units { Second }
 
 pub type State {
   pub connection: Connection? = none,
-  pub readonly planned_at: Second = 0,
+  pub planned_at: Second = 0,
   pub reports: store.Table<Int, Report> = store.Table(),       // by the start of their span
   pub transfers: store.Table<Text, Transfer> = store.Table(),  // by id, so the oldest is first
 }
@@ -50,8 +50,6 @@ pub fn State.slots(self) -> List<Slot> {
 
 // Brings the plan up to date. Every change ends with this, since any may alter what fits.
 pub fn State.replan(edit self, now: Second) {
-  require now >= @planned_at
-
   @planned_at = now
   connection = @connection else return
   before = @transfers.all().values()
@@ -74,6 +72,8 @@ pub State is saved_state.Stored {
     })
 
     tx.guard_rule("no usage is counted twice", reports_are_apart)
+
+    tx.guard_rule("time doesn't go back", planned_at >= before.planned_at)
 
     fixed_are_kept = transfers.all_changes(before.transfers, (_, old_one, new_one) => {
       audit.keeps_fixed_slots(old_one, new_one, planned_at)

@@ -64,3 +64,7 @@ test "a slot that has begun can't be dropped" {
 
   expect broken == "a slot that has begun is kept"
 }
+
+test "the planning time can't go back" {
+  expect broken_rule(planned(), state => { state.planned_at -= 1 }) == "time doesn't go back"
+}
