@@ -1,0 +1,120 @@
+// Plays out random days around the end of March, and checks them as the provider and the scripts
+// would. The bill is added up from the clock alone, with nothing of the planner's or the budget's.
+import server/saved_state
+import ./connection { Connection }
+import ./report { Report }
+import ./samples { march, sample_connection }
+import ./slot { Slot }
+import ./span { Span }
+import ./state { State }
+import ./transfer { Order, Transfer }
+
+type Amount = Int where 1 <= it <= 40
+type Hours = Int where 1 <= it <= 120
+type Few = Int where 0 <= it <= 3
+
+type Step =
+  | declare(Amount, Hours, Few, Bool)
+  | cancel(Few)
+  | pass(Amount, Bool)  // and whether the router is up
+  | binge(Amount)       // the household goes beyond its ordinary use
+  | change_terms(Few)
+
+type World { state: State, now: Int, is_ordinary: Bool = true }
+
+// Returns what a script sends in the hour from `start`, going at full speed until it's finished.
+fn sent_in_hour(slot: Slot, start: Int) -> Int {
+  by_end = ((start + 3600 - slot.span.start) * slot.speed).clamp(0, slot.bytes)
+  by_end - ((start - slot.span.start) * slot.speed).clamp(0, slot.bytes)
+}
+
+// Reports the hour from `start`, in which the household ordinarily uses 100 bytes.
+fn World.report(edit self, start: Int, extra: Int) {
+  server_bytes = @state.slots().sum(slot => sent_in_hour(slot, start))
+  span = Span { start, end: start + 3600 }
+  @state.reports.put(start, Report { span, bytes: server_bytes + 100 + extra, server_bytes })
+}
+
+fn World.take_step(edit self, step: Step) {
+  match step {
+    :declare(size, hours, priority, can_pause) => {
+      deadline = @now + hours * 3600
+      order = Order { name: "a", bytes: size * size * 211, deadline, priority, can_pause }
+      @state.transfers.insert(@state.transfers.size().zero_pad(4), Transfer(order))
+    }
+    :cancel(index) => {
+      now = @now
+      _ = @state.transfers.update(index.zero_pad(4), transfer => transfer.cancel(now))
+    }
+    :pass(size, is_reported) => {
+      first = @now / 3600
+      @now += size * size * 60
+      if is_reported {
+        for hour in first..@now / 3600 { @report(hour * 3600, 0) }
+      }
+    }
+    :binge(size) => {
+      @is_ordinary = false
+      @report((@now / 3600 - 1) * 3600, size * 1000)
+    }
+    :change_terms(choice) => {
+      @is_ordinary = false
+      usual = sample_connection()
+      @state.connection = match choice {
+        0 => Connection { ..usual, free_hours: none }
+        1 => Connection { ..usual, time_zone: "Europe/Berlin" }
+        2 => Connection { ..usual, reset_day: 30 }
+        else => Connection { ..usual, margin_bytes: 30_000 }
+      }
+    }
+  }
+
+  @state.replan(@now)
+}
+
+// Returns the bill for the days from `first` up to `end`, if the household's use is ordinary.
+fn bill(slots: [Slot], first: Int, end: Int) -> Int {
+  var total = (end - first) * 18 * 100
+  for slot in slots {
+    for hour in max(slot.span.start, march(first)) / 3600
+        ..min(slot.span.end + 3599, march(end)) / 3600 {
+      if hour % 24 >= 6 { total += sent_in_hour(slot, hour * 3600) }
+    }
+  }
+
+  total
+}
+
+fn World.check(self) {
+  slots = @state.slots().sorted_by(slot => slot.span.start)
+  for index in 1..slots.size { expect slots[index - 1].span.end <= slots[index].span.start }
+  expect slots.all(slot => slot.bytes <= 10 * (slot.span.end - slot.span.start))
+  for transfer in @state.transfers.all().values() {
+    expect transfer.slots.map(slot => slot.span.start).is_sorted()
+    expect transfer.slots.all(slot => slot.span.end <= transfer.order.deadline)
+    expect transfer.order.can_pause or transfer.slots.size <= 1
+    is_whole = transfer.slots.sum(slot => slot.bytes) == transfer.order.bytes
+    expect is_whole == (transfer.standing is :accepted)
+  }
+
+  if @is_ordinary {
+    expect bill(slots, 1, 32) <= 100_000 and bill(slots, 32, 62) <= 100_000
+  }
+}
+
+test "whatever happens the rules hold, and an ordinary month's bill is under the cap" (
+  steps: List<Step>,
+  is_calm: Bool,
+) {
+  set_time_limit(120s)
+  var world = World { state: State { connection: sample_connection() }, now: march(29, 9) }
+  for step in steps.first_items(25) {
+    if is_calm and step is :binge(_) | :change_terms(_) { continue }
+    before = copy world.state
+    world.take_step(step)
+    var tx = saved_state.fake_tx("", Moment.from_seconds(world.now))
+    saved_state.run_rules(before, world.state, edit tx)
+    expect tx.broken_rule is none
+    world.check()
+  }
+}
