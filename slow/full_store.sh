@@ -1,0 +1,12 @@
+#!/bin/sh
+# Runs test/largest.py with as many transfers as the store takes, which takes about two minutes.
+# Usage: slow/full_store.sh PROGRAM [PORT]
+set -e
+PROGRAM=$(realpath "$1")
+PORT=${2:-18080}
+export PROGRAM PORT
+largest=$(realpath "$(dirname "$0")/../test/largest.py")
+folder=$(mktemp -d)
+trap 'rm -r "$folder"' EXIT
+cd "$folder"
+"$largest" 9799

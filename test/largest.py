@@ -1,0 +1,103 @@
+#!/usr/bin/env python3
+"""Runs the built server at its limits: 35 days of reports by the minute, and 200 open transfers
+that compete for the line. An argument says how many closed transfers to store as well."""
+import http.client, json, os, random, secrets, subprocess, sys, time
+from datetime import datetime, timezone
+
+PORT = int(os.environ["PORT"])
+TOKEN = secrets.token_hex(16)
+DAY, GB, SPEED = 86400, 10**9, 12_500_000
+CONNECTION = {
+    "cap_bytes": 3000 * GB, "line_bytes_per_second": SPEED, "time_zone": "America/Chicago",
+    "free_hours": {"from": "23:30", "to": "06:00"}, "household_daily_bytes": 20 * GB,
+}
+slowest = {}
+
+
+def call(method, path, body=None, status=200):
+    link = http.client.HTTPConnection("127.0.0.1", PORT, timeout=60)
+    began = time.monotonic()
+    headers = {"authorization": f"Bearer {TOKEN}", "content-type": "application/json"}
+    link.request(method, path, body and json.dumps(body), headers)
+    reply = link.getresponse()
+    text = reply.read()
+    link.close()
+    route = f"{method} /{path.split('?')[0].split('/')[1]}"
+    slowest[route] = max(slowest.get(route, 0), time.monotonic() - began)
+    assert reply.status == status, (method, path, reply.status, text[:300])
+    return json.loads(text)
+
+
+def stamp(second):
+    return datetime.fromtimestamp(second, timezone.utc).strftime("%Y-%m-%dT%H:%M:%SZ")
+
+
+def declare(size, days, priority, can_pause, status=201):
+    order = {"name": "n" * 200, "bytes": size, "deadline": stamp(time.time() + days * DAY),
+             "priority": priority, "can_pause": can_pause}
+    return call("POST", "/transfers", order, status)
+
+
+def wait_until_up():
+    for _ in range(300):
+        try:
+            return call("PUT", "/connection", CONNECTION)
+        except ConnectionRefusedError:
+            time.sleep(0.1)
+    sys.exit("the server didn't start")
+
+
+def check_plan():
+    slots = call("GET", "/plan")["slots"]
+    assert all(one["to"] <= other["from"] for one, other in zip(slots, slots[1:]))
+    budget = call("GET", "/budget")
+    assert budget["next_month"]["left_bytes"] >= 0
+    transfers = call("GET", "/transfers?limit=200")["transfers"]
+    accepted = [each for each in transfers if each["status"] == "accepted"]
+    assert accepted
+    for each in accepted:
+        assert sum(slot["bytes"] for slot in each["slots"]) == each["bytes"]
+        assert each["slots"][-1]["to"] <= each["deadline"]
+        assert each["can_pause"] or len(each["slots"]) == 1
+
+
+def run(closed):
+    wait_until_up()
+    for _ in range(closed):
+        call("POST", f"/transfers/{declare(GB, 1, 5, True)['id']}/cancel")
+
+    # Rising priorities make each newcomer displace others.
+    rng = random.Random(1)
+    ids = [declare(rng.randint(20, 400) * GB, rng.uniform(2, 62), index // 20, index % 2 == 0)["id"]
+           for index in range(200)]
+    assert declare(GB, 1, 5, True, status=409)["error"] == "too_many_open"
+    check_plan()
+
+    # The second between reports leaves as many gaps as there can be.
+    now = int(time.time())
+    reports = [{"from": stamp(start), "to": stamp(start + 60), "bytes": 15_000_000}
+               for start in range(now - 35 * DAY, now - 60, 61)]
+    for at in range(0, len(reports), 10_000):
+        call("POST", "/usage", {"reports": reports[at:at + 10_000]})
+
+    changes = [{"time_zone": "Asia/Tokyo"}, {"cap_bytes": 100_000 * GB}, {"free_hours": None}, {}]
+    for change in changes:
+        call("PUT", "/connection", CONNECTION | change)
+    for id in ids[-5:]:
+        call("POST", f"/transfers/{id}/cancel")
+    assert declare(10**15, 10_000, 9, True)["status"] == "waiting"
+    check_plan()
+    if closed + len(ids) + 1 == 10_000:
+        assert declare(GB, 1, 5, True, status=409)["error"] == "too_many_stored"
+
+
+tokens = {"OWNER_TOKEN": TOKEN, "ROUTER_TOKEN": TOKEN + "r", "SCRIPT_TOKEN": TOKEN + "s"}
+with open("server.log", "w") as log:
+    server = subprocess.Popen([os.environ["PROGRAM"]], env=os.environ | tokens, stderr=log)
+    try:
+        run(int(sys.argv[1]) if sys.argv[1:] else 0)
+    finally:
+        server.terminate()
+        server.wait()
+        for route, seconds in slowest.items():
+            print(f"{route}: at most {seconds * 1000:.0f} ms")
