@@ -1,5 +1,4 @@
 // Works out how much of the cap is spare, in this billing month and the next.
-import arrays
 import ./calendar { Calendar, Dates }
 import ./connection { Connection }
 import ./household { Estimate }
@@ -16,6 +15,34 @@ pub data Month {
   used_bytes: Size,       // what the router has reported in metered hours
   household_bytes: Size,  // what the household is expected to use in the rest of them
   margin_bytes: ByteCount,
+}
+
+fn Month.new(
+  dates: Dates,
+  connection: Connection,
+  calendar: Calendar,
+  reports: [Report],
+  weekdays: [Estimate],
+  now: Second,
+) -> Month {
+  span = calendar.span_of(dates)
+  metered = calendar.metered(dates)
+  var unreported = copy metered
+  for report in reports_during(reports, span) { unreported.remove(report.span) }
+  Month {
+    span,
+    metered,
+    unreported,
+    cap_bytes: connection.cap_bytes,
+    used_bytes: reports_during(reports, span).sum(report => {
+      report.most_bytes_in(metered.overlap(report.span), connection.line_bytes_per_second)
+    }),
+    household_bytes: dates.list().sum(date => {
+      day = household.observe(calendar, reports, date, now)
+      day.unreported_bytes(weekdays[date.weekday() - 1].bytes)
+    }),
+    margin_bytes: connection.margin_bytes,
+  }
 }
 
 // This is negative if the household alone is on course to pass the cap.
@@ -36,26 +63,11 @@ pub fn Budget.new(connection: Connection, reports: [Report], now: Second) -> Bud
   calendar = Calendar(connection)
   weekdays = household.estimates(calendar, reports, connection.household_daily_bytes, now)
   this_month = calendar.month_of(calendar.date_at(now))
-  months = arrays.map([this_month, calendar.month_of(this_month.end)], dates => {
-    span = calendar.span_of(dates)
-    metered = calendar.metered(dates)
-    var unreported = copy metered
-    for report in reports_during(reports, span) { unreported.remove(report.span) }
-    Month {
-      span,
-      metered,
-      unreported,
-      cap_bytes: connection.cap_bytes,
-      used_bytes: reports_during(reports, span).sum(report => {
-        report.most_bytes_in(metered.overlap(report.span), connection.line_bytes_per_second)
-      }),
-      household_bytes: dates.list().sum(date => {
-        day = household.observe(calendar, reports, date, now)
-        day.unreported_bytes(weekdays[date.weekday() - 1].bytes)
-      }),
-      margin_bytes: connection.margin_bytes,
-    }
-  })
+  next_month = calendar.month_of(this_month.end)
+  months = [
+    Month(this_month, connection, calendar, reports, weekdays, now),
+    Month(next_month, connection, calendar, reports, weekdays, now),
+  ]
 
   Budget { weekdays, months }
 }
