@@ -97,16 +97,21 @@ fn improve(edit board: Board) {
 }
 
 fn could_improve(terms: Terms, grant: Grant) -> Bool {
-  grant.slots.any(slot => slot.span.end > terms.month_end or not terms.free.covers(slot.span))
+  grant.slots.any(slot => {
+    not terms.free.covers(slot.span) or slot.span.end > terms.month_end or slot.speed < terms.speed
+  })
 }
 
-// A plan is better if it has fewer metered bytes, or as many and leaves less for next month.
-fn drawback(board: Board) -> (Int, Int) {
-  late = board.grants.sum(grant => {
-    grant.slots.sum(slot => if slot.span.end > board.terms.month_end { slot.bytes } else { 0 })
-  })
+// A plan is better if it has fewer metered bytes, or else leaves less for next month, or else has
+// less in slots that were planned when the line was slower.
+fn drawback(board: Board) -> (Int, Int, Int) {
+  late = bytes_where(board, slot => slot.span.end > board.terms.month_end)
+  slow = bytes_where(board, slot => slot.speed < board.terms.speed)
+  (board.spent(), late, slow)
+}
 
-  (board.spent(), late)
+fn bytes_where(board: Board, is_counted: fn(Slot) -> Bool) -> Int {
+  board.grants.sum(grant => grant.slots.sum(slot => if is_counted(slot) { slot.bytes } else { 0 }))
 }
 
 // Why a job has no slots: the line isn't idle for long enough before its deadline, or it is, but

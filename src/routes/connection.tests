@@ -46,6 +46,17 @@ test "slots are stretched when there's less speed for them" {
   })
 }
 
+test "slots shrink when there's more speed, so that they don't hold up the line" {
+  (deadline, end) = each(("01T20:00", "01T09:17"), ("03T00:00", "02T00:15"))
+  with_server(() => {
+    expect keep_speed_for_household() == 200
+    backup = declare(order(900_000, deadline, can_pause: false))
+    expect set_connection(usual_connection).status() == 200
+    expect latest(backup).int_at("slots.0.bytes_per_second") == 1000
+    expect latest(backup).text_at("slots.0.to") == "2027-03-{end}:00Z"
+  })
+}
+
 test "the speed can't be lowered under a slot that has begun" {
   with_connection(() => {
     _ = declare(order(900_000, "01T20:00"))
