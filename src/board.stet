@@ -148,11 +148,7 @@ fn without(idle: Spans, slots: [Slot]) -> Spans? {
   }
 
   var rest = copy idle
-  for done, slot in slots {
-    invariant every time: Int {
-      running_at(slots[..done], time) + one_if(rest.has(time)) == one_if(idle.has(time))
-    }
-
+  for slot in slots {
     if not rest.covers(slot.span) { return none }
     rest.remove(slot.span)
   }

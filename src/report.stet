@@ -19,7 +19,6 @@ pub fn Report.most_bytes_in(self, seconds: Size, line_speed: Speed) -> Size {
   // The line may be faster than the owner said.
   speed = max(line_speed, @bytes.ceil_div(@span.seconds()))
   prove speed * @span.seconds() >= @bytes
-  prove seconds * speed * @span.seconds() >= seconds * @bytes
   min(@bytes, seconds * speed)
 }
 

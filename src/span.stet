@@ -83,6 +83,8 @@ pub fn Spans.remove(edit self, span: Span) {
   spec shift = @items.size - before.size
   prove every i in 0..first { @items[i] == before[i] }
   prove every i in end..before.size { @items[i + shift] == before[i] }
+
+  // So are the two ends that stick out past `span`.
   prove if from < span.start { @items[first] == Span { start: from, end: span.start } }
   prove if span.end < to { @items[end - 1 + shift] == Span { start: span.end, end: to } }
 }
