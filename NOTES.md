@@ -10,6 +10,10 @@
   may also hold back some of the line's speed.
 - **Do next month's free hours come before this month's daytime bytes?** Yes, if the deadline
   allows it, since the spec says that unmetered hours are filled first.
+- **How far ahead should it plan?** To the end of the next billing month. A transfer that can't be
+  finished by then waits, however late its deadline, so a script has to split one that large.
+- **What if the household overruns while a slot is running?** The slot is kept, and the later ones
+  are taken back. So rule 2 is about what's expected up to a minute before a slot starts.
 
 ## Rules that must always hold
 1. My transfers together never go faster than the line, less the speed kept for the household.
@@ -19,3 +23,29 @@
 5. A transfer isn't given daytime bytes when idle free hours would do.
 6. A slot that has begun, or is about to, isn't taken away unless I cancel the transfer.
 7. No stretch of usage is counted twice, and a stretch that the router missed isn't taken as zero.
+
+## Other rules
+- One transfer runs at a time, at all the speed that transfers may have.
+- A transfer that can pause gets slots of at most an hour.
+- A new slot starts at least a minute from now, and is fixed one to two minutes before it starts.
+- When room is short, transfers that have begun come first, then the higher priority, then those
+  that are accepted already, and then the older.
+- Priority decides who gets room, and not who runs first.
+- Transfers that can't pause are tried in order of deadline, so one may wait though some other order
+  would have fitted them all.
+- Slots move when that makes room, saves metered bytes, brings them into this month or speeds them
+  up. The plan is brought up to date at every change, and every quarter of an hour.
+- `done` means that a transfer's slots are past. A script that missed them declares it again.
+- Any script may read or cancel any transfer. Canceling one that's over changes nothing.
+- The speed can't be lowered under a slot that's fixed (409 `slot_running`).
+- A weekday's estimate is the mean of the household's metered use on that weekday in the last four
+  weeks. A day counts if nine tenths of its metered time was reported. With none, it's the guess.
+- Metered time that has no report is charged at the estimate, even before the service was set up.
+- Traffic that the router doesn't mark as `server_bytes` is taken for the household's.
+- A report that's partly in free hours is charged all that its metered part could have carried.
+- A report replaces one that has the same start. Any other overlap refuses its whole batch (409).
+- Months and free hours follow `time_zone`. A month that's too short for `reset_day` resets on its
+  last day, and when the clocks change, free hours get the shorter reading.
+- If the machine's clock goes back, planning stays at the latest time seen until it catches up.
+- Reports, and transfers that are over, are forgotten after 35 days.
+- At most 200 transfers may be open, and 10,000 stored (409). A batch of reports may take 1 MiB.
