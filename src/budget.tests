@@ -27,3 +27,31 @@ test "a report that runs past the free hours counts all that its metered part co
   (bytes, counted) = each((7, 7), (30_000, 20), (360_000, 200))
   expect march_budget([Report { span, bytes, server_bytes: 0 }], march(2)).used_bytes == counted
 }
+
+test "a partly metered report is charged at the whole line's speed, as the household uses it too" {
+  connection = Connection { ..sample_connection(), household_bytes_per_second: 6 }
+  span = Span { start: march(1, 5) + 2, end: march(1, 6) + 2 }
+  reports = [Report { span, bytes: 3000, server_bytes: 0 }]
+  expect Budget(connection, reports, march(2)).months[0].used_bytes == 20
+}
+
+test "months run from the owner's billing day" {
+  connection = Connection { ..sample_connection(), reset_day: 15 }
+  reports = hourly(14, 23, 24, 70) + hourly(15, 6, 7, 5)
+  before = Budget(connection, reports[..1], march(15) - 1).months
+  expect before[0].span == Span { start: march(-13), end: march(15) } and before[0].used_bytes == 70
+  after = Budget(connection, reports, march(15, 7)).months
+  expect after[0].span == Span { start: march(15), end: march(46) } and after[0].used_bytes == 5
+  expect after[1].span == Span { start: march(46), end: march(76) }
+}
+
+test "a report across the month's end is charged to each month for what its part could carry" {
+  connection = Connection { ..sample_connection(), free_hours: none }
+  span = Span { start: march(32) - 100, end: march(32) + 20 }
+  reports = [Report { span, bytes: 1100, server_bytes: 0 }]
+  months = Budget(connection, reports, march(32) - 1).months
+  expect months[0].used_bytes == 1000 and months[1].used_bytes == 200
+  april = Budget(connection, reports, march(33)).months[0]
+  expect april.used_bytes == 200
+  expect april.unreported.items == [Span { start: span.end, end: march(62) }]
+}

@@ -1,4 +1,6 @@
+import ./connection { Connection }
 import ./samples { hourly, march, sample_connection }
+import ./span { Span }
 
 fn mondays(reports: [Report], now: Second) -> Estimate {
   estimates(Calendar(sample_connection()), reports, 1800, now)[0]
@@ -41,4 +43,12 @@ test "what's still expected of a day" {
   expect still_expected(hourly(1, 6, 15, 900), march(1, 15)) == 900  // after a busy one
   expect still_expected(hourly(1, 6, 23, 10), march(2)) == 100       // with an hour missing
   expect still_expected(hourly(1, 6, 24, 10), march(2)) == 0
+}
+
+test "a report across midnight is shared between its two days" {
+  calendar = Calendar(Connection { ..sample_connection(), free_hours: none })
+  span = Span { start: march(2) - 600, end: march(2) + 1800 }
+  reports = [Report { span, bytes: 400, server_bytes: 0 }]
+  days = [1, 2].map(date => observe(calendar, reports, calendar.date_at(march(date)), march(3)))
+  expect days.map(day => (day.reported_seconds, day.household_bytes)) == [(600, 100), (1800, 300)]
 }
