@@ -44,6 +44,20 @@ test "when the allowance shrinks, the lowest rank loses its place" {
   expect accepted(plan_again(small_terms(49, 0), before, jobs)) == [1]
 }
 
+test "a job that's accepted already comes before an older one that waits, even if it has to move" {
+  // Only one of them fits, and the slot that the newer one holds can no longer be paid for.
+  older = Request { job: job(0, 60, 20) }
+  newer = Request { job: job(1, 60, 20), held: [Slot(9, 60, 10)] }
+  expect accepted(plan(small_terms(0, 0), [older, newer])) == [1]
+}
+
+test "of two jobs that both wait, or are both accepted, the older comes first" {
+  were_accepted = each(true, false)
+  older = Request { job: job(0, 60, 20), held: if were_accepted { [Slot(14, 60, 10)] } else { [] } }
+  newer = Request { job: job(1, 60, 20), held: if were_accepted { [Slot(8, 60, 10)] } else { [] } }
+  expect accepted(plan(small_terms(0, 0), [newer, older])) == [0]
+}
+
 test "jobs swap places to save metered bytes" {
   jobs = [job(0, 60, 40), job(1, 90, 20)]
   expect declare_all(small_terms(100, 100), jobs).spent() == 0

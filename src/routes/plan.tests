@@ -1,5 +1,7 @@
 import server/scenarios { move_clock }
-import ../scenes { client, declare, order, with_connection }
+import ../scenes {
+  client, declare, order, set_connection, usual_connection, with_connection, with_server,
+}
 
 with scenarios
 
@@ -24,5 +26,39 @@ test "the owner sees what runs next, what waits for next month, and what has no 
     later = client("owner").get("/plan")
     expect later.int_at("slots.size") == 9 and later.int_at("waiting.size") == 0
     expect later.text_at("missed.0.id") == too_large.text_at("id")
+  })
+}
+
+test "a slot across the billing month's end is counted in both months, and only its rest is deferred" {
+  with_server(() => {
+    terms = usual_connection
+      .replace(`"cap_bytes":100000000`, `"reset_day":2,"cap_bytes":200000000`)
+      .replace(`"00:00"`, `"01:00"`)
+    expect set_connection(terms).status() == 200
+
+    // This takes all the time from 09:02 to 07:00. The month ends at midnight, and 5 hours are
+    // free.
+    archive = declare(order(79_080_000, "02T07:00", can_pause: false))
+    expect archive.text_at("slots.0.from") == "2027-03-01T09:02:00Z"
+    expect archive.int_at("slots.0.metered_bytes") == 53_880_000 + 7_200_000
+
+    budget = client("owner").get("/budget")
+    expect budget.int_at("this_month.planned_bytes") == 53_880_000
+    expect budget.int_at("next_month.planned_bytes") == 7_200_000
+
+    plan = client("owner").get("/plan")
+    expect plan.text_at("month_ends") == "2027-03-02T00:00:00Z"
+    expect plan.int_at("slots.0.metered_bytes") == 53_880_000 + 7_200_000
+    expect plan.int_at("next_month.0.deferred_bytes") == 25_200_000
+  })
+}
+
+test "a transfer that ends just as the month does isn't deferred" {
+  with_server(() => {
+    terms = usual_connection.replace(`"cap_bytes":100000000`, `"reset_day":2,"cap_bytes":200000000`)
+    expect set_connection(terms).status() == 200
+    archive = declare(order(53_880_000, "02T00:00", can_pause: false))
+    expect archive.text_at("slots.0.to") == "2027-03-02T00:00:00Z"
+    expect client("owner").get("/plan").int_at("next_month.size") == 0
   })
 }
