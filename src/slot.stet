@@ -12,7 +12,13 @@ pub fn Slot.new(start: Second, bytes: TransferSize, speed: Speed) -> Slot {
 
 // Returns the part of this slot that comes before `time`.
 pub fn Slot.until(self, time: Second) -> Slot? {
-  claim if result is some(part) { part.span.end <= min(time, @span.end) }
+  claim (result is none) == (time <= @span.start)
+  claim if result is some(part) {
+    part.span.start == @span.start
+      and part.span.end == min(time, @span.end)
+      and part.speed == @speed
+      and part.bytes == min(@bytes, @speed * (time - @span.start))
+  }
 
   if time <= @span.start { return none }
   if time >= @span.end { return self }

@@ -65,6 +65,27 @@ test "a slot that has begun can't be dropped" {
   expect broken == "a slot that has begun is kept"
 }
 
+test "a slot can be dropped until the minute before the one in which it starts" {
+  (seconds, expected) = each((59, "none"), (60, "a slot that has begun is kept"))
+  broken = broken_rule(planned(), state => {
+    state.planned_at += seconds
+    _ = state.transfers.update("a", transfer => transfer.put_off(:not_enough_data, march(1, 9)))
+  })
+
+  expect broken == expected
+}
+
+test "canceling can't drop what may have been sent" {
+  var running = planned()
+  running.replan(march(1, 9) + 600)
+  (seconds, expected) = each((600, "none"), (599, "a slot that has begun is kept"))
+  broken = broken_rule(running, state => {
+    _ = state.transfers.update("a", transfer => transfer.cancel(march(1, 9) + seconds))
+  })
+
+  expect broken == expected
+}
+
 test "the planning time can't go back" {
   expect broken_rule(planned(), state => { state.planned_at -= 1 }) == "time doesn't go back"
 }

@@ -61,11 +61,27 @@ pub fn Transfer.ends_at(self) -> Second {
 
 // Returns the first time at which the plan may change. It's at least a minute away, so a script
 // that asks once a minute is never surprised.
-pub fn changeable_from(now: Second) -> Second { (now.floor_div(minute) + 2) * minute }
+pub fn changeable_from(now: Second) -> Int {
+  claim now + 60 < result <= now + 120
+
+  (now.floor_div(minute) + 2) * minute
+}
 
 // Returns the slots that have begun or are about to.
 pub fn Transfer.fixed_slots(self, now: Second) -> List<Slot> {
+  // A slot that has begun, or begins within a minute, is fixed. One that's two minutes off isn't.
+  claim every slot in @slots {
+    if slot.span.start <= now + 60 { result.has(slot) }
+  }
+
+  claim every slot in result { @slots.has(slot) and slot.span.start < now + 120 }
+
   @slots.filter(slot => slot.span.start < changeable_from(now))
+}
+
+pub proof fn fixed_slots_stay_fixed(transfer: Transfer, now: Second, later: Second) {
+  require now <= later
+  claim every slot in transfer.fixed_slots(now) { transfer.fixed_slots(later).has(slot) }
 }
 
 // Returns what's still to be planned, if anything.
@@ -103,6 +119,12 @@ pub fn Transfer.put_off(edit self, obstacle: Obstacle, now: Second) {
 
 // Frees all of the time that's still to come. What may have been sent already stays counted.
 pub fn Transfer.cancel(edit self, now: Second) {
+  claim if (old self).is_open(now) {
+    @standing == :canceled(now) and @slots == (old @slots).filter_map(slot => slot.until(now))
+  } else {
+    identical(self, old self)
+  }
+
   if not @is_open(now) { return }
   @slots = @slots.filter_map(slot => slot.until(now))
   @standing = :canceled(now)
