@@ -1,6 +1,6 @@
 // The plan that's being drawn up. The planner's searches only propose slots, and a Board takes them
 // only if they keep its claims, so no search can make a plan that breaks one.
-import ./slot { Slot, total_metered_bytes }
+import ./slot { Slot, running_at, total_metered_bytes }
 import ./span { Span, Spans }
 import ./units { Second, Speed, TransferSize }
 
@@ -34,6 +34,12 @@ pub fn Terms.new(
 // `rank` comes first when there isn't room for all.
 pub data Job { id: Size, rank: Int = 0, bytes: TransferSize, deadline: Second, can_pause: Bool }
 
+pub spec fn Job.is_met_by(self, slots: [Slot]) -> Bool {
+  slots.sum(slot => slot.bytes) == @bytes
+    and slots.all(slot => slot.span.end <= @deadline)
+    and (@can_pause or slots.size == 1)
+}
+
 pub type Grant { pub readonly job: Job, pub readonly slots: List<Slot> }
   // The slots add up to the job's full size, by its deadline.
   claim @slots.sum(slot => slot.bytes) == @job.bytes
@@ -46,8 +52,6 @@ fn Grant.of(job: Job, slots: [Slot]) -> Grant? {
   if not is_whole or slots.any(slot => slot.span.end > job.deadline) { return none }
   Grant { job, slots }
 }
-
-spec fn running_at(slots: [Slot], time: Int) -> Int { slots.count(slot => slot.span.has(time)) }
 
 spec fn one_if(condition: Bool) -> Int {
   if condition { 1 } else { 0 }
@@ -117,8 +121,17 @@ pub fn Board.spent(self) -> Int {
   @terms.allowances[0].bytes - @left[0] + @terms.allowances[1].bytes - @left[1]
 }
 
+pub spec fn Board.has_room_for(self, slots: [Slot]) -> Bool {
+  (every time: Int { running_at(slots, time) <= one_if(@idle.has(time)) })
+    and slots.all(slot => slot.speed <= @terms.speed)
+    and every month in 0..2 {
+      slots.sum(slot => slot.cost(@terms.allowances[month].metered)) <= @left[month]
+    }
+}
+
 // Gives the job these slots, or returns false if they'd break a claim.
 pub fn Board.grant(edit self, job: Job, slots: [Slot]) -> Bool {
+  claim result == (job.is_met_by(slots) and (old self).has_room_for(slots))
   claim if not result { identical(self, old self) }
   claim identical(@terms, old @terms)
   claim if result { @has(job) }
@@ -145,10 +158,20 @@ fn without(idle: Spans, slots: [Slot]) -> Spans? {
     every time: Int {
       running_at(slots, time) + one_if(rest.has(time)) == one_if(idle.has(time))
     }
+  } else {
+    any time: Int { running_at(slots, time) > one_if(idle.has(time)) }
   }
 
   var rest = copy idle
-  for slot in slots {
+  for done, slot in slots {
+    invariant every time: Int {
+      running_at(slots[..done], time) + one_if(rest.has(time)) == one_if(idle.has(time))
+    }
+
+    prove every time: Int {
+      running_at(slots, time) >= running_at(slots[..done], time) + one_if(slot.span.has(time))
+    }
+
     if not rest.covers(slot.span) { return none }
     rest.remove(slot.span)
   }

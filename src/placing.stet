@@ -11,7 +11,7 @@ const longest_piece = hour
 // Grants the job slots, and returns false if it doesn't fit around those that are there.
 pub fn place(edit board: Board, job: Job) -> Bool {
   claim identical(board.terms, old board.terms)
-  claim if result { board.has(job) }
+  claim if result { board.has(job) } else { identical(board, old board) }
   claim every other: Job {
     if (old board).has(other) { board.has(other) }
   }

@@ -1,7 +1,10 @@
 // Decides which jobs get slots. A job keeps the slots that it has unless there's a reason to move.
 import ./board { Board, Grant, Job, Terms }
 import ./placing { gaps_for, place }
-import ./slot { Slot }
+import ./slot { Slot, running_at }
+import ./span { Spans }
+
+part proofs/planner
 
 // A job, and the slots that the last plan gave it, which are none if it was waiting.
 pub data Request { job: Job, held: List<Slot> = [] }
@@ -11,16 +14,121 @@ pub data Request { job: Job, held: List<Slot> = [] }
 pub fn plan(terms: Terms, requests: [Request]) -> Board {
   claim identical(result.terms, terms)
 
-  ranked =
-    requests.sorted_by(request => (-request.job.rank, request.held.is_empty(), request.job.id))
-  var board = Board(terms)
-  for request in ranked { _ = board.grant(request.job, request.held) }
-  for request in ranked {
-    if not board.has(request.job) { admit(edit board, request.job) }
+  // While the slots of a job's rank and above still fit, it loses its place only if a job of a
+  // higher rank, which was waiting, is accepted.
+  claim every request in requests {
+    if request.job.is_met_by(request.held)
+        and still_fit(terms, requests.filter(other => other.job.rank >= request.job.rank)) {
+      result.has(request.job) or is_outranked(request.job, requests, result)
+    }
   }
 
+  ranked =
+    requests.sorted_by(request => (-request.job.rank, request.held.is_empty(), request.job.id))
+  var board = with_held_slots(terms, ranked)
+  prove every rank: Int {
+    if still_fit(terms, requests.filter(other => other.job.rank >= rank)) {
+      every request in ranked {
+        if request.job.rank >= rank and request.job.is_met_by(request.held) {
+          board.has(request.job)
+        }
+      }
+    }
+  } by {
+    prove every i, request in ranked {
+      if request.job.rank >= rank { still_fit(terms, ranked[..i + 1]) }
+    } by {
+      first_ones_fit(terms, requests, ranked, i, rank)
+    }
+  }
+
+  admit_all(edit board, ranked)
   improve(edit board)
   board
+}
+
+// The terms have room for all of the slots that these requests hold.
+pub spec fn still_fit(terms: Terms, requests: [Request]) -> Bool {
+  (every time: Int { held_at(requests, time) <= Int(terms.open.has(time)) })
+    and requests.all(request => request.held.all(slot => slot.speed <= terms.speed))
+    and every allowance in terms.allowances {
+      held_cost(requests, allowance.metered) <= allowance.bytes
+    }
+}
+
+spec fn held_at(requests: [Request], time: Int) -> Int {
+  requests.sum(request => running_at(request.held, time))
+}
+
+spec fn held_cost(requests: [Request], metered: Spans) -> Int {
+  requests.sum(request => request.held.sum(slot => slot.cost(metered)))
+}
+
+// The board has a job of a higher rank that didn't hold the slots that it needs.
+pub spec fn is_outranked(job: Job, requests: [Request], board: Board) -> Bool {
+  any other in requests {
+    other.job.rank > job.rank and not other.job.is_met_by(other.held) and board.has(other.job)
+  }
+}
+
+// Returns a board on which each request in turn keeps its slots, if there's still room for them.
+fn with_held_slots(terms: Terms, ranked: [Request]) -> Board {
+  claim identical(result.terms, terms)
+  claim every i, request in ranked {
+    if request.job.is_met_by(request.held) and still_fit(terms, ranked[..i + 1]) {
+      result.has(request.job)
+    }
+  }
+
+  var board = Board(terms)
+  for done, request in ranked {
+    invariant identical(board.terms, terms)
+    invariant every time: Int { board.slots_at(time) <= held_at(ranked[..done], time) }
+    invariant every metered: Spans { board.cost(metered) <= held_cost(ranked[..done], metered) }
+    invariant every i in 0..done {
+      if ranked[i].job.is_met_by(ranked[i].held) and still_fit(terms, ranked[..i + 1]) {
+        board.has(ranked[i].job)
+      }
+    }
+
+    _ = board.grant(request.job, request.held)
+  }
+
+  board
+}
+
+// Admits the requests that have no slots yet, from the highest rank down.
+fn admit_all(edit board: Board, ranked: [Request]) {
+  proved require is_ranked(ranked)
+  claim identical(board.terms, old board.terms)
+  claim every job: Job {
+    if (old board).has(job) and not board.has(job) {
+      any other in ranked {
+        other.job.rank > job.rank and not (old board).has(other.job) and board.has(other.job)
+      }
+    }
+  }
+
+  for done, request in ranked {
+    invariant identical(board.terms, old board.terms)
+    invariant every job: Job {
+      if (old board).has(job) and not board.has(job) {
+        any i in 0..done {
+          ranked[i].job.rank > job.rank
+            and not (old board).has(ranked[i].job)
+            and board.has(ranked[i].job)
+        }
+      }
+    }
+
+    if not board.has(request.job) { admit(edit board, request.job) }
+  }
+}
+
+spec fn is_ranked(requests: [Request]) -> Bool {
+  every j in 0..requests.size {
+    every i in 0..j { requests[i].job.rank >= requests[j].job.rank }
+  }
 }
 
 // Gives the job slots if it can, at the cost of jobs of a lower rank if it has to.
@@ -31,6 +139,9 @@ fn admit(edit board: Board, job: Job) {
   claim every grant in old board.grants {
     if grant.job.rank >= job.rank { board.has(grant.job) }
   }
+
+  // Nor does anybody lose it to a job that's left waiting.
+  claim board.has(job) or identical(board, old board)
 
   if fit(edit board, job) or board.grants.all(grant => grant.job.rank >= job.rank) { return }
   var cleared = board.keeping(other => other.rank >= job.rank)
@@ -49,6 +160,7 @@ fn admit(edit board: Board, job: Job) {
 fn fit(edit board: Board, job: Job) -> Bool {
   claim identical(board.terms, old board.terms)
   claim every grant in old board.grants { board.has(grant.job) }
+  claim if result { board.has(job) } else { identical(board, old board) }
 
   if place(edit board, job) { return true }
   board = by_deadline(board.terms, board.jobs() + [job]) else return false

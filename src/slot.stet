@@ -31,6 +31,8 @@ pub fn Slot.until(self, time: Second) -> Slot? {
 
 // Every second outside free hours is counted at full speed, up to the slot's size.
 pub spec fn Slot.cost(self, metered: Spans) -> Int {
+  claim result >= 0
+
   min(@bytes, @speed * metered.items.sum(item => item.overlap(@span)))
 }
 
@@ -46,3 +48,5 @@ pub fn total_metered_bytes(slots: [Slot], metered: Spans) -> Size {
 
   slots.sum(slot => slot.metered_bytes(metered))
 }
+
+pub spec fn running_at(slots: [Slot], time: Int) -> Int { slots.count(slot => slot.span.has(time)) }

@@ -57,13 +57,17 @@ pub fn Spans.overlap(self, span: Span) -> Int {
 
 // Returns whether all of `span` is in this set.
 pub fn Spans.covers(self, span: Span) -> Bool {
-  claim if result {
-    every time: Int {
+  claim if span.seconds() > 0 {
+    result == every time: Int {
       if span.has(time) { @has(time) }
     }
   }
 
   (first, _) = @reaching(span)
+
+  // If some second is missing, it's the span's first, or the one just after the item that has that.
+  prove if @has(span.start) { first < @items.size and @items[first].has(span.start) }
+  prove if first < @items.size { not @has(@items[first].end) }
   @items.get(first) is some(item) and item.start <= span.start and span.end <= item.end
 }
 
