@@ -33,7 +33,7 @@ pub fn Slot.until(self, time: Second) -> Slot? {
 pub spec fn Slot.cost(self, metered: Spans) -> Int {
   claim result >= 0
 
-  min(@bytes, @speed * metered.items.sum(item => item.overlap(@span)))
+  min(@bytes, @speed * metered.seconds_in(@span))
 }
 
 // Returns the most that this slot can send during the metered seconds.

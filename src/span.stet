@@ -1,5 +1,7 @@
 import ./units { Second }
 
+part proofs/span
+
 // The seconds from `start` up to, but not including, `end`.
 pub data Span { start: Second, end: Second } where start <= end
 
@@ -29,6 +31,12 @@ pub spec fn Spans.has(self, time: Int) -> Bool {
   any item in @items { item.has(time) }
 }
 
+pub spec fn Spans.seconds_in(self, span: Span) -> Int {
+  claim 0 <= result <= span.end - span.start
+
+  range_list(span.start, span.end).count(time => @has(time))
+}
+
 // Returns the range of the items that end after `span` starts, and start before it ends.
 fn Spans.reaching(self, span: Span) -> (Int, Int) {
   claim 0 <= result.0 <= result.1 <= @items.size
@@ -49,8 +57,9 @@ pub fn Spans.within(self, span: Span) -> List<Span> {
 
 // Returns how many of the seconds in `span` are in this set.
 pub fn Spans.overlap(self, span: Span) -> Int {
-  claim result == @items.sum(item => item.overlap(span))
+  claim result == @seconds_in(span)
 
+  proof overlaps_add_up(self, span)
   (first, end) = @reaching(span)
   @items[first..end].sum(item => item.overlap(span))
 }
