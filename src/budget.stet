@@ -2,19 +2,43 @@
 import ./calendar { Calendar, Dates }
 import ./connection { Connection }
 import ./household { Estimate }
-import ./report { Report, reports_during }
+import ./report { Report, are_in_order, reports_during }
 import ./slot { Slot, total_metered_bytes }
 import ./span { Span, Spans }
-import ./units { ByteCount, Second }
+import ./units { ByteCount, Second, Speed }
 
-pub data Month {
-  span: Span,
-  metered: Spans,
-  unreported: Spans,  // the metered seconds that no report covers, past or future
-  cap_bytes: ByteCount,
-  used_bytes: Size,       // what the router has reported in metered hours
-  household_bytes: Size,  // what the household is expected to use in the rest of them
-  margin_bytes: ByteCount,
+part proofs/budget
+
+pub type Month {
+  pub readonly span: Span,
+  pub readonly metered: Spans,
+  pub readonly unreported: Spans,  // the metered seconds that no report covers, past or future
+  pub readonly cap_bytes: ByteCount,
+  pub readonly used_bytes: Size,       // what the router has reported in metered hours
+  pub readonly household_bytes: Size,  // what the household is expected to use in the rest of them
+  pub readonly margin_bytes: ByteCount,
+}
+  claim every time: Int {
+    if @unreported.has(time) { @metered.has(time) }
+  }
+
+// The month has the owner's cap and margin, charges each report once for its metered seconds, and
+// takes all the other metered seconds as unreported.
+pub spec fn Month.accounts_for(self, connection: Connection, reports: [Report]) -> Bool {
+  @cap_bytes == connection.cap_bytes
+    and @margin_bytes == connection.margin_bytes
+    and @used_bytes == total_charge(reports, @metered, connection.line_bytes_per_second)
+    and every time: Int {
+      @unreported.has(time) == (@metered.has(time) and not is_reported(reports, time))
+    }
+}
+
+spec fn total_charge(reports: [Report], metered: Spans, line_speed: Int) -> Int {
+  reports.sum(report => report.charge(metered.seconds_in(report.span), line_speed))
+}
+
+spec fn is_reported(reports: [Report], time: Int) -> Bool {
+  any report in reports { report.span.has(time) }
 }
 
 fn Month.new(
@@ -25,24 +49,47 @@ fn Month.new(
   weekdays: [Estimate],
   now: Second,
 ) -> Month {
+  claim if are_in_order(reports) { result.accounts_for(connection, reports) }
+
   span = calendar.span_of(dates)
   metered = calendar.metered(dates)
-  var unreported = copy metered
-  for report in reports_during(reports, span) { unreported.remove(report.span) }
+  during = reports_during(reports, span)
+  proof others_are_unmetered(reports, span, metered, connection.line_bytes_per_second)
   Month {
     span,
     metered,
-    unreported,
+    unreported: without_reported(metered, during),
     cap_bytes: connection.cap_bytes,
-    used_bytes: reports_during(reports, span).sum(report => {
-      report.most_bytes_in(metered.overlap(report.span), connection.line_bytes_per_second)
-    }),
+    used_bytes: reported_bytes(during, metered, connection.line_bytes_per_second),
     household_bytes: dates.list().sum(date => {
       day = household.observe(calendar, reports, date, now)
       day.unreported_bytes(weekdays[date.weekday() - 1].bytes)
     }),
     margin_bytes: connection.margin_bytes,
   }
+}
+
+fn reported_bytes(reports: [Report], metered: Spans, line_speed: Speed) -> Size {
+  claim result == total_charge(reports, metered, line_speed)
+
+  reports.sum(report => report.most_bytes_in(metered.overlap(report.span), line_speed))
+}
+
+fn without_reported(metered: Spans, reports: [Report]) -> Spans {
+  claim every time: Int {
+    result.has(time) == (metered.has(time) and not is_reported(reports, time))
+  }
+
+  var rest = copy metered
+  for done, report in reports {
+    invariant every time: Int {
+      rest.has(time) == (metered.has(time) and not is_reported(reports[..done], time))
+    }
+
+    rest.remove(report.span)
+  }
+
+  rest
 }
 
 // This is negative if the household alone is on course to pass the cap.
@@ -60,6 +107,10 @@ pub data Budget { weekdays: List<Estimate>, months: [Month; 2] }
 
 // The reports have to be in order, and not overlap.
 pub fn Budget.new(connection: Connection, reports: [Report], now: Second) -> Budget {
+  claim if are_in_order(reports) {
+    every month in result.months { month.accounts_for(connection, reports) }
+  }
+
   calendar = Calendar(connection)
   weekdays = household.estimates(calendar, reports, connection.household_daily_bytes, now)
   this_month = calendar.month_of(calendar.date_at(now))

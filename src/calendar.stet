@@ -58,6 +58,10 @@ fn Calendar.reset_date(self, date: Date, months_later: Int) -> Date {
 
 // Returns the seconds of these dates that count against the cap.
 pub fn Calendar.metered(self, dates: Dates) -> Spans {
+  claim every time: Int {
+    if result.has(time) { @span_of(dates).has(time) }
+  }
+
   var metered = Spans.of(@span_of(dates))
   free = @free_hours else return metered
 

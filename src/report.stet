@@ -10,10 +10,18 @@ pub data Report { span: Span, bytes: ByteCount, server_bytes: ByteCount }
   where shortest <= span.seconds() <= longest
     and server_bytes <= bytes <= max_speed * span.seconds()
 
+// What a report is charged for some of its seconds: all that they could have carried.
+pub spec fn Report.charge(self, seconds: Int, line_speed: Int) -> Int {
+  min(@bytes, seconds * max(line_speed, @bytes.ceil_div(@span.end - @span.start)))
+}
+
 // Returns the most that can have been sent in some of this report's seconds. A report doesn't say
 // when its bytes went, so one that's partly metered is taken at its worst.
 pub fn Report.most_bytes_in(self, seconds: Size, line_speed: Speed) -> Size {
-  claim result <= @bytes
+  claim result == @charge(seconds, line_speed)
+
+  // It's never too little, whether the bytes went in one burst or at a steady rate.
+  claim min(@bytes, seconds * line_speed) <= result <= @bytes
   claim result * @span.seconds() >= @bytes * min(seconds, @span.seconds())
 
   // The line may be faster than the owner said.
@@ -22,8 +30,22 @@ pub fn Report.most_bytes_in(self, seconds: Size, line_speed: Speed) -> Size {
   min(@bytes, seconds * speed)
 }
 
+pub spec fn Report.reaches_into(self, span: Span) -> Bool {
+  span.start < @span.end and @span.start < span.end
+}
+
+pub spec fn are_in_order(reports: [Report]) -> Bool {
+  every j in 0..reports.size {
+    every i in 0..j { reports[i].span.end <= reports[j].span.start }
+  }
+}
+
 // Returns the reports that reach into `span`, given reports that are in order and don't overlap.
 pub fn reports_during(reports: [Report], span: Span) -> [Report] {
+  claim if are_in_order(reports) {
+    result == reports.filter(report => report.reaches_into(span))
+  }
+
   first = reports.partition_point(report => report.span.end <= span.start)
   reports[first..reports.partition_point(report => report.span.start < span.end)]
 }
