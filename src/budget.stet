@@ -1,4 +1,6 @@
 // Works out how much of the cap is spare, in this billing month and the next.
+import tzdata
+import zone { Zone }
 import ./calendar { Calendar, Dates }
 import ./connection { Connection }
 import ./household { Estimate }
@@ -21,6 +23,15 @@ pub type Month {
   claim every time: Int {
     if @unreported.has(time) { @metered.has(time) }
   }
+
+// The month runs from the first date's local midnight to the end's, and meters no other time.
+pub spec fn Month.runs_over(self, dates: Dates, zone: Zone) -> Bool {
+  @span.start == zone.start_of_day(dates.first).seconds()
+    and @span.end == zone.start_of_day(dates.end).seconds()
+    and every time: Int {
+      if @metered.has(time) { @span.has(time) }
+    }
+}
 
 // The month has the owner's cap and margin, charges each report once for its metered seconds, and
 // takes all the other metered seconds as unreported.
@@ -49,6 +60,7 @@ fn Month.new(
   weekdays: [Estimate],
   now: Second,
 ) -> Month {
+  claim result.runs_over(dates, calendar.zone)
   claim if are_in_order(reports) { result.accounts_for(connection, reports) }
 
   span = calendar.span_of(dates)
@@ -107,6 +119,18 @@ pub data Budget { weekdays: List<Estimate>, months: [Month; 2] }
 
 // The reports have to be in order, and not overlap.
 pub fn Budget.new(connection: Connection, reports: [Report], now: Second) -> Budget {
+  // The months are the billing month that it's now by the owner's clock, and the one after it.
+  claim tzdata.load(connection.time_zone) is some(zone) and any this: Dates {
+    this.is_billing_month(connection.reset_day)
+      and this.first <= zone.to_local(Moment.from_seconds(now)).date < this.end
+      and result.months[0].runs_over(this, zone)
+      and any next: Dates {
+        next.is_billing_month(connection.reset_day)
+          and next.first == this.end
+          and result.months[1].runs_over(next, zone)
+      }
+  }
+
   claim if are_in_order(reports) {
     every month in result.months { month.accounts_for(connection, reports) }
   }

@@ -11,13 +11,31 @@ pub data Dates { first: Date, end: Date }
 
 pub fn Dates.list(self) -> List<Date> { @first.through(days_after(@end, -1)) }
 
+// These dates run from one billing day to the next.
+pub spec fn Dates.is_billing_month(self, reset_day: Int) -> Bool {
+  is_billing_day(@first, reset_day)
+    and is_billing_day(@end, reset_day)
+    and 12 * @end.year + @end.month == 12 * @first.year + @first.month + 1
+}
+
+spec fn is_billing_day(date: Date, reset_day: Int) -> Bool {
+  date.day == min(reset_day, time.month_length(date.year, date.month))
+}
+
 pub fn days_after(date: Date, days: Int) -> Date {
   date.plus_days(days) else panic("the clock is far from the years 0 and 9999")
 }
 
-pub type Calendar { zone: Zone, reset_day: time.Day, free_hours: FreeHours? }
+pub type Calendar {
+  pub readonly zone: Zone,
+  pub readonly reset_day: time.Day,
+  pub readonly free_hours: FreeHours?,
+}
 
 pub fn Calendar.new(connection: Connection) -> Calendar {
+  claim identical(tzdata.load(connection.time_zone), some(result.zone))
+  claim result.reset_day == connection.reset_day and result.free_hours == connection.free_hours
+
   Calendar {
     zone: tzdata.load(connection.time_zone) else panic("the zone was checked when it was set"),
     reset_day: connection.reset_day,
@@ -45,11 +63,18 @@ pub fn Calendar.day(self, date: Date) -> Span {
 
 // Returns the billing month that `date` is in.
 pub fn Calendar.month_of(self, date: Date) -> Dates {
+  claim result.is_billing_month(@reset_day)
+  claim result.first <= date < result.end
+  claim if is_billing_day(date, @reset_day) { result.first == date }
+
   offset = if date < @reset_date(date, 0) { -1 } else { 0 }
   Dates { first: @reset_date(date, offset), end: @reset_date(date, offset + 1) }
 }
 
 fn Calendar.reset_date(self, date: Date, months_later: Int) -> Date {
+  claim is_billing_day(result, @reset_day)
+  claim 12 * result.year + result.month == 12 * date.year + date.month + months_later
+
   month = date.year_month().plus_months(months_later)
     else panic("the clock is far from the years 0 and 9999")
   last = month.last_day()
