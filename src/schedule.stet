@@ -1,27 +1,142 @@
 // Brings the budget, the transfers and the planner together.
-import ./board { Allowance, Board, Terms }
+import ./board { Allowance, Board, Grant, Terms }
 import ./budget { Budget, Month }
 import ./connection { Connection }
 import ./planner { Request }
-import ./slot { Slot }
+import ./rules { are_apart, leave_reserve, leave_speed }
+import ./slot { Slot, running_at }
 import ./span { Span }
-import ./transfer { Transfer, changeable_from }
+import ./transfer { Transfer, changeable_from, slots_of }
 import ./units { Second }
+
+part proofs/schedule
 
 // Gives each open transfer its slots, or the reason that it has to wait. Between transfers that are
 // otherwise equal, the one that's earlier in the list comes first.
 pub fn reschedule(edit transfers: [Transfer], connection: Connection, budget: Budget, now: Second) {
+  claim transfers.size == old transfers.size
+  claim every id, transfer in transfers { is_replanned((old transfers)[id], transfer, now) }
+
+  // Rules 1 and 2 hold of the slots that the transfers end up with, unless fixed ones break rule 1.
+  spec none_lingers = every transfer in old transfers { transfer.is_off_if_canceled(now) }
+  spec kept = fixed_of(old transfers, now)
+  claim if none_lingers and are_apart(kept) { are_apart(slots_of(transfers)) }
+  claim if none_lingers and leave_speed(kept, connection, now) {
+    leave_speed(slots_of(transfers), connection, now)
+  }
+
+  claim if none_lingers {
+    every month in budget.months { leave_reserve(slots_of(transfers), month, now) }
+  }
+
   fixed = transfers.flat_map(transfer => transfer.fixed_slots(now))
+  prove fixed == kept
+  requests = requests_of(transfers, now)
+  board = draw_up(connection, budget, fixed, requests, now)
+  hand_out(edit transfers, requests, board, now)
+
+  prove fixed_of(transfers, now) == kept
+  prove if none_lingers {
+    every id, transfer in transfers { follows(transfer, id, board, now) }
+  }
+
+  prove if none_lingers and are_apart(kept) { are_apart(slots_of(transfers)) } by {
+    stay_apart(transfers, board, now)
+  }
+
+  prove if none_lingers and leave_speed(kept, connection, now) {
+    leave_speed(slots_of(transfers), connection, now)
+  } by {
+    stay_slow_enough(transfers, board, connection, now)
+  }
+
+  prove every month in budget.months {
+    if none_lingers { leave_reserve(slots_of(transfers), month, now) }
+  } by {
+    stay_out_of_reserve(transfers, board, month, now)
+  }
+}
+
+pub spec fn fixed_of(transfers: [Transfer], now: Int) -> [Slot] {
+  transfers.flat_map(transfer => transfer.fixed(now))
+}
+
+// Planning leaves a transfer's order and its fixed slots alone, and neither cancels nor revives it.
+pub spec fn is_replanned(before: Transfer, after: Transfer, now: Int) -> Bool {
+  after.order == before.order
+    and after.fixed(now) == before.fixed(now)
+    and if before.standing is :canceled(_) {
+      after == before
+    } else {
+      after.standing is not :canceled(_)
+    }
+}
+
+// Any slots that the transfer has beyond its fixed ones are those that the board grants it.
+spec fn follows(transfer: Transfer, id: Int, board: Board, now: Int) -> Bool {
+  transfer.changeable(now).is_empty() or any grant in board.grants {
+    grant.job.id == id and grant.slots == transfer.changeable(now)
+  }
+}
+
+fn requests_of(transfers: [Transfer], now: Second) -> List<Request> {
+  claim every request in result {
+    request.job.id < transfers.size and transfers[request.job.id].standing is not :canceled(_)
+  }
+
+  claim every id, transfer in transfers {
+    if transfer.is_off_if_canceled(now) and not transfer.changeable(now).is_empty() {
+      result.any(request => request.job.id == id)
+    }
+  }
+
   var requests = List<Request>()
   for id, transfer in transfers {
     if transfer.request(id, now) is some(request) { requests.push(request) }
   }
 
-  board = draw_up(connection, budget, fixed, requests, now)
+  requests
+}
 
-  // allow(slow-guard): it walks a transfer's slots once more, and catches a grant that's misrouted.
-  for grant in board.grants { transfers[grant.job.id].accept(grant, now) }
-  for request in requests {
+// Accepts the transfers that the board has slots for, and puts off the others that asked.
+fn hand_out(edit transfers: [Transfer], requests: [Request], board: Board, now: Second) {
+  proved require every request in requests {
+    request.job.id < transfers.size and transfers[request.job.id].standing is not :canceled(_)
+  }
+
+  proved require every grant in board.grants { grant.slots.all(slot => not slot.is_fixed(now)) }
+  claim transfers.size == old transfers.size
+  claim every id, transfer in transfers { is_replanned((old transfers)[id], transfer, now) }
+  claim every id, transfer in transfers {
+    if (old transfers)[id].changeable(now).is_empty()
+        or requests.any(request => request.job.id == id) {
+      follows(transfer, id, board, now)
+    }
+  }
+
+  for done, grant in board.grants {
+    invariant every id, transfer in transfers { is_replanned((old transfers)[id], transfer, now) }
+    invariant every id, transfer in transfers {
+      if (old transfers)[id].changeable(now).is_empty()
+          or board.grants[..done].any(other => other.job.id == id) {
+        follows(transfer, id, board, now)
+      }
+    }
+
+    // allow(slow-guard): it walks a transfer's slots once more, and catches a misrouted grant.
+    transfers[grant.job.id].accept(grant, now)
+  }
+
+  for done, request in requests {
+    invariant every id, transfer in transfers { is_replanned((old transfers)[id], transfer, now) }
+    invariant every id, transfer in transfers {
+      if (old transfers)[id].changeable(now).is_empty()
+          or board.grants.any(grant => grant.job.id == id)
+          or requests[..done].any(other => other.job.id == id) {
+        follows(transfer, id, board, now)
+      }
+    }
+
     if not board.has(request.job) {
       transfers[request.job.id].put_off(planner.obstacle(board, request.job), now)
     }
@@ -46,6 +161,8 @@ fn draw_up(
     if time < now + 60 { result.slots_at(time) <= 0 }
   }
 
+  claim every grant in result.grants { grant.slots.all(slot => not slot.is_fixed(now)) }
+
   // Each slot leaves the household its share of the speed.
   claim every grant in result.grants {
     every slot in grant.slots {
@@ -60,7 +177,9 @@ fn draw_up(
   open = Span { start, end: max(start, budget.months[1].span.end) }
   allowances = [allowance(budget.months[0], fixed), allowance(budget.months[1], fixed)]
   terms = Terms(open, budget.months[0].span.end, connection.transfer_speed(), allowances)
-  planner.plan(terms, requests)
+  board = planner.plan(terms, requests)
+  proof grants_start_in_open_time(board)
+  board
 }
 
 fn allowance(month: Month, fixed: [Slot]) -> Allowance {

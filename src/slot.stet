@@ -1,6 +1,8 @@
 import ./span { Span, Spans }
 import ./units { Second, Speed, TransferSize }
 
+part proofs/slot
+
 // Permission to send `bytes` during `span`, no faster than `speed`. It lasts just as long as that
 // takes.
 pub data Slot { span: Span, bytes: TransferSize, speed: Speed }
@@ -8,6 +10,11 @@ pub data Slot { span: Span, bytes: TransferSize, speed: Speed }
 
 pub fn Slot.new(start: Second, bytes: TransferSize, speed: Speed) -> Slot {
   Slot { span: Span { start, end: start + bytes.ceil_div(speed) }, bytes, speed }
+}
+
+// The slot starts in the next minute on the clock, or before that.
+pub spec fn Slot.is_fixed(self, now: Int) -> Bool {
+  @span.start.floor_div(60) <= now.floor_div(60) + 1
 }
 
 // Returns the part of this slot that comes before `time`.

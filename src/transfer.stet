@@ -2,7 +2,7 @@
 import server/store
 import ./board { Grant, Job }
 import ./planner { Obstacle, Request }
-import ./slot { Slot }
+import ./slot { Slot, cutting_adds_no_bytes }
 import ./units { Second, TransferSize, minute }
 
 const top_priority = 9
@@ -29,6 +29,7 @@ pub type Transfer {
   pub readonly slots: List<Slot>,
 }
   claim if @standing is :accepted { @slots.sum(slot => slot.bytes) == @order.bytes }
+  claim @slots.sum(slot => slot.bytes) <= @order.bytes
   claim every slot in @slots { slot.span.end <= @order.deadline }
   claim @order.can_pause or @slots.size <= 1
 
@@ -67,8 +68,25 @@ pub fn changeable_from(now: Second) -> Int {
   (now.floor_div(minute) + 2) * minute
 }
 
+pub spec fn Transfer.fixed(self, now: Int) -> [Slot] { @slots.filter(slot => slot.is_fixed(now)) }
+
+pub spec fn Transfer.changeable(self, now: Int) -> [Slot] {
+  @slots.filter(slot => not slot.is_fixed(now))
+}
+
+// A transfer that's canceled has no time left on the line.
+pub spec fn Transfer.is_off_if_canceled(self, now: Int) -> Bool {
+  @standing is not :canceled(_) or every slot in @slots { slot.span.end <= now }
+}
+
+pub spec fn slots_of(transfers: [Transfer]) -> [Slot] {
+  transfers.flat_map(transfer => transfer.slots)
+}
+
 // Returns the slots that have begun or are about to.
 pub fn Transfer.fixed_slots(self, now: Second) -> List<Slot> {
+  claim result == @fixed(now)
+
   // A slot that has begun, or begins within a minute, is fixed. One that's two minutes off isn't.
   claim every slot in @slots {
     if slot.span.start <= now + 60 { result.has(slot) }
@@ -86,6 +104,18 @@ pub proof fn fixed_slots_stay_fixed(transfer: Transfer, now: Second, later: Seco
 
 // Returns what's still to be planned, if anything.
 pub fn Transfer.request(self, id: Size, now: Second) -> Request? {
+  // No slot is left out of the plan: each is either fixed or held.
+  claim if result is some(request) {
+    @is_open(now) and request.job.id == id and request.held == @changeable(now)
+  } else {
+    not @is_off_if_canceled(now) or @changeable(now).is_empty()
+  }
+
+  claim if result is some(request) and @standing is :accepted {
+    request.job.is_met_by(request.held)
+  }
+
+  proof filter_sum(@slots, slot => slot.is_fixed(now), slot => slot.bytes)
   if not @is_open(now) { return none }
   fixed = @fixed_slots(now)
   if not @order.can_pause and not fixed.is_empty() { return none }
@@ -103,7 +133,11 @@ pub fn Transfer.request(self, id: Size, now: Second) -> Request? {
 // Takes the slots that the planner found for this transfer's request.
 pub fn Transfer.accept(edit self, grant: Grant, now: Second) {
   require @request(grant.job.id, now)?.job == grant.job
-  claim @slots == (old self).fixed_slots(now) + grant.slots
+  claim @slots == (old self).fixed(now) + grant.slots
+  claim @order == old @order and @standing is :accepted and (old @standing) is not :canceled(_)
+  claim if grant.slots.all(slot => not slot.is_fixed(now)) {
+    @fixed(now) == (old self).fixed(now) and @changeable(now) == grant.slots
+  }
 
   @slots = @fixed_slots(now) + grant.slots
   @standing = :accepted
@@ -111,7 +145,9 @@ pub fn Transfer.accept(edit self, grant: Grant, now: Second) {
 
 // Gives up the slots that can still be changed.
 pub fn Transfer.put_off(edit self, obstacle: Obstacle, now: Second) {
-  claim @slots == (old self).fixed_slots(now)
+  claim @slots == (old self).fixed(now)
+  claim @order == old @order and @standing is :waiting(_)
+  claim @fixed(now) == (old self).fixed(now) and @changeable(now).is_empty()
 
   @slots = @fixed_slots(now)
   @standing = :waiting(obstacle)
@@ -126,6 +162,7 @@ pub fn Transfer.cancel(edit self, now: Second) {
   }
 
   if not @is_open(now) { return }
+  proof cutting_adds_no_bytes(@slots, now)
   @slots = @slots.filter_map(slot => slot.until(now))
   @standing = :canceled(now)
 }
