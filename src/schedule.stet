@@ -29,8 +29,7 @@ pub fn reschedule(edit transfers: [Transfer], connection: Connection, budget: Bu
     every month in budget.months { leave_reserve(slots_of(transfers), month, now) }
   }
 
-  fixed = transfers.flat_map(transfer => transfer.fixed_slots(now))
-  prove fixed == kept
+  fixed = fixed_slots_of(transfers, now)
   requests = requests_of(transfers, now)
   board = draw_up(connection, budget, fixed, requests, now)
   hand_out(edit transfers, requests, board, now)
@@ -59,6 +58,12 @@ pub fn reschedule(edit transfers: [Transfer], connection: Connection, budget: Bu
 
 pub spec fn fixed_of(transfers: [Transfer], now: Int) -> [Slot] {
   transfers.flat_map(transfer => transfer.fixed(now))
+}
+
+pub fn fixed_slots_of(transfers: [Transfer], now: Second) -> List<Slot> {
+  claim result == fixed_of(transfers, now)
+
+  transfers.flat_map(transfer => transfer.fixed_slots(now))
 }
 
 // Planning leaves a transfer's order and its fixed slots alone, and neither cancels nor revives it.

@@ -6,11 +6,16 @@ import ./audit
 import ./budget { Budget }
 import ./connection { Connection }
 import ./report { Report }
-import ./schedule
-import ./slot { Slot }
+import ./rules { are_apart, leave_reserve, leave_speed }
+import ./schedule { fixed_of, is_replanned }
+import ./slot { Slot, running_at }
 import ./span { Span }
-import ./transfer { Transfer }
+import ./transfer { Order, Transfer, slots_of }
 import ./units { Second }
+
+part proofs/state
+
+pub type Transfers = store.Table<Text, Transfer>
 
 pub type State {
   pub connection: Connection? = none,
@@ -23,6 +28,49 @@ pub State is store.Tables
 
 pub const database = saved_state.Database<State>.new()
 
+// What a new server starts with, and every change is proved to keep.
+pub spec fn State.is_valid(self) -> Bool { is_sound(@transfers, @connection, @planned_at) }
+
+// No two slots overlap, none is too fast, and no canceled transfer has time left on the line.
+pub spec fn is_sound(transfers: Transfers, connection: Connection?, now: Int) -> Bool {
+  claim if result { can_be_planned(transfers, connection, now) }
+
+  rows_are_apart(transfers) and every id: Text {
+    if transfers.row(id) is some(transfer) {
+      transfer.is_off_if_canceled(now)
+        and (connection is not some(line) or leave_speed(transfer.slots, line, now))
+    }
+  }
+}
+
+// The same, except that slots which can still be changed may be too fast.
+pub spec fn can_be_planned(transfers: Transfers, connection: Connection?, now: Int) -> Bool {
+  rows_are_apart(transfers) and every id: Text {
+    if transfers.row(id) is some(transfer) {
+      transfer.is_off_if_canceled(now)
+        and (connection is not some(line) or leave_speed(transfer.fixed(now), line, now))
+    }
+  }
+}
+
+spec fn listed(transfers: Transfers) -> [Transfer] { transfers.entries().map(entry => entry.1) }
+
+spec fn rows_are_apart(transfers: Transfers) -> Bool {
+  every id: Text {
+    if transfers.row(id) is some(transfer) {
+      are_apart(transfer.slots) and every other_id: Text {
+        if other_id != id and transfers.row(other_id) is some(other) {
+          every time: Int {
+            running_at(transfer.slots, time) + running_at(other.slots, time) <= 1
+          }
+        }
+      }
+    }
+  }
+}
+
+pub proof fn new_state_is_valid() { claim State {}.is_valid() }
+
 // Returns whether another report covers any of this one's time. One that has the same start doesn't
 // count, since it would be replaced.
 pub fn State.overlaps_another(self, report: Report) -> Bool {
@@ -34,7 +82,12 @@ pub fn State.overlaps_another(self, report: Report) -> Bool {
 
 // Returns the time to plan by, which never goes back. A home server may start with its clock in the
 // past, and slots that have run mustn't then be planned again.
-pub fn State.time(self, clock: Moment) -> Second { max(clock.seconds(), @planned_at) }
+pub fn State.time(self, clock: Moment) -> Second {
+  claim result >= @planned_at
+  claim if @is_valid() { is_sound(@transfers, @connection, result) }
+
+  max(clock.seconds(), @planned_at)
+}
 
 pub fn State.required_connection(self) -> Connection {
   @connection else fail error.conflict("PUT /connection first", code: "no_connection")
@@ -45,18 +98,93 @@ pub fn State.budget(self, now: Second) -> Budget {
 }
 
 pub fn State.slots(self) -> List<Slot> {
+  claim result == slots_of(listed(@transfers))
+
   @transfers.all().values().flat_map(transfer => transfer.slots)
+}
+
+// Returns false if a slot that's fixed, and hasn't ended, would be too fast.
+pub fn State.set_connection(edit self, connection: Connection, now: Second) -> Bool {
+  claim result == leave_speed(fixed_of(listed(@transfers), now), connection, now)
+  claim identical(self, if result { State { ..old self, connection } } else { old self })
+  claim if result and is_sound(@transfers, old @connection, now) {
+    can_be_planned(@transfers, connection, now)
+  }
+
+  fixed = schedule.fixed_slots_of(@transfers.all().values(), now)
+  if fixed.any(slot => slot.span.end > now and slot.speed > connection.transfer_speed()) {
+    return false
+  }
+
+  proof fixed_speeds_by_rows(@transfers, connection, now)
+  @connection = connection
+  true
+}
+
+pub fn State.add_transfer(edit self, id: Str, take order: Order) {
+  claim identical(self, State { ..old self, transfers: @transfers })
+  claim if (old self).is_valid() { @is_valid() }
+
+  @transfers.insert(id, Transfer(order))
+}
+
+// Returns false if there's no such transfer.
+pub fn State.cancel_transfer(edit self, id: Str, now: Second) -> Bool {
+  claim identical(self, State { ..old self, transfers: @transfers })
+  claim if is_sound(old @transfers, @connection, now) { is_sound(@transfers, @connection, now) }
+
+  @transfers.update(id, transfer => transfer.cancel(now))
 }
 
 // Brings the plan up to date. Every change ends with this, since any may alter what fits.
 pub fn State.replan(edit self, now: Second) {
+  claim identical(self, State { ..old self, planned_at: now, transfers: @transfers })
+  claim if @connection is none { identical(@transfers, old @transfers) }
+  claim every id: Text {
+    match ((old @transfers).row(id), @transfers.row(id)) {
+      (some(before), some(after)) => is_replanned(before, after, now)
+      (before, after) => before is none and after is none
+    }
+  }
+
+  spec is_ready = can_be_planned(old @transfers, old @connection, now)
+  claim if is_ready { @is_valid() }
+  claim if is_ready and @connection is some(connection) {
+    every month in Budget(connection, @reports.all().values(), now).months {
+      leave_reserve(slots_of(listed(@transfers)), month, now)
+    }
+  }
+
   @planned_at = now
   connection = @connection else return
   before = @transfers.all().values()
+  proof ready_as_a_list(@transfers, connection, now)
   var after = copy before
   schedule.reschedule(edit after, connection, Budget(connection, @reports.all().values(), now), now)
-  for index, id in @transfers.all().keys() {
-    if after[index] != before[index] { @transfers.put(id, after[index]) }
+  put_changed(edit @transfers, before, after)
+  proof sound_as_a_list(@transfers, connection, now)
+}
+
+// Replaces the table's rows, which are `before`, and writes only those that differ.
+fn put_changed(edit table: Transfers, before: [Transfer], after: [Transfer]) {
+  proved require before == listed(table) and after.size == before.size
+  claim listed(table) == after
+  claim every id: Text { (table.row(id) is none) == ((old table).row(id) is none) }
+  claim every i, entry in (old table).entries() { table.row(entry.0) == after[i] }
+
+  ids = table.all().keys()
+  for index, id in ids {
+    invariant every other: Text {
+      (table.row(other) is none) == ((old table).row(other) is none)
+    }
+
+    invariant table.entries().size == ids.size
+    invariant every i in 0..ids.size {
+      table.entries()[i].0 == ids[i]
+        and table.entries()[i].1 == if i < index { after[i] } else { before[i] }
+    }
+
+    if after[index] != before[index] { table.put(id, after[index]) }
   }
 }
 
@@ -81,11 +209,21 @@ pub State is saved_state.Stored {
 
     tx.guard_rule("a slot that has begun is kept", fixed_are_kept)
 
+    if not tx.skips_proof {
+      proved require if before.is_valid() { after.is_valid() }
+    }
+
     line = connection else return
     slots = after.slots()
     tx.guard_rule("slots fit the line", audit.fits_line(slots, line, planned_at))
 
     budget = Budget(line, reports.all().values(), planned_at)
     tx.guard_rule("slots leave the reserve alone", audit.keeps_reserve(slots, budget, planned_at))
+
+    if not tx.skips_proof {
+      proved require if before.is_valid() {
+        every month in budget.months { leave_reserve(slots, month, planned_at) }
+      }
+    }
   }
 }

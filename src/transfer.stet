@@ -2,7 +2,7 @@
 import server/store
 import ./board { Grant, Job }
 import ./planner { Obstacle, Request }
-import ./slot { Slot, cutting_adds_no_bytes }
+import ./slot { Slot, cutting_adds_nothing, running_at }
 import ./units { Second, TransferSize, minute }
 
 const top_priority = 9
@@ -161,8 +161,13 @@ pub fn Transfer.cancel(edit self, now: Second) {
     identical(self, old self)
   }
 
+  claim every time: Int { running_at(@slots, time) <= running_at(old @slots, time) }
+  claim if (old self).is_open(now) {
+    every slot in @slots { slot.span.end <= now }
+  }
+
   if not @is_open(now) { return }
-  proof cutting_adds_no_bytes(@slots, now)
+  proof cutting_adds_nothing(@slots, now)
   @slots = @slots.filter_map(slot => slot.until(now))
   @standing = :canceled(now)
 }

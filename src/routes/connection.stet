@@ -22,15 +22,13 @@ fn set(by: access.Owner, request: Request, connection: Connection) -> Response {
   _ = error.check_field("time_zone", tzdata.load(connection.time_zone), "isn't an IANA time zone")
   database.write(request, by.caller, (state, tx) => {
     now = state.time(tx.now)
-    fixed = state.transfers.all().values().flat_map(transfer => transfer.fixed_slots(now))
-    if fixed.any(slot => slot.span.end > now and slot.speed > connection.transfer_speed()) {
+    if not state.set_connection(connection, now) {
       fail error.conflict(
         "a faster slot has begun, so cancel its transfer or wait",
         code: "slot_running",
       )
     }
 
-    state.connection = connection
     state.replan(now)
     http.json_of(200, connection)
   })

@@ -6,7 +6,7 @@ import server/verbs { Verbs }
 import ../access
 import ../calendar { Calendar }
 import ../state { State, database }
-import ../transfer { Name, Order, Priority, Transfer }
+import ../transfer { Name, Order, Priority }
 import ../units { Second, TransferSize }
 import ../views { TransferView, transfer_view }
 
@@ -41,7 +41,7 @@ fn add(by: access.Script, request: Request, new: NewTransfer) -> Response {
 
     id = tx.new_id()
     NewTransfer { name, bytes, priority, can_pause, .. } = new
-    state.transfers.insert(id, Transfer(Order { name, bytes, deadline, priority, can_pause }))
+    state.add_transfer(id, Order { name, bytes, deadline, priority, can_pause })
     state.replan(now)
     Created(view_of(state, id, now)).respond()
   })
@@ -82,7 +82,7 @@ fn show(_: access.Script, request: Request, id: Str) -> TransferView {
 fn cancel(by: access.Script, request: Request, id: Str) -> Response {
   database.write(request, by.caller, (state, tx) => {
     now = state.time(tx.now)
-    if not state.transfers.update(id, transfer => transfer.cancel(now)) { fail error.not_found() }
+    if not state.cancel_transfer(id, now) { fail error.not_found() }
     state.replan(now)
     http.json_of(200, view_of(state, id, now))
   })
