@@ -1,7 +1,9 @@
-// Rules 1 and 2 of NOTES.md, as claims state them. audit.stet tests the same before each save.
+// Rules 1, 2 and 6 of NOTES.md, as claims state them. audit.stet tests the same before each save.
 import ./budget { Month }
 import ./connection { Connection }
 import ./slot { Slot, running_at }
+import ./transfer { Transfer }
+import ./units { Second, day }
 
 pub spec fn are_apart(slots: [Slot]) -> Bool {
   every time: Int { running_at(slots, time) <= 1 }
@@ -21,4 +23,19 @@ pub spec fn leave_reserve(slots: [Slot], month: Month, now: Int) -> Bool {
   changeable = slots.filter(slot => not slot.is_fixed(now)).sum(slot => slot.cost(month.metered))
   committed = month.used_bytes + slots.sum(slot => slot.cost(month.unreported))
   changeable == 0 or committed + month.household_bytes + month.margin_bytes <= month.cap_bytes
+}
+
+// How one change may alter a stored transfer. It gains no slot at short notice, and loses no fixed
+// one unless it's canceled, or is forgotten long after its slots have ended.
+pub spec fn keeps_promises(before: Transfer?, after: Transfer?, now: Second) -> Bool {
+  match (before, after) {
+    (none, none) => true
+    (none, some(added)) => added.fixed(now).is_empty()
+    (some(forgotten), none) => forgotten.slots.all(slot => slot.span.end < now - 35 * day)
+    (some(was), some(transfer)) => {
+      is_cut_off = transfer.standing == :canceled(now)
+        and transfer.slots == was.slots.filter_map(slot => slot.until(now))
+      transfer.order == was.order and (transfer.fixed(now) == was.fixed(now) or is_cut_off)
+    }
+  }
 }

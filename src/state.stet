@@ -6,7 +6,7 @@ import ./audit
 import ./budget { Budget }
 import ./connection { Connection }
 import ./report { Report }
-import ./rules { are_apart, leave_reserve, leave_speed }
+import ./rules { are_apart, keeps_promises, leave_reserve, leave_speed }
 import ./schedule { fixed_of, is_replanned }
 import ./slot { Slot, running_at }
 import ./span { Span }
@@ -15,13 +15,14 @@ import ./units { Second }
 
 part proofs/state
 
-pub type Transfers = store.Table<Text, Transfer>
+pub type Reports = store.Table<Int, Report>       // by the start of their span
+pub type Transfers = store.Table<Text, Transfer>  // by id, so the oldest is first
 
 pub type State {
   pub connection: Connection? = none,
   pub planned_at: Second = 0,
-  pub reports: store.Table<Int, Report> = store.Table(),       // by the start of their span
-  pub transfers: store.Table<Text, Transfer> = store.Table(),  // by id, so the oldest is first
+  pub reports: Reports = store.Table(),
+  pub transfers: Transfers = store.Table(),
 }
 
 pub State is store.Tables
@@ -123,6 +124,8 @@ pub fn State.set_connection(edit self, connection: Connection, now: Second) -> B
 
 pub fn State.add_transfer(edit self, id: Str, take order: Order) {
   claim identical(self, State { ..old self, transfers: @transfers })
+  claim @transfers.differs_only_at(old @transfers, id) and (old @transfers).row(id) is none
+  claim @transfers.row(id) is some(added) and added.order == old order and added.slots.is_empty()
   claim if (old self).is_valid() { @is_valid() }
 
   @transfers.insert(id, Transfer(order))
@@ -131,6 +134,10 @@ pub fn State.add_transfer(edit self, id: Str, take order: Order) {
 // Returns false if there's no such transfer.
 pub fn State.cancel_transfer(edit self, id: Str, now: Second) -> Bool {
   claim identical(self, State { ..old self, transfers: @transfers })
+  claim every other: Text {
+    keeps_promises((old @transfers).row(other), @transfers.row(other), now)
+  }
+
   claim if is_sound(old @transfers, @connection, now) { is_sound(@transfers, @connection, now) }
 
   @transfers.update(id, transfer => transfer.cancel(now))
@@ -201,7 +208,8 @@ pub State is saved_state.Stored {
 
     tx.guard_rule("no usage is counted twice", reports_are_apart)
 
-    tx.guard_rule("time doesn't go back", planned_at >= before.planned_at)
+    time_goes_on = tx.keeps_rule("time doesn't go back", planned_at >= before.planned_at)
+    proved require time_goes_on
 
     fixed_are_kept = transfers.all_changes(before.transfers, (_, old_one, new_one) => {
       audit.keeps_fixed_slots(old_one, new_one, planned_at)
@@ -211,6 +219,9 @@ pub State is saved_state.Stored {
 
     if not tx.skips_proof {
       proved require if before.is_valid() { after.is_valid() }
+      proved require every id: Text {
+        keeps_promises(before.transfers.row(id), transfers.row(id), planned_at)
+      }
     }
 
     line = connection else return

@@ -32,6 +32,9 @@ pub type Transfer {
   claim @slots.sum(slot => slot.bytes) <= @order.bytes
   claim every slot in @slots { slot.span.end <= @order.deadline }
   claim @order.can_pause or @slots.size <= 1
+  claim if @standing is :canceled(time) {
+    every slot in @slots { slot.span.end <= time }
+  }
 
 pub Transfer is store.Row, Equal
 
@@ -53,8 +56,14 @@ pub fn Transfer.is_open(self, now: Second) -> Bool { @status(now) is :accepted |
 
 // Returns when the transfer was over, or will be if nothing changes.
 pub fn Transfer.ends_at(self) -> Second {
+  claim every slot in @slots { slot.span.end <= result }
+  claim every now: Second {
+    if now >= result { not @is_open(now) }
+  }
+
   match @standing {
-    :accepted => @slots.last()?.span.end else panic("an accepted transfer has slots")
+    :accepted =>
+      @slots.map(slot => slot.span.end).max() else panic("an accepted transfer has slots")
     :waiting(_) => @order.deadline
     :canceled(time) => time
   }

@@ -1,7 +1,7 @@
 // Keeps the plan up to date while nobody calls, and forgets what no budget needs any more.
 import server/http
 import server/jobs
-import ./state { State, database }
+import ./state { Reports, Transfers, database }
 import ./units { Second, day }
 
 // This is longer than a billing month, and than the history that the estimates use.
@@ -12,18 +12,32 @@ pub fn add_job(edit router: http.Router<Text>) {
   router.background(() => {
     jobs.every(database, "replan", 15m, (state, tx) => {
       now = state.time(tx.now)
-      forget_before(edit state, now - kept_seconds)
+      forget_reports(edit state.reports, now - kept_seconds)
+      forget_transfers(edit state.transfers, now - kept_seconds)
       state.replan(now)
     })
   })
 }
 
-fn forget_before(edit state: State, cutoff: Second) {
-  for start in state.reports.all().before(cutoff).limit(10_000).keys() {
-    state.reports.remove(start)
+fn forget_reports(edit reports: Reports, cutoff: Second) {
+  claim every start: Int {
+    reports.row(start) == (old reports).row(start)
+      or (reports.row(start) is none and start < cutoff)
   }
 
-  for (id, transfer) in state.transfers.all().to_list() {
-    if transfer.ends_at() < cutoff { state.transfers.remove(id) }
+  for start in reports.all().before(cutoff).limit(10_000).keys() { reports.remove(start) }
+}
+
+fn forget_transfers(edit transfers: Transfers, cutoff: Second) {
+  claim every id: Text {
+    transfers.row(id) == (old transfers).row(id)
+      or (transfers.row(id) is none
+        and (old transfers).row(id) is some(was)
+        and not was.is_open(cutoff)
+        and was.slots.all(slot => slot.span.end < cutoff))
+  }
+
+  for (id, transfer) in transfers.all().to_list() {
+    if transfer.ends_at() < cutoff { transfers.remove(id) }
   }
 }
