@@ -5,13 +5,13 @@ import server/store
 import ./audit
 import ./budget { Budget }
 import ./connection { Connection }
-import ./report { Report }
+import ./report { Report, are_in_order }
 import ./rules { are_apart, keeps_promises, leave_reserve, leave_speed }
 import ./schedule { fixed_of, is_replanned }
 import ./slot { Slot, running_at }
 import ./span { Span }
 import ./transfer { Order, Transfer, slots_of }
-import ./units { Second }
+import ./units { Second, day }
 
 part proofs/state
 
@@ -30,7 +30,20 @@ pub State is store.Tables
 pub const database = saved_state.Database<State>.new()
 
 // What a new server starts with, and every change is proved to keep.
-pub spec fn State.is_valid(self) -> Bool { is_sound(@transfers, @connection, @planned_at) }
+pub spec fn State.is_valid(self) -> Bool {
+  is_sound(@transfers, @connection, @planned_at) and are_filed_apart(@reports)
+}
+
+// Each report is stored under its start, and ends before any later one starts.
+pub spec fn are_filed_apart(reports: Reports) -> Bool {
+  every start: Int {
+    if reports.row(start) is some(report) {
+      report.span.start == start and every later: Int {
+        if start < later < report.span.end { reports.row(later) is none }
+      }
+    }
+  }
+}
 
 // No two slots overlap, none is too fast, and no canceled transfer has time left on the line.
 pub spec fn is_sound(transfers: Transfers, connection: Connection?, now: Int) -> Bool {
@@ -70,15 +83,78 @@ spec fn rows_are_apart(transfers: Transfers) -> Bool {
   }
 }
 
+// So `Budget.new`, which needs its reports in order, accounts for all those that are stored.
+pub proof fn stored_reports_are_in_order(state: State) {
+  require state.is_valid()
+  claim are_in_order(state.reports.all().values())
+
+  entries = state.reports.entries()
+  prove every entry in entries {
+    state.reports.row(entry.0) == entry.1 and entry.1.span.start == entry.0
+  }
+
+  prove every j in 0..entries.size {
+    every i in 0..j { entries[i].0 < entries[j].0 }
+  }
+
+  prove every j in 0..entries.size {
+    every i in 0..j { entries[i].1.span.end <= entries[j].0 }
+  }
+
+  prove state.reports.all().values() == entries.map(entry => entry.1)
+}
+
+// Rule 1, as the household sees it: whatever the scripts send, its share of the speed is left.
+pub proof fn household_keeps_its_speed(state: State, connection: Connection, time: Int) {
+  require state.is_valid(), state.connection == connection, time >= state.planned_at
+
+  spec running = slots_of(listed(state.transfers)).filter(slot => slot.span.has(time))
+  claim running.sum(slot => slot.speed) + connection.household_bytes_per_second
+    <= connection.line_bytes_per_second
+
+  valid_as_a_list(state.transfers, connection, state.planned_at)
+  prove running.size <= 1
+}
+
 pub proof fn new_state_is_valid() { claim State {}.is_valid() }
 
 // Returns whether another report covers any of this one's time. One that has the same start doesn't
 // count, since it would be replaced.
 pub fn State.overlaps_another(self, report: Report) -> Bool {
+  claim if are_filed_apart(@reports) {
+    result == any key: Int {
+      key != report.span.start
+        and @reports.row(key) is some(other)
+        and other.reaches_into(report.span)
+    }
+  }
+
   Span { start, end } = report.span
-  previous = @reports.all().before(start).reversed().limit(1).values()
-  previous.any(other => other.span.end > start)
-    or @reports.all().after(start).before(end).count() > 0
+  previous = @reports.all().before(start).reversed().limit(1).keys().first() else start
+  nearby = @reports.all().from(previous).before(end).values()
+  prove every key: Int {
+    if previous <= key < end and @reports.row(key) is some(other) { nearby.has(other) }
+  }
+
+  prove every key: Int {
+    if key < previous and @reports.row(key) is not none {
+      previous < start and @reports.row(previous) is not none
+    }
+  }
+
+  nearby.any(other => other.span.start != start and other.span.end > start)
+}
+
+// Returns false if the report overlaps another.
+pub fn State.add_report(edit self, report: Report) -> Bool {
+  claim identical(self, State { ..old self, reports: @reports })
+  claim @reports.differs_only_at(old @reports, report.span.start)
+  claim if result { @reports.row(report.span.start) == report } else { identical(self, old self) }
+  claim if are_filed_apart(old @reports) { are_filed_apart(@reports) }
+
+  if @overlaps_another(report) { return false }
+  @reports.put(report.span.start, report)
+  true
 }
 
 // Returns the time to plan by, which never goes back. A home server may start with its clock in the
@@ -155,7 +231,7 @@ pub fn State.replan(edit self, now: Second) {
   }
 
   spec is_ready = can_be_planned(old @transfers, old @connection, now)
-  claim if is_ready { @is_valid() }
+  claim if is_ready { is_sound(@transfers, @connection, now) }
   claim if is_ready and @connection is some(connection) {
     every month in Budget(connection, @reports.all().values(), now).months {
       leave_reserve(slots_of(listed(@transfers)), month, now)
@@ -219,6 +295,12 @@ pub State is saved_state.Stored {
 
     if not tx.skips_proof {
       proved require if before.is_valid() { after.is_valid() }
+      proved require every start: Int {
+        if before.reports.row(start) is not none and reports.row(start) is none {
+          start < planned_at - 35 * day
+        }
+      }
+
       proved require every id: Text {
         keeps_promises(before.transfers.row(id), transfers.row(id), planned_at)
       }

@@ -36,6 +36,15 @@ proof fn sound_as_a_list(table: Transfers, connection: Connection, now: Int) {
   }
 }
 
+proof fn valid_as_a_list(table: Transfers, connection: Connection, now: Int) {
+  require is_sound(table, connection, now)
+  claim are_apart(slots_of(listed(table))) and leave_speed(slots_of(listed(table)), connection, now)
+
+  apart_by_rows(table, listed(table))
+  prove every i, transfer in listed(table) { table.row(table.entries()[i].0) == transfer }
+  prove every transfer in listed(table) { leave_speed(transfer.slots, connection, now) }
+}
+
 // The table's slots are apart just if each transfer's are, and no two transfers share a second.
 proof fn apart_by_rows(table: Transfers, transfers: [Transfer]) {
   require transfers == listed(table)

@@ -26,12 +26,10 @@ fn add(by: access.Router, request: Request, usage: Usage) -> Response {
     now = state.time(tx.now)
     for index, sent in usage.reports {
       report = sent.checked(now) catch e { fail error.with_field(e, "reports[{index}]") }
-      if state.overlaps_another(report) {
+      if not state.add_report(report) {
         conflict = error.conflict("overlaps another report", code: "overlap")
         fail error.with_field(conflict, "reports[{index}]")
       }
-
-      state.reports.put(report.span.start, report)
     }
 
     state.replan(now)
