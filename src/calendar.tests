@@ -60,3 +60,9 @@ test "a time is free just when the local clock shows free hours" {
     expect metered.covers(Span { start: second, end: second + 1 }) != is_free
   }
 }
+
+test "a second that's only partly free is metered" {
+  local = calendar("UTC", "01:00:00.500", "01:00:10.500")
+  dates = Dates { first: date("2027-03-01"), end: date("2027-03-02") }
+  expect local.metered(dates).overlap(local.span_of(dates)) == 24 * hour - 9
+}

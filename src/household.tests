@@ -52,3 +52,10 @@ test "a report across midnight is shared between its two days" {
   days = [1, 2].map(date => observe(calendar, reports, calendar.date_at(march(date)), march(3)))
   expect days.map(day => (day.reported_seconds, day.household_bytes)) == [(600, 100), (1800, 300)]
 }
+
+test "a day counts if just nine tenths of its metered time was reported" {
+  (seconds, days_seen) = each((719, 0), (720, 1))
+  span = Span { start: march(1, 22), end: march(1, 22) + seconds }
+  reports = hourly(1, 6, 22, 10) + [Report { span, bytes: 2, server_bytes: 0 }]
+  expect mondays(reports, march(2)).days_seen == days_seen
+}

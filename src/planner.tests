@@ -33,6 +33,12 @@ test "a higher rank displaces no more than it needs, from the bottom up" {
   expect accepted(declare_all(small_terms(0, 0), jobs)) == [0, 1, 3]
 }
 
+test "the jobs that are displaced come back from the highest rank down" {
+  var board = declare_all(small_terms(0, 0), [job(0, 30, 9, rank: 0), job(1, 30, 9, rank: 1)])
+  admit(edit board, job(2, 60, 9, rank: 2))
+  expect accepted(board) == [1, 2]
+}
+
 test "a job that can't fit anyway displaces nobody" {
   expect accepted(declare_all(small_terms(0, 0), [job(0, 30, 9), job(1, 91, 9, rank: 1)])) == [0]
 }
@@ -77,6 +83,14 @@ test "a waiting job is told what it lacks" {
   board = declare_all(small_terms(0, 0), [job(0, 10, 9), job(1, 10, 40)])
   expect obstacle(board, job(2, 180, 20)) == :not_enough_data
   expect obstacle(board, job(2, 181, 20)) == :not_enough_time
+}
+
+test "a job that can't pause lacks time if no one gap is long enough" {
+  var board = Board(small_terms(0, 0))
+  expect board.grant(job(0, 10, 40), [Slot(24, 10, 10)])
+  expect obstacle(board, job(1, 240, 40, can_pause: false)) == :not_enough_data
+  expect obstacle(board, job(1, 241, 40, can_pause: false)) == :not_enough_time
+  expect obstacle(board, job(1, 241, 40)) == :not_enough_data
 }
 
 type Seconds = Int where 1 <= it <= 12

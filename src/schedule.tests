@@ -45,3 +45,10 @@ test "when the household overruns, a running slot stays and the later ones go" {
   after = planned(before, hourly(1, 8, 9, 5000), march(1, 9) + 300)
   expect after[0].standing == :waiting(:not_enough_data) and after[0].slots == [before[0].slots[0]]
 }
+
+test "a transfer comes forward from next month's nights when one of this month's is freed" {
+  var both = planned([order(216_000, march(40)), order(1000, march(40))], [], march(30, 9))
+  expect both[1].slots == [Slot(march(32), 1000, 10)]
+  both[0].cancel(march(30, 10))
+  expect planned(both, [], march(30, 10))[1].slots == [Slot(march(31), 1000, 10)]
+}

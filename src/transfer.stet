@@ -139,6 +139,20 @@ pub fn Transfer.request(self, id: Size, now: Second) -> Request? {
   }
 }
 
+// When room is short, transfers that have begun come first, and then the higher priority.
+pub proof fn ranks_follow_priorities(
+  one: Transfer,
+  other: Transfer,
+  ids: (Size, Size),
+  now: Second,
+) {
+  claim if one.request(ids.0, now) is some(first) and other.request(ids.1, now) is some(second) {
+    (first.job.rank > second.job.rank)
+      == ((not one.fixed(now).is_empty(), one.order.priority)
+        > (not other.fixed(now).is_empty(), other.order.priority))
+  }
+}
+
 // Takes the slots that the planner found for this transfer's request.
 pub fn Transfer.accept(edit self, grant: Grant, now: Second) {
   require @request(grant.job.id, now)?.job == grant.job

@@ -1,5 +1,8 @@
 import server/scenarios { move_clock, stored_rows, wait }
-import ./scenes { call_off, declare, latest, order, report, send_usage, with_connection }
+import ./scenes {
+  call_off, declare, latest, order, report, send_usage, set_connection, usual_connection,
+  with_connection, with_server,
+}
 
 with scenarios
 
@@ -34,5 +37,18 @@ test "what's over is forgotten after 35 days, and what's open is kept" {
     skip_days(2)
     expect [done, missed, canceled].all(reply => latest(reply).status() == 404)
     expect latest(waiting).text_at("status") == "waiting" and stored_rows("reports").is_empty()
+  })
+}
+
+test "the plan is brought up to date at a midnight that's on a quarter hour" {
+  with_server(() => {
+    _ = set_connection(usual_connection.replace(`"UTC"`, `"Asia/Kathmandu","reset_day":2`))
+
+    // This needs 40 nights. The next billing month comes into view at 18:15 UTC.
+    archive = declare(order(40 * 21_600_000, "31T00:00").replace("2027-03", "2027-12"))
+    wait(9h + 14m)
+    expect latest(archive).text_at("status") == "waiting"
+    wait(2m)
+    expect latest(archive).text_at("status") == "accepted"
   })
 }
