@@ -19,6 +19,7 @@ type Step =
   | pass(Amount, Bool)  // and whether the router is up
   | binge(Amount)       // the household goes beyond its ordinary use
   | change_terms(Few)
+  | keep_speed(Few)  // for the household
 
 type World { state: State, now: Int, is_ordinary: Bool = true }
 
@@ -67,6 +68,10 @@ fn World.take_step(edit self, step: Step) {
         else => Connection { ..usual, margin_bytes: 30_000 }
       }
     }
+    :keep_speed(share) => {
+      terms = Connection { ..@state.required_connection(), household_bytes_per_second: 3 * share }
+      _ = @state.set_connection(terms, @now)
+    }
   }
 
   @state.replan(@now)
@@ -89,6 +94,8 @@ fn World.check(self) {
   slots = @state.slots().sorted_by(slot => slot.span.start)
   for index in 1..slots.size { expect slots[index - 1].span.end <= slots[index].span.start }
   expect slots.all(slot => slot.bytes <= 10 * (slot.span.end - slot.span.start))
+  kept_speed = @state.required_connection().household_bytes_per_second
+  expect slots.all(slot => slot.span.end <= @now or slot.speed + kept_speed <= 10)
   for transfer in @state.transfers.all().values() {
     expect transfer.slots.map(slot => slot.span.start).is_sorted()
     expect transfer.slots.all(slot => slot.span.end <= transfer.order.deadline)

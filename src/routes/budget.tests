@@ -1,5 +1,8 @@
-import server/scenarios
-import ../scenes { client, report, send_usage, set_connection, usual_connection, with_server }
+import server/scenarios { move_clock }
+import ../scenes {
+  client, declare, order, with_connection, report, send_usage, set_connection, usual_connection,
+  with_server,
+}
 
 with scenarios
 
@@ -20,5 +23,34 @@ test "the owner sees what's used, what's held back and what's left" {
     expect budget.int_at("next_month.left_bytes") == 10_000_000
     expect budget.json_at("weekdays.6")
       == `{"weekday":"sunday","household_bytes":3000000,"days_seen":0}`
+  })
+}
+
+test "a slot's bytes go from planned to used as the router reports them" {
+  with_connection(() => {
+    _ = declare(order(1_200_000, "01T20:00"))  // from 09:02 to 09:22
+    move_clock(10m)
+    _ = send_usage([report("01T09:00", "01T09:10", 480_000, server_bytes: 480_000)])
+    budget = client("owner").get("/budget")
+    expect budget.int_at("this_month.used_bytes") == 480_000
+    expect budget.int_at("this_month.planned_bytes") == 720_000
+    expect budget.int_at("this_month.left_bytes") == 5_800_000
+    expect client("owner").get("/plan").text_at("slots.0.from") == "2027-03-01T09:02:00Z"
+  })
+}
+
+test "a Monday's reports set what's held back for Mondays, beside the margin" {
+  with_server(() => {
+    _ = set_connection(usual_connection.replace(`"cap_bytes"`, `"margin_bytes":500,"cap_bytes"`))
+    move_clock(24h)
+    hours = List.filled_by(24, hour => "01T{hour.zero_pad(2)}:00") + ["02T00:00"]
+    _ = send_usage(List.filled_by(24, hour => report(hours[hour], hours[hour + 1], 1000)))
+    budget = client("owner").get("/budget")
+    expect budget.json_at("weekdays.0")
+      == `{"weekday":"monday","household_bytes":18000,"days_seen":1}`
+    expect budget.json_at("next_month")
+      == `{"from":"2027-04-01T00:00:00Z","to":"2027-05-01T00:00:00Z","cap_bytes":100000000,`
+        + `"used_bytes":0,"household_bytes":78072000,"margin_bytes":500,"planned_bytes":0,`
+        + `"left_bytes":21927500}`
   })
 }

@@ -1,8 +1,8 @@
 import tasks
 import server/scenarios { move_clock, power_loss, start, stored_rows }
 import ../scenes {
-  call_off, client, declare, order, set_connection, latest, usual_connection, with_connection,
-  with_server,
+  call_off, client, declare, order, report, send_usage, set_connection, latest, usual_connection,
+  with_connection, with_server,
 }
 
 with scenarios
@@ -29,6 +29,15 @@ test "a transfer that can't pause gets one slot, whose daytime part is counted" 
     budget = client("owner").get("/budget")
     expect budget.int_at("this_month.planned_bytes") == 3_400_000
     expect budget.int_at("this_month.left_bytes") == 3_600_000
+  })
+}
+
+test "a reply repeats what was declared" {
+  with_connection(() => {
+    reply = declare(order(1234, "03T04:05", priority: 7, can_pause: false))
+    expect reply.body.contains(
+      `"name":"backup","bytes":1234,"deadline":"2027-03-03T04:05:00Z","priority":7,"can_pause":false`
+    )
   })
 }
 
@@ -60,6 +69,27 @@ test "when two scripts want the last daytime bytes at once, only one gets them" 
     replies =
       simulate(only: [], () => tasks.map_index(2, _ => declare(order(7_000_000, "01T20:00"))))
     expect replies.map(reply => latest(reply).text_at("status")).sorted() == ["accepted", "waiting"]
+  })
+}
+
+test "the owner, the router and the scripts get one plan, whichever of them comes first" {
+  with_connection(() => {
+    unwanted = declare(order(7_000_000, "01T20:00"))
+    slower = usual_connection.replace(`"cap_bytes"`, `"household_bytes_per_second":500,"cap_bytes"`)
+    replies = simulate(only: [], () => tasks.map_index(5, caller => match caller {
+      0 => declare(order(3_000_000, "01T20:00", priority: 1))
+      1 => declare(order(4_000_000, "01T20:00", priority: 2, can_pause: false))
+      2 => call_off(unwanted)
+      3 => send_usage([report("01T08:00", "01T09:00", 1_000_000, server_bytes: 1_000_000)])
+      else => set_connection(slower)
+    }))
+
+    expect replies.map(reply => reply.status()) == [201, 201, 200, 200, 200]
+    expect latest(replies[0]).text_at("reason") == "not_enough_data"
+    plan = client("owner").get("/plan")
+    expect plan.int_at("slots.size") == 1 and plan.text_at("slots.0.id") == replies[1].text_at("id")
+    expect plan.int_at("slots.0.bytes_per_second") == 500
+    expect client("owner").get("/budget").int_at("this_month.left_bytes") == 2_000_000
   })
 }
 
@@ -113,5 +143,7 @@ test "a clock that's set back doesn't plan a finished transfer again" {
     move_clock(-24h * 400)
     expect declare(order(1000, "09T00:00")).text_at("slots.0.from") == "2027-03-03T00:00:01Z"
     expect before.text_at("status") == "done" and latest(finished).body == before.body
+    expect client("owner").get("/plan").text_at("month_ends") == "2027-04-01T00:00:00Z"
+    expect client("owner").get("/budget").text_at("this_month.to") == "2027-04-01T00:00:00Z"
   })
 }

@@ -50,3 +50,11 @@ test "a heavy report takes back daytime bytes, and its correction restores them"
     expect latest(daytime).text_at("status") == "accepted"
   })
 }
+
+test "the router's clock may be a minute ahead, which is too little to reach a new slot" {
+  with_server(() => {
+    ahead = report("01T08:30", "01T09:01", 1)
+    expect send_usage([ahead.replace("09:01:00", "09:01:30")]).status() == 400
+    expect send_usage([ahead]).status() == 200
+  })
+}
