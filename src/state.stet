@@ -13,7 +13,7 @@ import ./span { Span }
 import ./transfer { Order, Transfer, slots_of }
 import ./units { Second, day }
 
-part proofs/state
+part validity, proofs/state
 
 pub type Reports = store.Table<Int, Report>       // by the start of their span
 pub type Transfers = store.Table<Text, Transfer>  // by id, so the oldest is first
@@ -28,95 +28,6 @@ pub type State {
 pub State is store.Tables
 
 pub const database = saved_state.Database<State>.new()
-
-// What a new server starts with, and every change is proved to keep.
-pub spec fn State.is_valid(self) -> Bool {
-  is_sound(@transfers, @connection, @planned_at) and are_filed_apart(@reports)
-}
-
-// Each report is stored under its start, and ends before any later one starts.
-pub spec fn are_filed_apart(reports: Reports) -> Bool {
-  every start: Int {
-    if reports.row(start) is some(report) {
-      report.span.start == start and every later: Int {
-        if start < later < report.span.end { reports.row(later) is none }
-      }
-    }
-  }
-}
-
-// No two slots overlap, none is too fast, and no canceled transfer has time left on the line.
-pub spec fn is_sound(transfers: Transfers, connection: Connection?, now: Int) -> Bool {
-  claim if result { can_be_planned(transfers, connection, now) }
-
-  rows_are_apart(transfers) and every id: Text {
-    if transfers.row(id) is some(transfer) {
-      transfer.is_off_if_canceled(now)
-        and (connection is not some(line) or leave_speed(transfer.slots, line, now))
-    }
-  }
-}
-
-// The same, except that slots which can still be changed may be too fast.
-pub spec fn can_be_planned(transfers: Transfers, connection: Connection?, now: Int) -> Bool {
-  rows_are_apart(transfers) and every id: Text {
-    if transfers.row(id) is some(transfer) {
-      transfer.is_off_if_canceled(now)
-        and (connection is not some(line) or leave_speed(transfer.fixed(now), line, now))
-    }
-  }
-}
-
-spec fn listed(transfers: Transfers) -> [Transfer] { transfers.entries().map(entry => entry.1) }
-
-spec fn rows_are_apart(transfers: Transfers) -> Bool {
-  every id: Text {
-    if transfers.row(id) is some(transfer) {
-      are_apart(transfer.slots) and every other_id: Text {
-        if other_id != id and transfers.row(other_id) is some(other) {
-          every time: Int {
-            running_at(transfer.slots, time) + running_at(other.slots, time) <= 1
-          }
-        }
-      }
-    }
-  }
-}
-
-// So `Budget.new`, which needs its reports in order, accounts for all those that are stored.
-pub proof fn stored_reports_are_in_order(state: State) {
-  require state.is_valid()
-  claim are_in_order(state.reports.all().values())
-
-  entries = state.reports.entries()
-  prove every entry in entries {
-    state.reports.row(entry.0) == entry.1 and entry.1.span.start == entry.0
-  }
-
-  prove every j in 0..entries.size {
-    every i in 0..j { entries[i].0 < entries[j].0 }
-  }
-
-  prove every j in 0..entries.size {
-    every i in 0..j { entries[i].1.span.end <= entries[j].0 }
-  }
-
-  prove state.reports.all().values() == entries.map(entry => entry.1)
-}
-
-// Rule 1, as the household sees it: whatever the scripts send, its share of the speed is left.
-pub proof fn household_keeps_its_speed(state: State, connection: Connection, time: Int) {
-  require state.is_valid(), state.connection == connection, time >= state.planned_at
-
-  spec running = slots_of(listed(state.transfers)).filter(slot => slot.span.has(time))
-  claim running.sum(slot => slot.speed) + connection.household_bytes_per_second
-    <= connection.line_bytes_per_second
-
-  valid_as_a_list(state.transfers, connection, state.planned_at)
-  prove running.size <= 1
-}
-
-pub proof fn new_state_is_valid() { claim State {}.is_valid() }
 
 // Returns whether another report covers any of this one's time. One that has the same start doesn't
 // count, since it would be replaced.
@@ -293,8 +204,11 @@ pub State is saved_state.Stored {
 
     tx.guard_rule("a slot that has begun is kept", fixed_are_kept)
 
+    // A `proved require` never runs. It's proved of every route and job, and only tests skip it.
     if not tx.skips_proof {
       proved require if before.is_valid() { after.is_valid() }
+
+      // No report is removed while a budget may need it.
       proved require every start: Int {
         if before.reports.row(start) is not none and reports.row(start) is none {
           start < planned_at - 35 * day
