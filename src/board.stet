@@ -168,10 +168,6 @@ fn without(idle: Spans, slots: [Slot]) -> Spans? {
       running_at(slots[..done], time) + one_if(rest.has(time)) == one_if(idle.has(time))
     }
 
-    prove every time: Int {
-      running_at(slots, time) >= running_at(slots[..done], time) + one_if(slot.span.has(time))
-    }
-
     if not rest.covers(slot.span) { return none }
     rest.remove(slot.span)
   }

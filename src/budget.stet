@@ -93,13 +93,7 @@ fn without_reported(metered: Spans, reports: [Report]) -> Spans {
   }
 
   var rest = copy metered
-  for done, report in reports {
-    invariant every time: Int {
-      rest.has(time) == (metered.has(time) and not is_reported(reports[..done], time))
-    }
-
-    rest.remove(report.span)
-  }
+  for report in reports { rest.remove(report.span) }
 
   rest
 }

@@ -109,18 +109,7 @@ fn admit_all(edit board: Board, ranked: [Request]) {
     }
   }
 
-  for done, request in ranked {
-    invariant identical(board.terms, old board.terms)
-    invariant every job: Job {
-      if (old board).has(job) and not board.has(job) {
-        any i in 0..done {
-          ranked[i].job.rank > job.rank
-            and not (old board).has(ranked[i].job)
-            and board.has(ranked[i].job)
-        }
-      }
-    }
-
+  for request in ranked {
     if not board.has(request.job) { admit(edit board, request.job) }
   }
 }

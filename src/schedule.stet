@@ -34,11 +34,6 @@ pub fn reschedule(edit transfers: [Transfer], connection: Connection, budget: Bu
   board = draw_up(connection, budget, fixed, requests, now)
   hand_out(edit transfers, requests, board, now)
 
-  prove fixed_of(transfers, now) == kept
-  prove if none_lingers {
-    every id, transfer in transfers { follows(transfer, id, board, now) }
-  }
-
   prove if none_lingers and are_apart(kept) { are_apart(slots_of(transfers)) } by {
     stay_apart(transfers, board, now)
   }
@@ -120,7 +115,6 @@ fn hand_out(edit transfers: [Transfer], requests: [Request], board: Board, now: 
   }
 
   for done, grant in board.grants {
-    invariant every id, transfer in transfers { is_replanned((old transfers)[id], transfer, now) }
     invariant every id, transfer in transfers {
       if (old transfers)[id].changeable(now).is_empty()
           or board.grants[..done].any(other => other.job.id == id) {
@@ -133,7 +127,6 @@ fn hand_out(edit transfers: [Transfer], requests: [Request], board: Board, now: 
   }
 
   for done, request in requests {
-    invariant every id, transfer in transfers { is_replanned((old transfers)[id], transfer, now) }
     invariant every id, transfer in transfers {
       if (old transfers)[id].changeable(now).is_empty()
           or board.grants.any(grant => grant.job.id == id)

@@ -168,10 +168,6 @@ fn put_changed(edit table: Transfers, before: [Transfer], after: [Transfer]) {
 
   ids = table.all().keys()
   for index, id in ids {
-    invariant every other: Text {
-      (table.row(other) is none) == ((old table).row(other) is none)
-    }
-
     invariant table.entries().size == ids.size
     invariant every i in 0..ids.size {
       table.entries()[i].0 == ids[i]

@@ -84,7 +84,6 @@ pub proof fn household_keeps_its_speed(state: State, connection: Connection, tim
     <= connection.line_bytes_per_second
 
   valid_as_a_list(state.transfers, connection, state.planned_at)
-  prove running.size <= 1
 }
 
 pub proof fn new_state_is_valid() { claim State {}.is_valid() }

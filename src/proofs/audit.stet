@@ -15,9 +15,6 @@ proof fn apart_if_neighbors_are(sorted: [Slot]) {
   if sorted.last() is some(last) {
     earlier = sorted[..sorted.size - 1]
     apart_if_neighbors_are(earlier)
-    prove every time: Int {
-      running_at(sorted, time) == running_at(earlier, time) + Int(last.span.has(time))
-    }
 
     prove if earlier.last() is some(previous) and previous.span.end > last.span.start {
       running_at(sorted, last.span.start) >= 2

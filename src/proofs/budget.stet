@@ -15,10 +15,4 @@ proof fn others_are_unmetered(reports: [Report], span: Span, metered: Spans, spe
   prove every report in reports {
     report.reaches_into(span) or metered.seconds_in(report.span) == 0
   }
-
-  filter_sum(
-    reports,
-    report => report.reaches_into(span),
-    report => report.charge(metered.seconds_in(report.span), speed),
-  )
 }

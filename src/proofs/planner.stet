@@ -15,21 +15,10 @@ proof fn first_ones_fit(
 
   first = ranked[..last + 1]
   rest = ranked[last + 1..].filter(other => other.job.rank >= rank)
-  filter_all(first, other => other.job.rank >= rank)
-  filter_join(first, ranked[last + 1..], other => other.job.rank >= rank)
-  permutation_filter(requests, ranked, other => other.job.rank >= rank)
   part_fits(terms, requests.filter(other => other.job.rank >= rank), first, rest)
 }
 
 proof fn part_fits(terms: Terms, whole: [Request], part: [Request], rest: [Request]) {
   require is_permutation(whole, part + rest), still_fit(terms, whole)
   claim still_fit(terms, part)
-
-  prove every time: Int { held_at(part, time) <= held_at(whole, time) } by {
-    permutation_sum(whole, part + rest, request => running_at(request.held, time))
-  }
-
-  prove every metered: Spans { held_cost(part, metered) <= held_cost(whole, metered) } by {
-    permutation_sum(whole, part + rest, request => request.held.sum(slot => slot.cost(metered)))
-  }
 }

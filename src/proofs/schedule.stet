@@ -60,6 +60,13 @@ proof fn stay_apart(transfers: [Transfer], board: Board, now: Int) {
     slots_add_up(transfers, board, now, slot => Int(slot.span.has(time)))
     prove board.grants.sum(grant => grant.slots.sum(slot => Int(slot.span.has(time))))
       == board.slots_at(time)
+
+    // A second is in one slot of the board's at most, and in none if a fixed slot has it.
+    prove running_at(fixed_of(transfers, now), time) + board.slots_at(time) <= 1
+
+    // And the transfers have no other slots.
+    prove running_at(slots_of(transfers), time)
+      <= running_at(fixed_of(transfers, now), time) + board.slots_at(time)
   }
 }
 

@@ -17,8 +17,4 @@ proof fn overlaps_add_up(spans: Spans, span: Span) {
 
 proof fn is_in_one_item(spans: Spans, time: Int) {
   claim spans.items.count(item => item.has(time)) == Int(spans.has(time))
-
-  if spans.items.find_where(item => item.has(time)) is some(at) {
-    count_differs_at(spans.items, at, item => item.has(time), _ => false)
-  }
 }

@@ -27,9 +27,6 @@ proof fn sound_as_a_list(table: Transfers, connection: Connection, now: Int) {
   }
 
   apart_by_rows(table, listed(table))
-  prove every id: Text {
-    if table.row(id) is some(transfer) { listed(table).has(transfer) }
-  }
 
   prove if leave_speed(slots, connection, now) {
     every transfer in listed(table) { leave_speed(transfer.slots, connection, now) }
@@ -42,7 +39,6 @@ proof fn valid_as_a_list(table: Transfers, connection: Connection, now: Int) {
 
   apart_by_rows(table, listed(table))
   prove every i, transfer in listed(table) { table.row(table.entries()[i].0) == transfer }
-  prove every transfer in listed(table) { leave_speed(transfer.slots, connection, now) }
 }
 
 // The table's slots are apart just if each transfer's are, and no two transfers share a second.
@@ -58,15 +54,6 @@ proof fn apart_by_rows(table: Transfers, transfers: [Transfer]) {
   }
 
   prove every i in 0..transfers.size { table.row(entries[i].0) == transfers[i] }
-  prove every j in 0..transfers.size {
-    every i in 0..j { entries[i].0 != entries[j].0 }
-  }
-
-  prove every time: Int {
-    if rows_are_apart(table) { one_at_most(transfers, time) }
-  }
-
-  prove if every time: Int { one_at_most(transfers, time) } { rows_are_apart(table) }
 }
 
 spec fn one_at_most(transfers: [Transfer], time: Int) -> Bool {
@@ -85,7 +72,6 @@ proof fn apart_by_pairs(transfers: [Transfer], time: Int) {
   if transfers.last() is some(last) {
     earlier = transfers[..transfers.size - 1]
     apart_by_pairs(earlier, time)
-    prove slots_of(transfers) == slots_of(earlier) + last.slots
   }
 }
 
@@ -107,6 +93,4 @@ proof fn fixed_speeds_by_rows(table: Transfers, connection: Connection, now: Int
   prove every id: Text {
     if table.row(id) is some(transfer) { listed(table).has(transfer) }
   }
-
-  prove every transfer in listed(table) { leave_speed(transfer.fixed(now), connection, now) }
 }
