@@ -14,6 +14,9 @@
   finished by then waits, however late its deadline, so a script has to split one that large.
 - **What if the household overruns while a slot is running?** The slot is kept, and the later ones
   are taken back. So rule 2 is about what's expected up to a minute before a slot starts.
+- **Which month pays for a report that runs across the month's end?** It doesn't say when its bytes
+  went, so each month is charged all that its part could have carried. No second is counted twice
+  (rule 7), but the two charges may add up to more than the report.
 
 ## Rules that must always hold
 1. My transfers together never go faster than the line, less the speed kept for the household.
@@ -30,6 +33,8 @@
 - A new slot starts at least a minute from now, and is fixed one to two minutes before it starts.
 - When room is short, transfers that have begun come first, then the higher priority, then those
   that are accepted already, and then the older.
+- If the room shrinks, a transfer whose slots still fit keeps them, even against an older one of the
+  same priority whose slots don't.
 - Priority decides who gets room, and not who runs first.
 - Transfers that can't pause are tried in order of deadline, so one may wait though some other order
   would have fitted them all.
@@ -43,6 +48,7 @@
 - Metered time that has no report is charged at the estimate, even before the service was set up.
 - Traffic that the router doesn't mark as `server_bytes` is taken for the household's.
 - A report that's partly in free hours is charged all that its metered part could have carried.
+- A report may end up to a minute in the future, in case the router's clock is ahead.
 - A report replaces one that has the same start. Any other overlap refuses its whole batch (409).
 - Months and free hours follow `time_zone`. A month that's too short for `reset_day` resets on its
   last day, and when the clocks change, free hours get the shorter reading.

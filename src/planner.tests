@@ -64,6 +64,12 @@ test "of two jobs that both wait, or are both accepted, the older comes first" {
   expect accepted(plan(small_terms(0, 0), [newer, older])) == [0]
 }
 
+test "a job whose slots still fit keeps them against an older one whose slots don't" {
+  older = Request { job: job(0, 60, 20), held: [Slot(9, 60, 10)] }
+  newer = Request { job: job(1, 60, 20), held: [Slot(0, 60, 10)] }
+  expect accepted(plan(small_terms(0, 0), [older, newer])) == [1]
+}
+
 test "jobs swap places to save metered bytes" {
   jobs = [job(0, 60, 40), job(1, 90, 20)]
   expect declare_all(small_terms(100, 100), jobs).spent() == 0
