@@ -1,4 +1,5 @@
-import ./samples { hourly, march, sample_connection }
+import ./connection { FreeHours }
+import ./samples { at_minute, hourly, march, sample_connection }
 
 fn march_budget(reports: [Report], now: Second) -> Month {
   Budget(sample_connection(), reports, now).months[0]
@@ -54,4 +55,12 @@ test "a report across the month's end is charged to each month for what its part
   april = Budget(connection, reports, march(33)).months[0]
   expect april.used_bytes == 200
   expect april.unreported.items == [Span { start: span.end, end: march(62) }]
+}
+
+test "an evening's use is held back in full, though its report runs on into the free hours" {
+  free_hours = FreeHours { from: at_minute(23 * 60 + 30), to: at_minute(6 * 60) }
+  connection = Connection { ..sample_connection(), free_hours }
+  budget = Budget(connection, hourly(1, 0, 23, 0) + hourly(1, 23, 24, 1000), march(2))
+  expect budget.months[0].used_bytes == 1000
+  expect budget.weekdays[0].bytes == 1000
 }

@@ -11,16 +11,18 @@ pub fn march(date: Int, hours: Int = 0) -> Second {
   1_803_859_200 + (date - 1) * day + hours * hour
 }
 
+// Returns the time of day that's this many minutes after midnight.
+pub fn at_minute(minutes: Int) -> TimeOfDay {
+  TimeOfDay { hour: minutes / 60, minute: minutes % 60, second: 0, ms: 0 }
+}
+
 // The hours from midnight to six are free, which leaves 18 that are metered.
 pub fn sample_connection() -> Connection {
   Connection {
     cap_bytes: 100_000,
     line_bytes_per_second: 10,
     time_zone: "UTC",
-    free_hours: FreeHours {
-      from: TimeOfDay { hour: 0, minute: 0, second: 0, ms: 0 },
-      to: TimeOfDay { hour: 6, minute: 0, second: 0, ms: 0 },
-    },
+    free_hours: FreeHours { from: at_minute(0), to: at_minute(6 * 60) },
     household_daily_bytes: 1800,
   }
 }
