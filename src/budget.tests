@@ -1,3 +1,4 @@
+import random
 import ./connection { FreeHours }
 import ./samples { at_minute, hourly, march, sample_connection }
 
@@ -63,4 +64,42 @@ test "an evening's use is held back in full, though its report runs on into the 
   budget = Budget(connection, hourly(1, 0, 23, 0) + hourly(1, 23, 24, 1000), march(2))
   expect budget.months[0].used_bytes == 1000
   expect budget.weekdays[0].bytes == 1000
+}
+
+// A day is counted here in steps of ten minutes.
+type Step = Int where 0 <= it < 144
+type ReportsPerTwoHours = Int where it is 2 | 3 | 4 | 6 | 12
+
+test "a household that repeats itself has its provider's bill held back, however it's reported" (
+  seed: u64,
+  free_from: Step,
+  free_to: Step,
+  first_report: Step,
+  frequency: ReportsPerTwoHours,
+) {
+  var rng = random.new(seed)
+  habit = List.filled_by(144, _ => rng.below(2) * rng.below(6001))  // up to the line's speed
+  free_steps = (free_to - free_from).floor_mod(144)
+  daily_bill = (habit + habit)[free_from + free_steps..free_from + 144].sum()
+
+  length = 12 / frequency
+  reports = List.filled_by(30 * 144 / length, index => {
+    first = first_report + index * length
+    span = Span { start: march(-19) + first * 600, end: march(-19) + (first + length) * 600 }
+    bytes = List.filled_by(length, step => habit[(first + step) % 144]).sum()
+    Report { span, bytes, server_bytes: 0 }
+  })
+
+  var connection = Connection { ..sample_connection(), free_hours: none }
+  if free_steps > 0 {
+    connection.free_hours = FreeHours {
+      from: at_minute(10 * free_from),
+      to: at_minute(10 * free_to),
+    }
+  }
+
+  // Only the two reports at the ends of the free hours can have bytes that aren't billed.
+  april = Budget(connection, reports, march(11) + first_report * 600).months[1]
+  expect april.household_bytes >= 30 * daily_bill
+  expect april.household_bytes <= 30 * (daily_bill + 2 * (length - 1) * 6000 + 1)
 }
