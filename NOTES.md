@@ -48,6 +48,7 @@
 - Metered time that has no report is charged at the estimate, even before the service was set up.
 - Traffic that the router doesn't mark as `server_bytes` is taken for the household's.
 - A report that's partly in free hours is charged all that its metered part could have carried.
+  The estimates count the household's bytes in it the same way.
 - A report may end up to a minute in the future, in case the router's clock is ahead.
 - A report replaces one that has the same start. Any other overlap refuses its whole batch (409).
 - Months and free hours follow `time_zone`. A month that's too short for `reset_day` resets on its

@@ -74,7 +74,7 @@ fn Month.new(
     cap_bytes: connection.cap_bytes,
     used_bytes: reported_bytes(during, metered, connection.line_bytes_per_second),
     household_bytes: dates.list().sum(date => {
-      day = household.observe(calendar, reports, date, now)
+      day = household.observe(calendar, reports, connection.line_bytes_per_second, date, now)
       day.unreported_bytes(weekdays[date.weekday() - 1].bytes)
     }),
     margin_bytes: connection.margin_bytes,
@@ -130,7 +130,9 @@ pub fn Budget.new(connection: Connection, reports: [Report], now: Second) -> Bud
   }
 
   calendar = Calendar(connection)
-  weekdays = household.estimates(calendar, reports, connection.household_daily_bytes, now)
+  weekdays = household.estimates(
+    calendar, reports, connection.line_bytes_per_second, connection.household_daily_bytes, now,
+  )
   this_month = calendar.month_of(calendar.date_at(now))
   next_month = calendar.month_of(this_month.end)
   months = [

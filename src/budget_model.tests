@@ -55,11 +55,12 @@ fn Model.metered_part(self, report: Report, first: Int, end: Int) -> Int {
 
 fn length(report: Report) -> Int { report.span.end - report.span.start }
 
+fn Model.top_speed(self, report: Report) -> Int {
+  max(@connection.line_bytes_per_second, report.bytes.ceil_div(length(report)))
+}
+
 fn Model.used_bytes(self, first: Int, end: Int) -> Int {
-  @reports.sum(report => {
-    speed = max(@connection.line_bytes_per_second, report.bytes.ceil_div(length(report)))
-    min(report.bytes, speed * @metered_part(report, first, end))
-  })
+  @reports.sum(report => min(report.bytes, @top_speed(report) * @metered_part(report, first, end)))
 }
 
 data Day { metered: Int, reported: Int, household: Int, counts: Bool }
@@ -69,8 +70,11 @@ fn Model.day(self, date: Int) -> Day {
   var reported = 0, household = 0
   for report in @reports {
     seconds = @metered_part(report, date, date + 1)
+    if seconds == 0 { continue }
     reported += seconds
-    household += ((report.bytes - report.server_bytes) * seconds).ceil_div(length(report))
+    on_any_day = @metered_seconds(report.span.start, report.span.end)
+    charged = min(report.bytes - report.server_bytes, @top_speed(report) * on_any_day)
+    household += (charged * seconds).ceil_div(on_any_day)
   }
 
   Day { metered, reported, household, counts: date < @today() and reported * 10 >= metered * 9 }

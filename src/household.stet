@@ -2,7 +2,7 @@
 import time { Date }
 import ./calendar { Calendar, Dates, days_after }
 import ./report { Report, reports_during }
-import ./units { ByteCount, Second }
+import ./units { ByteCount, Second, Speed }
 
 const history_days = 28
 
@@ -15,14 +15,27 @@ pub data Day {
   household_bytes: Size,
 } where reported_seconds <= metered_seconds
 
-pub fn observe(calendar: Calendar, reports: [Report], date: Date, now: Second) -> Day {
+pub fn observe(
+  calendar: Calendar,
+  reports: [Report],
+  line_speed: Speed,
+  date: Date,
+  now: Second,
+) -> Day {
   span = calendar.day(date)
   metered = calendar.metered(Dates { first: date, end: days_after(date, 1) })
+  metered_nearby = calendar.metered(Dates { first: days_after(date, -1), end: days_after(date, 2) })
   var reported_seconds = 0, household_bytes = 0
   for report in reports_during(reports, span) {
     seconds = metered.overlap(report.span)
+    if seconds == 0 { continue }
     reported_seconds += seconds
-    household_bytes += scaled(report.bytes - report.server_bytes, seconds, report.span.seconds())
+
+    // The household is expected to need what it's charged. Two days may share a report's charge.
+    charged_seconds = metered_nearby.overlap(report.span)
+    charge =
+      min(report.most_bytes_in(charged_seconds, line_speed), report.bytes - report.server_bytes)
+    household_bytes += scaled(charge, seconds, charged_seconds)
   }
 
   metered_seconds = metered.overlap(span)
@@ -66,13 +79,15 @@ pub fn history_start(today: Date) -> Date { days_after(today, -history_days) }
 pub fn estimates(
   calendar: Calendar,
   reports: [Report],
+  line_speed: Speed,
   guess: ByteCount,
   now: Second,
 ) -> List<Estimate> {
   today = calendar.date_at(now)
   dates = Dates { first: history_start(today), end: today }
-  known =
-    dates.list().map(date => observe(calendar, reports, date, now)).filter(day => day.is_known())
+  known = dates.list()
+    .map(date => observe(calendar, reports, line_speed, date, now))
+    .filter(day => day.is_known())
   List.filled_by(7, index => {
     days = known.filter(day => day.date.weekday() == index + 1)
     total = days.sum(day => scaled(day.household_bytes, day.metered_seconds, day.reported_seconds))

@@ -3,14 +3,14 @@ import ./samples { hourly, march, sample_connection }
 import ./span { Span }
 
 fn mondays(reports: [Report], now: Second) -> Estimate {
-  estimates(Calendar(sample_connection()), reports, 1800, now)[0]
+  estimates(Calendar(sample_connection()), reports, 10, 1800, now)[0]
 }
 
 const guess = Estimate { bytes: 1800, days_seen: 0 }
 
 test "each weekday is the mean of its own days" {
   reports = hourly(1, 0, 24, 10) + hourly(2, 0, 24, 500) + hourly(8, 0, 24, 30)
-  week = estimates(Calendar(sample_connection()), reports, 1800, march(10))
+  week = estimates(Calendar(sample_connection()), reports, 10, 1800, march(10))
   expect week[0] == Estimate { bytes: 360, days_seen: 2 }
   expect week[1] == Estimate { bytes: 9000, days_seen: 1 }
   expect week[2] == guess
@@ -34,7 +34,7 @@ test "a day counts once it's over, and for four weeks" {
 
 fn still_expected(reports: [Report], now: Second) -> Int {
   calendar = Calendar(sample_connection())
-  observe(calendar, reports, calendar.date_at(march(1)), now).unreported_bytes(1800)
+  observe(calendar, reports, 10, calendar.date_at(march(1)), now).unreported_bytes(1800)
 }
 
 test "what's still expected of a day" {
@@ -49,7 +49,7 @@ test "a report across midnight is shared between its two days" {
   calendar = Calendar(Connection { ..sample_connection(), free_hours: none })
   span = Span { start: march(2) - 600, end: march(2) + 1800 }
   reports = [Report { span, bytes: 400, server_bytes: 0 }]
-  days = [1, 2].map(date => observe(calendar, reports, calendar.date_at(march(date)), march(3)))
+  days = [1, 2].map(date => observe(calendar, reports, 10, calendar.date_at(march(date)), march(3)))
   expect days.map(day => (day.reported_seconds, day.household_bytes)) == [(600, 100), (1800, 300)]
 }
 
