@@ -85,6 +85,19 @@ test "a job comes forward from next month once there's room, but otherwise stays
   expect slots_of(after, jobs[2]) == [Slot(0, 20, 10)]
 }
 
+test "a job keeps its place if another's move to cheaper time leaves it room" {
+  jobs = [job(0, 130, 42, can_pause: false), job(1, 100, 44, can_pause: false)]
+  before = declare_all(small_terms(70, 100), jobs)
+  expect accepted(plan_again(small_terms(20, 90), before, jobs)) == [0, 1]
+}
+
+test "the room that a job loses doesn't go to a lower rank while it could still fit" {
+  jobs = [job(0, 130, 36, 1, false), job(1, 110, 12, 0, false), job(2, 70, 29, 1, false)]
+  before = declare_all(small_terms(60, 80), jobs)
+  expect accepted(before) == [0, 2]
+  expect accepted(plan_again(small_terms(50, 20), before, jobs)) == [0, 2]
+}
+
 test "a waiting job is told what it lacks" {
   board = declare_all(small_terms(0, 0), [job(0, 10, 9), job(1, 10, 40)])
   expect obstacle(board, job(2, 180, 20)) == :not_enough_data
