@@ -1,3 +1,4 @@
+import random
 import ./samples { is_free, small_terms }
 
 fn job(id: Int, bytes: Int, deadline: Int, rank: Int = 0, can_pause: Bool = true) -> Job {
@@ -187,4 +188,32 @@ test "no job keeps metered bytes when idle free time would do" (
 
 fn seconds_in(slots: [Slot]) -> List<Int> {
   slots.flat_map(slot => List.filled_by(slot.span.seconds(), index => slot.span.start + index))
+}
+
+// Declares a few jobs of both kinds, changes the allowances, perhaps cancels a job, and passes on
+// the plan that follows. The faults that these find are in one plan in thousands, so it makes many.
+fn for_crowded_plans(seed: u64, check: fn(Board, [Job])) {
+  var rng = random.new(seed)
+  for _ in 0..200 {
+    var jobs = List.filled_by(3 + rng.below(4), id => {
+      job(id, 30 + 10 * rng.below(12), 10 + rng.below(35), rng.below(2), rng.below(3) == 0)
+    })
+
+    before = declare_all(small_terms(10 * rng.below(13), 10 * rng.below(13)), jobs)
+    canceled = rng.below(2 * jobs.size)
+    jobs.retain(job => job.id != canceled)
+    check(plan_again(small_terms(10 * rng.below(13), 10 * rng.below(13)), before, jobs), jobs)
+  }
+}
+
+test "no job waits beside room that it could have, and planning again changes nothing" (seed: u64) {
+  set_time_limit(120s)
+  for_crowded_plans(seed, (board, jobs) => {
+    again = plan_again(board.terms, board, jobs)
+    for job in jobs {
+      var tried = copy board
+      expect board.has(job) or not place(edit tried, job)
+      expect slots_of(again, job) == slots_of(board, job)
+    }
+  })
 }
