@@ -42,8 +42,7 @@ pub fn plan(terms: Terms, requests: [Request]) -> Board {
     }
   }
 
-  admit_all(edit board, ranked)
-  improve(edit board)
+  settle(edit board, ranked)
   board
 }
 
@@ -97,21 +96,45 @@ fn with_held_slots(terms: Terms, ranked: [Request]) -> Board {
   board
 }
 
-// Admits the requests that have no slots yet, from the highest rank down.
-fn admit_all(edit board: Board, ranked: [Request]) {
-  proved require is_ranked(ranked)
+// Moving jobs can make room for others, and admitting them can leave some worth moving, so this
+// does both until nobody else gets in. It ends, since a job only ever displaces those of a lower
+// rank.
+fn settle(edit board: Board, ranked: [Request]) {
   claim identical(board.terms, old board.terms)
-  claim every job: Job {
-    if (old board).has(job) and not board.has(job) {
-      any other in ranked {
-        other.job.rank > job.rank and not (old board).has(other.job) and board.has(other.job)
-      }
-    }
+  claim only_yields_to_rank(old board, board, ranked)
+
+  loop {
+    improve(edit board)
+    if not admit_all(edit board, ranked) { return }
+  }
+}
+
+// Admits the requests that have no slots yet, from the highest rank down, and returns whether any
+// got in.
+fn admit_all(edit board: Board, ranked: [Request]) -> Bool {
+  claim identical(board.terms, old board.terms)
+  claim only_yields_to_rank(old board, board, ranked)
+
+  var any_got_in = false
+  for request in ranked {
+    if board.has(request.job) { continue }
+    admit(edit board, request.job)
+    if board.has(request.job) { any_got_in = true }
   }
 
-  for request in ranked {
-    if not board.has(request.job) { admit(edit board, request.job) }
-  }
+  any_got_in
+}
+
+// If any jobs have lost their places, then a request that outranks them all has gained one.
+spec fn only_yields_to_rank(before: Board, after: Board, requests: [Request]) -> Bool {
+  (every job: Job {
+    if before.has(job) { after.has(job) }
+  })
+    or any top in requests {
+      not before.has(top.job) and after.has(top.job) and every job: Job {
+        if before.has(job) and job.rank >= top.job.rank { after.has(job) }
+      }
+    }
 }
 
 spec fn is_ranked(requests: [Request]) -> Bool {
