@@ -147,3 +147,26 @@ test "a clock that's set back doesn't plan a finished transfer again" {
     expect client("owner").get("/budget").text_at("this_month.to") == "2027-04-01T00:00:00Z"
   })
 }
+
+test "an archive makes way for a backup, though a transfer that can't pause is in the plan" {
+  with_connection(() => {
+    // The image takes the first night, and perhaps all the daytime bytes. The archive takes the
+    // second.
+    image = declare(order(each(28_600_000, 21_600_000), "04T03:00", can_pause: false))
+    archive = declare(order(21_600_000, "04T02:00"))
+    backup = declare(order(3_600_000, "03T06:00"))
+    expect [image, archive, backup].all(reply => latest(reply).text_at("status") == "accepted")
+    expect backup.text_at("slots.0.from") == "2027-03-03T00:00:00Z"
+  })
+}
+
+test "a backup gives up a whole night to a transfer that can't pause, though it's due first" {
+  (bytes, metered_bytes) = each((28_600_000, 7_000_000), (21_600_000, 0))
+  with_connection(() => {
+    backup = declare(order(3_600_000, "03T02:00"))
+    image = declare(order(bytes, "03T03:00", can_pause: false))
+    expect image.text_at("status") == "accepted"
+    expect image.int_at("slots.0.metered_bytes") == metered_bytes
+    expect latest(backup).text_at("slots.0.from") == "2027-03-03T00:00:00Z"
+  })
+}
