@@ -126,15 +126,19 @@ fn jobs_of(drawn: [Drawn]) -> List<Job> {
 }
 
 // Jobs that can pause all fit just if, at each deadline, those that are due need no more seconds
-// than there have been to use.
-fn could_all_fit(jobs: [Job], allowed: (Allowed, Allowed)) -> Bool {
-  jobs.all(last => {
-    seconds = List.filled_by(min(last.deadline, 40), at => at)
+// than there have been to use. This returns the most that they're short by.
+fn seconds_short(jobs: [Job], allowed: (Int, Int), taken: [Int] = []) -> Int {
+  var most = 0
+  for last in jobs {
+    seconds = List.filled_by(min(last.deadline, 40), at => at).filter(at => not taken.has(at))
     usable = seconds.count(at => is_free(at))
       + min(allowed.0, seconds.count(at => at < 20 and not is_free(at)))
       + min(allowed.1, seconds.count(at => at >= 20 and not is_free(at)))
-    jobs.filter(job => job.deadline <= last.deadline).sum(job => job.bytes / 10) <= usable
-  })
+    needed = jobs.filter(job => job.deadline <= last.deadline).sum(job => job.bytes / 10)
+    most = max(most, needed - usable)
+  }
+
+  most
 }
 
 test "a job that can pause waits only if no plan has room for it and those that come first" (
@@ -145,7 +149,7 @@ test "a job that can pause waits only if no plan has room for it and those that 
   board = declare_all(small_terms(10 * allowed.0, 10 * allowed.1), jobs)
   for waiting in jobs.filter(job => not board.has(job)) {
     ahead = board.jobs().filter(job => job.rank >= waiting.rank)
-    expect not could_all_fit(ahead + [waiting], allowed)
+    expect seconds_short(ahead + [waiting], allowed) > 0
   }
 }
 
@@ -214,6 +218,27 @@ test "no job waits beside room that it could have, and planning again changes no
       var tried = copy board
       expect board.has(job) or not place(edit tried, job)
       expect slots_of(again, job) == slots_of(board, job)
+    }
+  })
+}
+
+test "around the jobs that can't pause, the others get in if they can, and at the least cost" (
+  seed: u64,
+) {
+  set_time_limit(120s)
+  for_crowded_plans(seed, (board, jobs) => {
+    taken = seconds_in(jobs.filter(job => not job.can_pause).flat_map(job => slots_of(board, job)))
+    metered = taken.filter(at => not is_free(at))
+    pausing = board.jobs().filter(job => job.can_pause)
+    expect board.spent() == 10 * (metered.size + seconds_short(pausing, (0, 0), taken))
+
+    left = (
+      board.terms.allowances[0].bytes / 10 - metered.count(at => at < 20),
+      board.terms.allowances[1].bytes / 10 - metered.count(at => at >= 20),
+    )
+    for waiting in jobs.filter(job => job.can_pause and not board.has(job)) {
+      ahead = pausing.filter(job => job.rank >= waiting.rank)
+      expect seconds_short(ahead + [waiting], left, taken) > 0
     }
   })
 }
