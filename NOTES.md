@@ -12,6 +12,10 @@
   allows it, since the spec says that unmetered hours are filled first.
 - **How far ahead should it plan?** To the end of the next billing month. A transfer that can't be
   finished by then waits, however late its deadline, so a script has to split one that large.
+- **How hard should it look for a place for transfers that can't pause?** It tries leaving them where
+  they are, placing them by deadline, and placing them first, and fits the others around them as well
+  as can be done. So a transfer may still wait, or get daytime bytes, where moving one that can't
+  pause would have helped. Trying every order would be too slow beyond a handful of transfers.
 - **What if the household overruns while a slot is running?** The slot is kept, and the later ones
   are taken back. So rule 2 is about what's expected up to a minute before a slot starts.
 - **Which month pays for a report that runs across the month's end?** It doesn't say when its bytes
@@ -36,8 +40,6 @@
 - If the room shrinks, a transfer whose slots still fit keeps them, even against an older one of the
   same priority whose slots don't.
 - Priority decides who gets room, and not who runs first.
-- Transfers that can't pause are tried in order of deadline, so one may wait though some other order
-  would have fitted them all.
 - Slots move when that makes room, saves metered bytes, brings them into this month or speeds them
   up. The plan is brought up to date at every change, and every quarter of an hour.
 - `done` means that a transfer's slots are past. A script that missed them declares it again.

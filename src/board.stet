@@ -106,7 +106,7 @@ pub fn Board.keeping(self, is_chosen: pure fn(Job) -> Bool) -> Board {
     if is_chosen(grant.job) { result.has(grant.job) }
   }
 
-  var board = Board(@terms)
+  var board = Board(copy @terms)
   for grant in @grants {
     if is_chosen(grant.job) and not board.grant(grant.job, grant.slots) {
       panic("slots that fit beside others fit without them")

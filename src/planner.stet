@@ -175,26 +175,45 @@ fn fit(edit board: Board, job: Job) -> Bool {
   claim if result { board.has(job) } else { identical(board, old board) }
 
   if place(edit board, job) { return true }
-  board = by_deadline(board.terms, board.jobs() + [job]) else return false
-  true
+  jobs = board.jobs() + [job]
+  for layout in layouts_for(jobs) {
+    board = laid_out(board, jobs, layout) else continue
+    return true
+  }
+
+  false
 }
 
-// Places all of the jobs afresh, the most urgent first, or returns none if one doesn't fit. If they
-// can all pause, no other order does better. With unbroken jobs, another order sometimes would.
-fn by_deadline(terms: Terms, jobs: [Job]) -> Board? {
-  claim if result is some(board) {
-    identical(board.terms, terms) and every job in jobs { board.has(job) }
+// The ways to place jobs afresh. A job that can't pause may take its turn by deadline, keep the
+// slot that it has, or choose before those that can. Some plans that would fit are missed by all
+// three.
+type Layout = by_deadline | unbroken_stay | unbroken_first
+
+// If all the jobs can pause, no layout does better than the first.
+fn layouts_for(jobs: [Job]) -> List<Layout> {
+  is_mixed = jobs.any(job => job.can_pause) and jobs.any(job => not job.can_pause)
+  if is_mixed { Layout.all } else { [:by_deadline] }
+}
+
+// Returns a board with just these jobs, placed the most urgent first, or none if one doesn't fit.
+fn laid_out(board: Board, jobs: [Job], layout: Layout) -> Board? {
+  claim if result is some(fresh) {
+    identical(fresh.terms, board.terms) and every job in jobs { fresh.has(job) }
   }
 
-  var board = Board(copy terms)
-  ordered = jobs.sorted_by(job => (job.deadline, job.can_pause, -job.rank, job.id))
+  var fresh = board.keeping(job => layout is :unbroken_stay and not job.can_pause)
+  ordered = jobs.sorted_by(job => {
+    goes_last = job.can_pause and layout is not :by_deadline
+    (goes_last, job.deadline, job.can_pause, -job.rank, job.id)
+  })
+
   for done, job in ordered {
-    invariant identical(board.terms, terms) and every i in 0..done { board.has(ordered[i]) }
+    invariant identical(fresh.terms, board.terms) and every i in 0..done { fresh.has(ordered[i]) }
 
-    if not place(edit board, job) { return none }
+    if not fresh.has(job) and not place(edit fresh, job) { return none }
   }
 
-  board
+  fresh
 }
 
 // Moves jobs for as long as that makes the plan better, as it may once room has been freed.
@@ -214,9 +233,12 @@ fn improve(edit board: Board) {
     }
 
     if drawback(board) < before { continue }
-    fresh = by_deadline(board.terms, board.jobs()) else return
-    if drawback(fresh) >= before { return }
-    board = fresh
+    for layout in layouts_for(board.jobs()) {
+      fresh = laid_out(board, board.jobs(), layout) else continue
+      if drawback(fresh) < drawback(board) { board = fresh }
+    }
+
+    if drawback(board) == before { return }
   }
 }
 
