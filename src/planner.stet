@@ -2,7 +2,7 @@
 import ./board { Board, Grant, Job, Terms }
 import ./placing { gaps_for, place }
 import ./slot { Slot, running_at }
-import ./span { Spans }
+import ./span { Span, Spans }
 
 part proofs/planner
 
@@ -176,9 +176,25 @@ fn fit(edit board: Board, job: Job) -> Bool {
 
   if place(edit board, job) { return true }
   jobs = board.jobs() + [job]
+  if is_overbooked(board.terms, jobs) { return false }
   for layout in layouts_for(jobs) {
     board = laid_out(board, jobs, layout) else continue
     return true
+  }
+
+  false
+}
+
+// Returns whether more bytes are due by some deadline than any plan could send. Most jobs that wait
+// do so for this reason, which is far quicker to find than by trying each layout.
+fn is_overbooked(terms: Terms, jobs: [Job]) -> Bool {
+  var due = 0
+  for job in jobs.sorted_by(job => job.deadline) {
+    due += job.bytes
+    span = Span { start: terms.open.start, end: max(job.deadline, terms.open.start) }
+    metered =
+      terms.allowances.sum(month => min(month.bytes, terms.speed * month.metered.overlap(span)))
+    if due > terms.speed * terms.free.overlap(span) + metered { return true }
   }
 
   false

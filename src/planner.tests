@@ -153,6 +153,15 @@ test "a job that can pause waits only if no plan has room for it and those that 
   }
 }
 
+test "jobs are overbooked just if they wouldn't fit even in pieces" (
+  drawn: List<Drawn>,
+  allowed: (Allowed, Allowed),
+) {
+  jobs = jobs_of(drawn)
+  terms = small_terms(10 * allowed.0, 10 * allowed.1)
+  expect is_overbooked(terms, jobs) == (seconds_short(jobs, allowed) > 0)
+}
+
 test "a newcomer that outranks nobody unseats nobody" (
   drawn: List<Drawn>,
   allowed: (Allowed, Allowed),
