@@ -170,3 +170,23 @@ test "a backup gives up a whole night to a transfer that can't pause, though it'
     expect latest(backup).text_at("slots.0.from") == "2027-03-03T00:00:00Z"
   })
 }
+
+test "a transfer that only needs a larger cap is told so, even if a lower priority has the nights" {
+  with_connection(() => {
+    _ = declare(order(43_200_000, "31T00:00", priority: 0))
+    image = declare(order(72_000_000, "03T20:00", priority: 9, can_pause: false))
+    _ = set_connection(usual_connection.replace("100000000", "200000000"))
+    expect latest(image).text_at("status") == "accepted"
+    expect image.text_at("reason") == "not_enough_data"
+  })
+}
+
+test "a transfer isn't short of time if a backup could run before it, by day" {
+  with_server(() => {
+    _ = set_connection(usual_connection.replace("100000000", "200000000"))
+    backup = declare(order(3_600_000, "02T06:00"))
+    image = declare(order(108_000_000, "02T20:00", can_pause: false))
+    expect image.text_at("status") == "accepted"
+    expect latest(backup).text_at("slots.0.from") == "2027-03-01T09:02:00Z"
+  })
+}
