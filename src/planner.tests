@@ -251,3 +251,18 @@ test "around the jobs that can't pause, the others get in if they can, and at th
     }
   })
 }
+
+test "a job lacks time just if no plan has any, and lacks data just if more would get it in" (
+  seed: u64,
+) {
+  set_time_limit(120s)
+  for_crowded_plans(seed, (board, jobs) => {
+    for waiting in jobs.filter(job => not board.has(job)) {
+      wanted = board.jobs().filter(job => job.rank >= waiting.rank) + [waiting]
+      match obstacle(board, waiting) {
+        :not_enough_time => expect seconds_short(wanted, (40, 40)) > 0
+        :not_enough_data => expect plan_again(small_terms(400, 400), board, wanted).has(waiting)
+      }
+    }
+  })
+}
