@@ -12,10 +12,10 @@
   allows it, since the spec says that unmetered hours are filled first.
 - **How far ahead should it plan?** To the end of the next billing month. A transfer that can't be
   finished by then waits, however late its deadline, so a script has to split one that large.
-- **How hard should it look for a place for transfers that can't pause?** It tries leaving them where
-  they are, placing them by deadline, and placing them first, and fits the others around them as well
-  as can be done. So a transfer may still wait, or get daytime bytes, where moving one that can't
-  pause would have helped. Trying every order would be too slow beyond a handful of transfers.
+- **How hard should it look for a place for transfers that can't pause?** It tries four layouts,
+  and fits the other transfers around them as well as can be done. So a transfer may wait for data,
+  or get daytime bytes, where moving one that can't pause would have helped. Trying every order
+  would be too slow beyond a handful of transfers.
 - **What if the household overruns while a slot is running?** The slot is kept, and the later ones
   are taken back. So rule 2 is about what's expected up to a minute before a slot starts.
 - **Which month pays for a report that runs across the month's end?** It doesn't say when its bytes

@@ -1,4 +1,4 @@
-// Finds slots for one job in a board's idle time, using as few metered bytes as it can.
+// Finds slots for one job in a board's idle time.
 import ./board { Board, Job }
 import ./slot { Slot }
 import ./span { Span, Spans }
@@ -8,7 +8,8 @@ import ./units { Speed, hour }
 // then make way within the hour for the household, or for an urgent transfer.
 const longest_piece = hour
 
-// Grants the job slots, and returns false if it doesn't fit around those that are there.
+// Grants the job the slots that have the fewest metered bytes, and returns false if it doesn't fit
+// around those that are there.
 pub fn place(edit board: Board, job: Job) -> Bool {
   claim identical(board.terms, old board.terms)
   claim if result { board.has(job) } else { identical(board, old board) }
@@ -22,8 +23,25 @@ pub fn place(edit board: Board, job: Job) -> Bool {
   true
 }
 
+// Grants the job the first idle time, and returns false if that's too short or costs too much.
+pub fn place_soonest(edit board: Board, job: Job) -> Bool {
+  claim identical(board.terms, old board.terms)
+  claim if result { board.has(job) }
+  claim every other: Job {
+    if (old board).has(other) { board.has(other) }
+  }
+
+  speed = board.terms.speed
+  gap = gaps_for(board, job).first() else return false
+  if gap.seconds() < job.bytes.ceil_div(speed) { return false }
+  if not job.can_pause { return board.grant(job, [Slot(gap.start, job.bytes, speed)]) }
+  var slots = List<Slot>()
+  _ = fill(edit slots, [gap], board.idle, job.bytes, speed)
+  board.grant(job, slots)
+}
+
 // Returns the idle time before the job's deadline.
-pub fn gaps_for(board: Board, job: Job) -> List<Span> {
+fn gaps_for(board: Board, job: Job) -> List<Span> {
   start = board.terms.open.start
   if job.deadline <= start { [] } else { board.idle.within(Span { start, end: job.deadline }) }
 }

@@ -1,6 +1,6 @@
 // Decides which jobs get slots. A job keeps the slots that it has unless there's a reason to move.
 import ./board { Board, Grant, Job, Terms }
-import ./placing { gaps_for, place }
+import ./placing { place, place_soonest }
 import ./slot { Slot, running_at }
 import ./span { Span, Spans }
 
@@ -200,15 +200,16 @@ fn is_overbooked(terms: Terms, jobs: [Job]) -> Bool {
   false
 }
 
-// The ways to place jobs afresh. A job that can't pause may take its turn by deadline, keep the
-// slot that it has, or choose before those that can. Some plans that would fit are missed by all
-// three.
-type Layout = by_deadline | unbroken_stay | unbroken_first
+// The ways to place jobs afresh. If some jobs can't pause, all of them may miss a plan that fits.
+type Layout =
+  | by_deadline     // each job in turn takes the cheapest time that's left
+  | unbroken_stay   // the same, but those that can't pause keep their slots
+  | unbroken_first  // the same, but those that can't pause choose first
+  | back_to_back    // each job in turn takes the soonest time, whatever it costs
 
-// If all the jobs can pause, no layout does better than the first.
 fn layouts_for(jobs: [Job]) -> List<Layout> {
-  is_mixed = jobs.any(job => job.can_pause) and jobs.any(job => not job.can_pause)
-  if is_mixed { Layout.all } else { [:by_deadline] }
+  if jobs.all(job => job.can_pause) { return [:by_deadline] }  // No plan does better.
+  if jobs.any(job => job.can_pause) { Layout.all } else { [:by_deadline, :back_to_back] }
 }
 
 // Returns a board with just these jobs, placed the most urgent first, or none if one doesn't fit.
@@ -219,14 +220,21 @@ fn laid_out(board: Board, jobs: [Job], layout: Layout) -> Board? {
 
   var fresh = board.keeping(job => layout is :unbroken_stay and not job.can_pause)
   ordered = jobs.sorted_by(job => {
-    goes_last = job.can_pause and layout is not :by_deadline
+    goes_last = job.can_pause and layout is :unbroken_stay | :unbroken_first
     (goes_last, job.deadline, job.can_pause, -job.rank, job.id)
   })
 
   for done, job in ordered {
     invariant identical(fresh.terms, board.terms) and every i in 0..done { fresh.has(ordered[i]) }
 
-    if not fresh.has(job) and not place(edit fresh, job) { return none }
+    if fresh.has(job) { continue }
+    is_placed = if layout is :back_to_back {
+      place_soonest(edit fresh, job)
+    } else {
+      place(edit fresh, job)
+    }
+
+    if not is_placed { return none }
   }
 
   fresh
@@ -276,12 +284,18 @@ fn bytes_where(board: Board, is_counted: fn(Slot) -> Bool) -> Int {
   board.grants.sum(grant => grant.slots.sum(slot => if is_counted(slot) { slot.bytes } else { 0 }))
 }
 
-// Why a job has no slots: the line isn't idle for long enough before its deadline, or it is, but
-// only in metered hours that the cap can't pay for.
+// Why a job has no slots: the line hasn't the time for it and the jobs that it can't displace, or
+// it has, and a larger cap would get the job in.
 pub type Obstacle = not_enough_time | not_enough_data
 
+// If there's time for the jobs at all, there's time for them back to back, the most urgent first.
 pub fn obstacle(board: Board, job: Job) -> Obstacle {
-  lengths = gaps_for(board, job).map(gap => gap.seconds())
-  seconds = if job.can_pause { lengths.sum() } else { lengths.max() else 0 }
-  if seconds < job.bytes.ceil_div(board.terms.speed) { :not_enough_time } else { :not_enough_data }
+  jobs = board.jobs().filter(other => other.rank >= job.rank) + [job]
+  var end: Int = board.terms.open.start
+  for next in jobs.sorted_by(other => other.deadline) {
+    end += next.bytes.ceil_div(board.terms.speed)
+    if end > min(next.deadline, board.terms.open.end) { return :not_enough_time }
+  }
+
+  :not_enough_data
 }

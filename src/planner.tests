@@ -99,17 +99,19 @@ test "the room that a job loses doesn't go to a lower rank while it could still 
   expect accepted(plan_again(small_terms(50, 20), before, jobs)) == [0, 2]
 }
 
-test "a waiting job is told what it lacks" {
+test "a waiting job lacks time only if the others can't make way for it" {
   board = declare_all(small_terms(0, 0), [job(0, 10, 9), job(1, 10, 40)])
-  expect obstacle(board, job(2, 180, 20)) == :not_enough_data
-  expect obstacle(board, job(2, 181, 20)) == :not_enough_time
+  expect obstacle(board, job(2, each(180, 181, 190), 20)) == :not_enough_data
+  expect obstacle(board, job(2, 191, 20)) == :not_enough_time
+  expect obstacle(board, job(2, 200, 20, rank: 1)) == :not_enough_data
+  expect obstacle(board, job(2, 201, 20, rank: 1)) == :not_enough_time
 }
 
-test "a job that can't pause lacks time if no one gap is long enough" {
+test "a job that can't pause doesn't lack time because of a slot that could move" {
   var board = Board(small_terms(0, 0))
   expect board.grant(job(0, 10, 40), [Slot(24, 10, 10)])
-  expect obstacle(board, job(1, 240, 40, can_pause: false)) == :not_enough_data
-  expect obstacle(board, job(1, 241, 40, can_pause: false)) == :not_enough_time
+  expect obstacle(board, job(1, each(240, 241, 390), 40, can_pause: false)) == :not_enough_data
+  expect obstacle(board, job(1, 391, 40, can_pause: false)) == :not_enough_time
   expect obstacle(board, job(1, 241, 40)) == :not_enough_data
 }
 
