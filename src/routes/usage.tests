@@ -58,3 +58,12 @@ test "the router's clock may be a minute ahead, which is too little to reach a n
     expect send_usage([ahead]).status() == 200
   })
 }
+
+test "a backlog's reports are stored only if they're recent enough to keep" {
+  with_connection(() => {
+    recent = report("01T07:00", "01T08:00", 5)
+    dates = ["1970-01-01", "2027-01-25", "2027-01-26", "2027-03-01"]
+    reply = send_usage(dates.map(date => recent.replace("2027-03-01", date)))
+    expect stored_rows("reports").size == 2 and reply.int_at("stored") == 2
+  })
+}
