@@ -211,6 +211,14 @@ pub State is saved_state.Stored {
         }
       }
 
+      // None is added from outside that time. Since reports don't overlap, that limits their
+      // number.
+      proved require every start: Int {
+        if before.reports.row(start) is none and reports.row(start) is not none {
+          planned_at - 35 * day <= start <= planned_at
+        }
+      }
+
       proved require every id: Text {
         keeps_promises(before.transfers.row(id), transfers.row(id), planned_at)
       }
