@@ -56,5 +56,6 @@
 - Months and free hours follow `time_zone`. A month that's too short for `reset_day` resets on its
   last day, and when the clocks change, free hours get the shorter reading.
 - If the machine's clock goes back, planning stays at the latest time seen until it catches up.
-- Reports, and transfers that are over, are forgotten after 35 days.
+- Reports, and transfers that are over, are forgotten after 35 days. A report that's older when it
+  arrives is skipped, and isn't counted in the reply's `stored`.
 - At most 200 transfers may be open, and 10,000 stored (409). A batch of reports may take 1 MiB.

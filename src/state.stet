@@ -15,6 +15,9 @@ import ./units { Second, day }
 
 part validity, proofs/state
 
+// How long the past is kept. It's longer than a billing month, and than the estimates look back.
+pub const kept_seconds = 35 * day
+
 pub type Reports = store.Table<Int, Report>       // by the start of their span
 pub type Transfers = store.Table<Text, Transfer>  // by id, so the oldest is first
 
@@ -211,8 +214,7 @@ pub State is saved_state.Stored {
         }
       }
 
-      // None is added from outside that time. Since reports don't overlap, that limits their
-      // number.
+      // None is added from outside those days, which limits how many there can be.
       proved require every start: Int {
         if before.reports.row(start) is none and reports.row(start) is not none {
           planned_at - 35 * day <= start <= planned_at

@@ -1,11 +1,8 @@
 // Keeps the plan up to date while nobody calls, and forgets what no budget needs any more.
 import server/http
 import server/jobs
-import ./state { Reports, Transfers, database }
-import ./units { Second, day }
-
-// This is longer than a billing month, and than the history that the estimates use.
-const kept_seconds = 35 * day
+import ./state { Reports, Transfers, database, kept_seconds }
+import ./units { Second }
 
 // Every time zone's midnight is on a quarter hour, so a new day or month is planned for at once.
 pub fn add_job(edit router: http.Router<Text>) {

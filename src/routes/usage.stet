@@ -6,7 +6,7 @@ import server/verbs { Verbs }
 import ../access
 import ../report { Report, longest, shortest }
 import ../span { Span }
-import ../state { database }
+import ../state { database, kept_seconds }
 import ../units { ByteCount, Second, max_speed, minute }
 
 // How far the router's clock may be ahead of ours.
@@ -24,20 +24,26 @@ data Receipt is Json { stored: Int }
 fn add(by: access.Router, request: Request, usage: Usage) -> Response {
   database.write(request, by.caller, (state, tx) => {
     now = state.time(tx.now)
+    var stored = 0
     for index, sent in usage.reports {
       report = sent.checked(now) catch e { fail error.with_field(e, "reports[{index}]") }
+      if report.span.start < now - kept_seconds { continue }
       if not state.add_report(report) {
         conflict = error.conflict("overlaps another report", code: "overlap")
         fail error.with_field(conflict, "reports[{index}]")
       }
+
+      stored += 1
     }
 
     state.replan(now)
-    http.json_of(200, Receipt { stored: usage.reports.size })
+    http.json_of(200, Receipt { stored })
   })
 }
 
 fn SentReport.checked(self, now: Second) -> Report {
+  claim if succeeds { result.span.start <= now }
+
   start = @from.seconds()
   end = @to.seconds()
   error.check(shortest <= end - start <= longest, "must cover from a minute to an hour")
