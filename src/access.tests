@@ -1,7 +1,6 @@
+import system
 import server/scenarios { anonymous }
-import ./scenes { client, with_server }
-
-with scenarios
+import ./scenes { client, token_of, with_server }
 
 // Each route, and who may call it.
 const routes: List<(Text, Text, List<Text>)> = [
@@ -16,7 +15,7 @@ const routes: List<(Text, Text, List<Text>)> = [
   ("POST", "/usage", ["owner", "router"]),
 ]
 
-test "each route lets in only those that it's for" {
+test "each route lets in only those that it's for" with scenarios {
   with_server(() => {
     for (method, path, allowed) in routes {
       expect anonymous().call(method, path, "").status() == 401
@@ -27,4 +26,14 @@ test "each route lets in only those that it's for" {
       }
     }
   })
+}
+
+test "no two callers may share a token" with Env = system.FakeEnv.new() {
+  names = ["OWNER", "ROUTER", "SCRIPT"]
+  for name in names { Env.vars["{name}_TOKEN"] = token_of(name) }
+  expect tokens_from_env() succeeds
+
+  first = each(0..3)
+  Env.vars["{names[first]}_TOKEN"] = token_of(names[(first + 1) % 3])
+  expect tokens_from_env() fails _
 }

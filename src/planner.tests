@@ -40,6 +40,14 @@ test "the jobs that are displaced come back from the highest rank down" {
   expect accepted(board) == [1, 2]
 }
 
+test "a job that needn't be displaced keeps its very slots" {
+  var board = Board(small_terms(0, 0))
+  expect board.grant(job(0, 90, 9), [Slot(0, 90, 10)])
+  expect board.grant(job(1, 10, 40), [Slot(28, 10, 10)])
+  admit(edit board, job(2, 90, 9, rank: 1))
+  expect accepted(board) == [1, 2] and slots_of(board, job(1, 10, 40)) == [Slot(28, 10, 10)]
+}
+
 test "a job that can't fit anyway displaces nobody" {
   expect accepted(declare_all(small_terms(0, 0), [job(0, 30, 9), job(1, 91, 9, rank: 1)])) == [0]
 }

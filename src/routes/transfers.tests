@@ -41,6 +41,12 @@ test "a reply repeats what was declared" {
   })
 }
 
+test "a priority that's left out is 5" {
+  with_connection(() => {
+    expect declare(order(1, "03T00:00").replace(`"priority":5,`, "")).int_at("priority") == 5
+  })
+}
+
 test "a higher priority takes the daytime bytes, and the other transfer is told why it waits" {
   with_connection(() => {
     download = declare(order(7_000_000, "01T20:00", priority: 1))

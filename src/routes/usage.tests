@@ -28,6 +28,7 @@ test "an impossible report is refused" {
   with_server(() => {
     for impossible in [
       report("01T08:00", "01T08:00", 1),
+      report("01T08:00", "01T08:01", 1).replace("08:01:00", "08:00:59"),
       report("01T08:00", "01T07:00", 1),
       report("01T07:00", "01T08:01", 1),
       report("01T09:00", "01T09:02", 1),
