@@ -1,5 +1,5 @@
 // The quantities that the service counts in. Their limits are far beyond any home line, and keep
-// each number exact in JavaScript and each month's totals inside an Int.
+// each number that a caller sends exact in JavaScript, and each month's totals inside an Int.
 import time
 
 pub const max_bytes = 1_000_000_000_000_000  // a petabyte
