@@ -137,12 +137,6 @@ spec fn only_yields_to_rank(before: Board, after: Board, requests: [Request]) ->
     }
 }
 
-spec fn is_ranked(requests: [Request]) -> Bool {
-  every j in 0..requests.size {
-    every i in 0..j { requests[i].job.rank >= requests[j].job.rank }
-  }
-}
-
 // Gives the job slots if it can, at the cost of jobs of a lower rank if it has to.
 fn admit(edit board: Board, job: Job) {
   claim identical(board.terms, old board.terms)

@@ -22,3 +22,9 @@ proof fn part_fits(terms: Terms, whole: [Request], part: [Request], rest: [Reque
   require is_permutation(whole, part + rest), still_fit(terms, whole)
   claim still_fit(terms, part)
 }
+
+spec fn is_ranked(requests: [Request]) -> Bool {
+  every j in 0..requests.size {
+    every i in 0..j { requests[i].job.rank >= requests[j].job.rank }
+  }
+}
