@@ -58,6 +58,8 @@ proof fn stay_apart(transfers: [Transfer], board: Board, now: Int) {
 
   prove every time: Int { running_at(slots_of(transfers), time) <= 1 } by {
     slots_add_up(transfers, board, now, slot => Int(slot.span.has(time)))
+
+    // By that measure, the board's slots add up to how many are running at this second.
     prove board.grants.sum(grant => grant.slots.sum(slot => Int(slot.span.has(time))))
       == board.slots_at(time)
 
