@@ -43,6 +43,19 @@ pub fn with_connection(scene: fn()) {
   })
 }
 
+pub const gb = 1_000_000_000
+
+// The line carries 9 GB an hour, and there are no daytime bytes.
+pub const nights_only: Text = `{"cap_bytes":0,"line_bytes_per_second":2500000,"time_zone":"UTC",`
+  + `"free_hours":{"from":"00:00","to":"06:00"},"household_daily_bytes":0}`
+
+pub fn with_nights_only(scene: fn()) {
+  with_server(() => {
+    expect set_connection(nights_only).status() == 200
+    scene()
+  })
+}
+
 // Returns a transfer as JSON. Its deadline is written like a report's times.
 pub fn order(bytes: Int, deadline: Str, priority: Int = 5, can_pause: Bool = true) -> Text {
   json.object()
