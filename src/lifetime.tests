@@ -114,7 +114,8 @@ test "whatever happens the rules hold, and an ordinary month's bill is under the
   is_calm: Bool,
 ) {
   set_time_limit(120s)
-  var world = World { state: State { connection: sample_connection() }, now: march(29, 9) }
+  now = march(29, 9)
+  var world = World { state: State { connection: sample_connection(), planned_at: now }, now }
   for step in steps.first_items(25) {
     if is_calm and step is :binge(_) | :change_terms(_) { continue }
     before = copy world.state

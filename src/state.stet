@@ -11,7 +11,7 @@ import ./schedule { fixed_of, is_replanned }
 import ./slot { Slot, running_at }
 import ./span { Span }
 import ./transfer { Order, Transfer, slots_of }
-import ./units { Second, day }
+import ./units { Second, day, hour }
 
 part validity, proofs/state
 
@@ -196,6 +196,10 @@ pub State is saved_state.Stored {
 
     time_goes_on = tx.keeps_rule("time doesn't go back", planned_at >= before.planned_at)
     proved require time_goes_on
+
+    is_small_step = before.connection is none or planned_at <= before.planned_at + 72 * hour
+    time_is_steady = tx.keeps_rule("time doesn't leap ahead", is_small_step)
+    proved require time_is_steady
 
     fixed_are_kept = transfers.all_changes(before.transfers, (_, old_one, new_one) => {
       audit.keeps_fixed_slots(old_one, new_one, planned_at)

@@ -89,3 +89,9 @@ test "canceling can't drop what may have been sent" {
 test "the planning time can't go back" {
   expect broken_rule(planned(), state => { state.planned_at -= 1 }) == "time doesn't go back"
 }
+
+test "the planning time can't leap more than 72 hours, once there's a connection" {
+  (seconds, expected) = each((259_200, "none"), (259_201, "time doesn't leap ahead"))
+  expect broken_rule(planned(), state => { state.planned_at += seconds }) == expected
+  expect broken_rule(State {}, state => { state.planned_at += seconds }) == "none"
+}
