@@ -1,6 +1,9 @@
 // What the server does when the machine's clock leaps ahead, or seems to after a long stop.
-import server/scenarios { Reply, kill, move_clock, start, wait }
-import ./scenes { client, declare, gb, latest, order, report, send_usage, with_nights_only }
+import server/scenarios { Reply, anonymous, kill, move_clock, start, stored_rows, wait }
+import ./scenes {
+  call_off, client, declare, gb, latest, nights_only, order, report, send_usage, set_connection,
+  with_nights_only, with_server,
+}
 
 with scenarios
 
@@ -43,4 +46,42 @@ test "all is as it was left after five seconds of a wrong clock, and the job car
     wait(24h * 5)
     expect client("owner").get("/plan").status() == 200
   })
+}
+
+test "while the clock is in doubt, whatever needs the time is refused, and no row changes" {
+  with_nights_only(() => {
+    _ = send_usage([report("01T08:00", "01T09:00", gb)])
+    backup = declare(order(18 * gb, "02T06:00"))
+    rows = stored_rows("reports") + stored_rows("transfers")
+    connection = client("owner").get("/connection")
+    move_clock(24h * 400)
+    wait(1h, jumps: 10)
+
+    for path in ["/budget", "/plan", "/transfers", "/transfers/{backup.text_at("id")}"] {
+      expect is_doubted(client("owner").get(path))
+    }
+
+    expect is_doubted(call_off(backup))
+    expect is_doubted(set_connection(nights_only.replace("06:00", "07:00")))
+    expect client("owner").get("/connection").body == connection.body
+    expect anonymous().get("/plan").status() == 401
+    expect client("script").get("/plan").status() == 403
+    expect stored_rows("reports") + stored_rows("transfers") == rows
+
+    message = latest(backup).text_at("message")
+    expect message.contains("2027-03-01T09:00:00") and message.contains("2028-04-04T10:00:00")
+    expect message.contains("POST /clock/confirm")
+  })
+}
+
+test "the job keeps the plan up to date, even if the server first started with its clock ahead" {
+  with_server(() => {
+    move_clock(24h * 400)
+    start([])
+    wait(5s)
+    move_clock(-24h * 400)
+    expect set_connection(nights_only).status() == 200
+    wait(24h * 5)
+    expect client("owner").get("/plan").text_at("month_ends") == "2027-04-01T00:00:00Z"
+  }, autostart: false)
 }

@@ -1,18 +1,26 @@
 // Helpers for the tests that run the real server on a simulated network, disk and clock. Each scene
 // begins on Monday 2027-03-01, just after 09:00 UTC.
 import json
-import server/scenarios { Reply, TestClient, as_user }
+import server/scenarios { Reply, TestClient, as_user, move_clock, wait }
 import ./main
 
 pub fn token_of(name: Str) -> Text { "a-long-token-for-the-{name}" }
 
-pub fn with_server(scene: fn()) {
+pub fn with_server(scene: fn(), autostart: Bool = true) {
   tokens = ["owner", "router", "script"].map(name => "{name.upper_ascii()}_TOKEN={token_of(name)}")
-  scenarios.run(main.main, settings: tokens, scene)
+  scenarios.run(main.main, autostart, settings: tokens, scene)
 }
 
 pub fn client(name: Str) -> TestClient {
   as_user(name).with_header("authorization", "Bearer {token_of(name)}")
+}
+
+// Lets days pass one at a time, so that the server doesn't doubt its clock.
+pub fn skip_days(days: Int) {
+  for _ in 0..days {
+    move_clock(24h)
+    wait(2s)
+  }
 }
 
 // Returns one report as JSON. Its times are in March 2027, written as in "01T08:00".

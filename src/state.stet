@@ -18,6 +18,9 @@ part validity, proofs/state
 // How long the past is kept. It's longer than a billing month, and than the estimates look back.
 pub const kept_seconds = 35 * day
 
+// How far the clock may be ahead of the last plan before it's in doubt.
+const longest_step = 72 * hour
+
 pub type Reports = store.Table<Int, Report>       // by the start of their span
 pub type Transfers = store.Table<Text, Transfer>  // by id, so the oldest is first
 
@@ -73,11 +76,23 @@ pub fn State.add_report(edit self, report: Report) -> Bool {
 
 // Returns the time to plan by, which never goes back. A home server may start with its clock in the
 // past, and slots that have run mustn't then be planned again.
+//
+// It fails while the clock is in doubt, since a wrong clock looks just like a long stop.
 pub fn State.time(self, clock: Moment) -> Second {
-  claim result >= @planned_at
-  claim if @is_valid() { is_sound(@transfers, @connection, result) }
+  claim fails == (@connection is not none and clock.seconds() > @planned_at + 72 * hour)
+  claim if succeeds { result == max(clock.seconds(), @planned_at) }
+  claim if succeeds and @is_valid() { is_sound(@transfers, @connection, result) }
 
-  max(clock.seconds(), @planned_at)
+  now = max(clock.seconds(), @planned_at)
+  if @connection is not none and now - @planned_at > longest_step {
+    last_planned = Moment.from_seconds(@planned_at)
+    fail error.conflict(
+      "the clock went from {last_planned} to {clock}; if that's right, call POST /clock/confirm",
+      code: "clock_jumped",
+    )
+  }
+
+  now
 }
 
 pub fn State.required_connection(self) -> Connection {

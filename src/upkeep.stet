@@ -5,6 +5,7 @@ import ./state { Reports, Transfers, database, kept_seconds }
 import ./units { Second }
 
 // Every time zone's midnight is on a quarter hour, so a new day or month is planned for at once.
+// While the clock is in doubt, the job fails, which saves nothing, and is soon tried again.
 pub fn add_job(edit router: http.Router<Text>) {
   router.background(() => {
     jobs.every(database, "replan", 15m, (state, tx) => {

@@ -1,15 +1,10 @@
-import server/scenarios { move_clock, stored_rows, wait }
+import server/scenarios { stored_rows, wait }
 import ./scenes {
-  call_off, declare, latest, order, report, send_usage, set_connection, usual_connection,
+  call_off, declare, latest, order, report, send_usage, set_connection, skip_days, usual_connection,
   with_connection, with_server,
 }
 
 with scenarios
-
-fn skip_days(days: Int) {
-  move_clock(24h * days)
-  wait(5s)
-}
 
 test "a waiting transfer is accepted, with no call, once a new month comes into view" {
   with_connection(() => {

@@ -1,13 +1,13 @@
 import server/scenarios { move_clock }
 import ../scenes {
-  client, declare, order, set_connection, usual_connection, with_connection, with_server,
+  client, declare, order, set_connection, skip_days, usual_connection, with_connection, with_server,
 }
 
 with scenarios
 
 test "the owner sees what runs next, what waits for next month, and what has no room" {
   with_connection(() => {
-    move_clock(24h * 29)  // to 30 March, which leaves one night
+    skip_days(29)  // to 30 March, which leaves one night
     archive = declare(order(30_000_000, "20T00:00").replace("2027-03", "2027-04"))
     urgent = declare(order(1000, "30T12:00"))
     too_large = declare(order(8_000_000, "30T13:00"))
