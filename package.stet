@@ -8,3 +8,5 @@ limits src/main.stet
   may edit ($DATA or data) including $MORE_DATA
   // A change that skipped its proof could leave a state that later proofs assume can't happen.
   nobody may use saved_state.Tx.skip_proof
+  // Confirming the clock is the one way round the limit on how far planning time may move.
+  only src/routes/clock may use src/state.State.confirm_clock

@@ -5,6 +5,7 @@ import ./scenes { client, token_of, with_server }
 // Each route, and who may call it.
 const routes: List<(Text, Text, List<Text>)> = [
   ("GET", "/budget", ["owner"]),
+  ("POST", "/clock/confirm", ["owner"]),
   ("GET", "/connection", ["owner"]),
   ("PUT", "/connection", ["owner"]),
   ("GET", "/plan", ["owner"]),

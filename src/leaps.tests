@@ -1,15 +1,11 @@
 // What the server does when the machine's clock leaps ahead, or seems to after a long stop.
 import server/scenarios { Reply, anonymous, kill, move_clock, start, stored_rows, wait }
 import ./scenes {
-  call_off, client, declare, gb, latest, nights_only, order, report, send_usage, set_connection,
-  with_nights_only, with_server,
+  call_off, client, declare, gb, is_doubted, latest, nights_only, order, report, send_usage,
+  set_connection, with_nights_only, with_server,
 }
 
 with scenarios
-
-fn is_doubted(reply: Reply) -> Bool {
-  reply.status() == 409 and reply.text_at("error") == "clock_jumped"
-}
 
 // Sets the clock 400 days ahead for five seconds and then `meanwhile`, and puts it right.
 fn during_a_leap(restarts: Bool, meanwhile: fn()) {

@@ -6,7 +6,7 @@ import ./report { Report }
 import ./samples { march, sample_connection }
 import ./slot { Slot }
 import ./span { Span }
-import ./state { State }
+import ./state { State, sample_state }
 import ./transfer { Order, Transfer }
 
 type Amount = Int where 1 <= it <= 40
@@ -115,7 +115,7 @@ test "whatever happens the rules hold, and an ordinary month's bill is under the
 ) {
   set_time_limit(120s)
   now = march(29, 9)
-  var world = World { state: State { connection: sample_connection(), planned_at: now }, now }
+  var world = World { state: sample_state(now), now }
   for step in steps.first_items(25) {
     if is_calm and step is :binge(_) | :change_terms(_) { continue }
     before = copy world.state

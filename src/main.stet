@@ -9,6 +9,7 @@ import server/http
 import server/saved_state
 import ./access
 import ./routes/budget
+import ./routes/clock
 import ./routes/connection
 import ./routes/plan
 import ./routes/transfers
@@ -18,6 +19,7 @@ import ./upkeep
 
 fn add_routes(edit router: http.Router<Text>) {
   budget.add_routes(edit router)
+  clock.add_routes(edit router)
   connection.add_routes(edit router)
   plan.add_routes(edit router)
   transfers.add_routes(edit router)

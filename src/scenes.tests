@@ -85,3 +85,7 @@ pub fn latest(declared: Reply) -> Reply {
 pub fn call_off(declared: Reply) -> Reply {
   client("script").post("/transfers/{declared.text_at("id")}/cancel", "")
 }
+
+pub fn is_doubted(reply: Reply) -> Bool {
+  reply.status() == 409 and reply.text_at("error") == "clock_jumped"
+}

@@ -27,6 +27,8 @@ pub type Transfers = store.Table<Text, Transfer>  // by id, so the oldest is fir
 pub type State {
   pub connection: Connection? = none,
   pub planned_at: Second = 0,
+  // the planning time when the owner last confirmed the clock
+  pub readonly confirmed_at: Second = 0,
   pub reports: Reports = store.Table(),
   pub transfers: Transfers = store.Table(),
 }
@@ -93,6 +95,12 @@ pub fn State.time(self, clock: Moment) -> Second {
   }
 
   now
+}
+
+// Believes the clock, however far ahead it is, and brings the plan up to date.
+pub fn State.confirm_clock(edit self, clock: Moment) {
+  @confirmed_at = max(clock.seconds(), @planned_at)
+  @replan(@confirmed_at)
 }
 
 pub fn State.required_connection(self) -> Connection {
@@ -200,7 +208,7 @@ pub State is saved_state.Stored {
   keeps_jobs = true
 
   fn rules(before: State, after: State, edit tx: Tx) {
-    State { connection, planned_at, reports, transfers } = after
+    State { connection, planned_at, confirmed_at, reports, transfers } = after
 
     reports_are_apart = reports.all_changes(before.reports, (start, _, new_report) => {
       report = new_report else return true
@@ -212,8 +220,12 @@ pub State is saved_state.Stored {
     time_goes_on = tx.keeps_rule("time doesn't go back", planned_at >= before.planned_at)
     proved require time_goes_on
 
+    is_confirming = confirmed_at != before.confirmed_at
+    tx.guard_rule("only the owner confirms the clock", not is_confirming or tx.user_id == "owner")
+
+    is_confirmed = is_confirming and planned_at == confirmed_at
     is_small_step = before.connection is none or planned_at <= before.planned_at + 72 * hour
-    time_is_steady = tx.keeps_rule("time doesn't leap ahead", is_small_step)
+    time_is_steady = tx.keeps_rule("time doesn't leap ahead", is_small_step or is_confirmed)
     proved require time_is_steady
 
     fixed_are_kept = transfers.all_changes(before.transfers, (_, old_one, new_one) => {

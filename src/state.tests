@@ -2,17 +2,21 @@
 import ./samples { hourly, march, sample_connection }
 import ./transfer { Order }
 
+pub fn sample_state(planned_at: Second) -> State {
+  State { connection: sample_connection(), planned_at }
+}
+
 // Returns a state that has one transfer, with a daytime slot from 09:02 to 09:52.
 fn planned() -> State {
-  var state = State { connection: sample_connection() }
+  var state = sample_state(march(1, 9))
   order = Order { name: "a", bytes: 30_000, deadline: march(1, 12), priority: 5, can_pause: true }
   state.transfers.insert("a", Transfer(order))
   state.replan(march(1, 9))
   state
 }
 
-fn broken_rule(before: State, change: fn(edit State)) -> Text {
-  var after = copy before, tx = saved_state.fake_tx("", Moment.from_seconds(before.planned_at))
+fn broken_rule(before: State, change: fn(edit State), caller: Str = "") -> Text {
+  var after = copy before, tx = saved_state.fake_tx(caller, Moment.from_seconds(before.planned_at))
   change(edit after)
   saved_state.run_rules(before, after, edit tx)
   tx.broken_rule?.text() else "none"
@@ -94,4 +98,28 @@ test "the planning time can't leap more than 72 hours, once there's a connection
   (seconds, expected) = each((259_200, "none"), (259_201, "time doesn't leap ahead"))
   expect broken_rule(planned(), state => { state.planned_at += seconds }) == expected
   expect broken_rule(State {}, state => { state.planned_at += seconds }) == "none"
+}
+
+test "nobody but the owner can confirm the clock" {
+  caller = each("owner", "script", "router", "")
+  later = Moment.from_seconds(march(9))
+  broken = broken_rule(planned(), state => state.confirm_clock(later), caller)
+  expect broken == if caller == "owner" { "none" } else { "only the owner confirms the clock" }
+}
+
+test "even the owner can't leap past the time that was confirmed, then or later" {
+  var confirmed = planned()
+  confirmed.confirm_clock(Moment.from_seconds(march(9)))
+  before = if each(true, false) { planned() } else { copy confirmed }
+  broken = broken_rule(before, caller: "owner", state => {
+    state = copy confirmed
+    state.replan(march(20))
+  })
+
+  expect broken == "time doesn't leap ahead"
+}
+
+test "the clock is believed for 72 hours after the last plan, and not a second more" {
+  expect planned().time(Moment.from_seconds(march(4, 9))) == march(4, 9)
+  expect planned().time(Moment.from_seconds(march(4, 9) + 1)) fails error.Error { status: 409, .. }
 }

@@ -1,0 +1,101 @@
+import tasks
+import server/scenarios { Reply, kill, move_clock, power_loss, start, wait }
+import ../scenes {
+  client, declare, gb, is_doubted, latest, nights_only, order, report, send_usage, set_connection,
+  with_nights_only, with_server,
+}
+
+with scenarios
+
+fn send_confirm(name: Str = "owner") -> Reply { client(name).post("/clock/confirm", "") }
+
+fn stop_for(time: Duration) {
+  kill()
+  move_clock(time)
+  start([])
+}
+
+test "a stop of 71 hours needs no confirming" {
+  with_nights_only(() => {
+    backup = declare(order(18 * gb, "02T06:00"))
+    stop_for(71h)
+    expect latest(backup).text_at("status") == "done"
+  })
+}
+
+test "after a stop of 73 hours, the service waits for the owner to confirm the clock" {
+  with_nights_only(() => {
+    backup = declare(order(18 * gb, "02T06:00"))
+    backlog = [report("02T08:00", "02T09:00", gb), report("04T09:00", "04T10:00", gb)]
+    stop_for(73h)
+    expect send_confirm("script").status() == 403 and send_confirm("router").status() == 403
+    expect is_doubted(latest(backup)) and is_doubted(send_usage(backlog))
+
+    confirmed = send_confirm()
+    expect confirmed.status() == 200 and confirmed.body.trim() == `{"now":"2027-03-04T10:00:00Z"}`
+    power_loss()
+    start([])
+    expect latest(backup).text_at("status") == "done"
+    expect send_usage(backlog).int_at("stored") == 2
+  })
+}
+
+test "a clock that isn't in doubt can be confirmed, which never takes planning time back" {
+  (moved, now) = each((-24h, "2027-03-01T09:00:00Z"), (5m, "2027-03-01T09:05:00Z"))
+  with_nights_only(() => {
+    move_clock(moved)
+    confirmed = send_confirm()
+    expect confirmed.status() == 200 and confirmed.text_at("now") == now
+  })
+}
+
+test "confirming brings the plan up to date, and vouches for no later leap" {
+  with_nights_only(() => {
+    // March and April have 60 nights left, and from 1 July there are 61.
+    archive = declare(order(61 * 54 * gb, "31T00:00").replace("2027-03", "2027-12"))
+    expect archive.text_at("status") == "waiting"
+    stop_for(24h * 122)
+    expect send_confirm().status() == 200
+    expect latest(archive).text_at("slots.0.from") == "2027-07-02T00:00:00Z"
+    move_clock(73h)
+    expect is_doubted(latest(archive))
+  })
+}
+
+test "the job carries on once the clock is confirmed" {
+  with_nights_only(() => {
+    stop_for(73h)
+    wait(1h, jumps: 10)
+    expect send_confirm().status() == 200
+    wait(24h * 5)
+    expect client("owner").get("/plan").status() == 200
+  })
+}
+
+test "until the connection is set, the clock is neither doubted nor confirmed" {
+  with_server(() => {
+    expect send_usage([report("01T08:00", "01T09:00", gb)]).status() == 200
+    stop_for(24h * 10)
+    refused = send_confirm()
+    expect refused.status() == 409 and refused.text_at("error") == "no_connection"
+    expect send_usage([report("11T08:00", "11T09:00", gb)]).int_at("stored") == 1
+    move_clock(24h * 10)
+    expect set_connection(nights_only).status() == 200
+  })
+}
+
+test "a call that races with the owner's confirming is either done or can be sent again" {
+  with_nights_only(() => {
+    script = client("script").with_header("idempotency-key", "nightly")
+    backup = order(18 * gb, "05T06:00")
+    move_clock(73h)
+    replies = simulate(only: [], () => tasks.map_index(3, caller => {
+      if caller == 0 { script.post("/transfers", backup) } else { send_confirm() }
+    }))
+
+    expect is_doubted(replies[0]) or replies[0].status() == 201
+    expect replies[1].status() == 200 and replies[2].status() == 200
+    expect script.post("/transfers", backup).text_at("slots.0.from") == "2027-03-05T00:00:00Z"
+    expect client("script").get("/transfers").int_at("transfers.size") == 1
+  })
+}
