@@ -81,3 +81,16 @@ test "the job keeps the plan up to date, even if the server first started with i
     expect client("owner").get("/plan").text_at("month_ends") == "2027-04-01T00:00:00Z"
   }, autostart: false)
 }
+
+test "a retry after three minutes of a wrong clock doesn't declare the transfer twice" {
+  with_nights_only(() => {
+    script = client("script").with_header("idempotency-key", "nightly")
+    first = script.post("/transfers", order(18 * gb, "02T06:00"))
+    during_a_leap(restarts: false, () => {
+      wait(3m)
+      expect is_doubted(script.post("/transfers", order(18 * gb, "02T06:00")))
+    })
+
+    expect script.post("/transfers", order(18 * gb, "02T06:00")).body == first.body
+  })
+}
