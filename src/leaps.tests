@@ -94,3 +94,24 @@ test "a retry after three minutes of a wrong clock doesn't declare the transfer 
     expect script.post("/transfers", order(18 * gb, "02T06:00")).body == first.body
   })
 }
+
+test "a key names one caller's one transfer for a day, whether or not the clock has leaped" {
+  (leaps, restarts) = each((false, false), (true, false), (true, true))
+  key = each("k", "k".repeat(9000))
+  with_nights_only(() => {
+    script = client("script").with_header("idempotency-key", key)
+    backup = order(gb, "09T06:00")
+    first = script.post("/transfers", backup)
+    if leaps { during_a_leap(restarts, () => wait(1h, jumps: 10)) } else { move_clock(1h) }
+
+    expect script.post("/transfers", order(2 * gb, "09T06:00")).text_at("error") == "key_reused"
+    owners = client("owner").with_header("idempotency-key", key).post("/transfers", backup)
+    expect owners.text_at("id") != first.text_at("id")
+
+    wait(22h + 59m, jumps: 10)
+    retried = script.post("/transfers", backup)
+    expect retried.status() == 201 and retried.text_at("id") == first.text_at("id")
+    move_clock(2m)
+    expect script.post("/transfers", backup).text_at("id") != first.text_at("id")
+  })
+}
