@@ -63,6 +63,8 @@
 - Once the connection is set, the clock is in doubt while it reads more than 72 hours after the plan
   was last brought up to date. Nothing is then planned, stored or forgotten (409 `clock_jumped`),
   until the clock comes back or the owner confirms it.
+- An `idempotency-key` lasts a day. After the clock has been in doubt, a repeat of `POST /transfers`
+  may get the transfer as it is now, and not the first reply. Any other repeat may be done again.
 - If the machine's clock goes back, planning stays at the latest time seen until it catches up.
 - Reports, and transfers that are over, are forgotten after 35 days. A report that's older when it
   arrives is skipped, and isn't counted in the reply's `stored`.

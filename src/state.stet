@@ -6,6 +6,7 @@ import ./audit
 import ./budget { Budget }
 import ./connection { Connection }
 import ./report { Report, are_in_order }
+import ./retries { UsedKeys }
 import ./rules { are_apart, keeps_promises, leave_reserve, leave_speed }
 import ./schedule { fixed_of, is_replanned }
 import ./slot { Slot, running_at }
@@ -31,6 +32,7 @@ pub type State {
   pub readonly confirmed_at: Second = 0,
   pub reports: Reports = store.Table(),
   pub transfers: Transfers = store.Table(),
+  pub used_keys: UsedKeys = store.Table(),
 }
 
 pub State is store.Tables
@@ -208,7 +210,7 @@ pub State is saved_state.Stored {
   keeps_jobs = true
 
   fn rules(before: State, after: State, edit tx: Tx) {
-    State { connection, planned_at, confirmed_at, reports, transfers } = after
+    State { connection, planned_at, confirmed_at, reports, transfers, used_keys: _ } = after
 
     reports_are_apart = reports.all_changes(before.reports, (start, _, new_report) => {
       report = new_report else return true

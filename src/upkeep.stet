@@ -1,6 +1,7 @@
 // Keeps the plan up to date while nobody calls, and forgets what no budget needs any more.
 import server/http
 import server/jobs
+import ./retries { UsedKeys }
 import ./state { Reports, Transfers, database, kept_seconds }
 import ./units { Second }
 
@@ -12,6 +13,7 @@ pub fn add_job(edit router: http.Router<Text>) {
       now = state.time(tx.now)
       forget_reports(edit state.reports, now - kept_seconds)
       forget_transfers(edit state.transfers, now - kept_seconds)
+      forget_keys(edit state.used_keys, tx.now)
       state.replan(now)
     })
   })
@@ -37,5 +39,11 @@ fn forget_transfers(edit transfers: Transfers, cutoff: Second) {
 
   for (id, transfer) in transfers.all().to_list() {
     if transfer.ends_at() < cutoff { transfers.remove(id) }
+  }
+}
+
+fn forget_keys(edit keys: UsedKeys, clock: Moment) {
+  for (hash, used) in keys.all().to_list() {
+    if used.has_expired(clock) { keys.remove(hash) }
   }
 }

@@ -5,6 +5,7 @@ import server/http { Created, Reply, Request, Response }
 import server/verbs { Verbs }
 import ../access
 import ../calendar { Calendar }
+import ../retries { KeyUse, key_hash }
 import ../state { State, database }
 import ../transfer { Name, Order, Priority }
 import ../units { Second, TransferSize }
@@ -30,9 +31,19 @@ data NewTransfer is Json {
 }
 
 fn add(by: access.Script, request: Request, new: NewTransfer) -> Response {
+  key = request.header("idempotency-key").map(sent => key_hash(by.caller.id, sent))
   database.write(request, by.caller, (state, tx) => {
     now = state.time(tx.now)
     deadline = error.check_field("deadline", Second.of(new.deadline.seconds()), "is out of range")
+    NewTransfer { name, bytes, priority, can_pause, .. } = new
+    order = Order { name, bytes, deadline, priority, can_pause }
+    if key is some(hash)
+        and state.used_keys.get(hash) is some(used)
+        and not used.has_expired(tx.now) {
+      tx.rollback()  // so that the library doesn't keep the key for another day from now
+      return answer_retry(state, used.transfer_id, order, now)
+    }
+
     if deadline <= now {
       fail error.with_field(error.bad_request("has passed"), "deadline")
     }
@@ -40,11 +51,22 @@ fn add(by: access.Script, request: Request, new: NewTransfer) -> Response {
     check_room(state, now)
 
     id = tx.new_id()
-    NewTransfer { name, bytes, priority, can_pause, .. } = new
-    state.add_transfer(id, Order { name, bytes, deadline, priority, can_pause })
+    if key is some(hash) {
+      state.used_keys.put(hash, KeyUse { transfer_id: id, at: tx.now })
+    }
+
+    state.add_transfer(id, order)
     state.replan(now)
     Created(view_of(state, id, now)).respond()
   })
+}
+
+fn answer_retry(state: State, id: Str, order: Order, now: Second) -> Response {
+  if state.transfers.get(id)?.order != order {
+    fail error.conflict("this key was already used for a different request", code: "key_reused")
+  }
+
+  Created(view_of(state, id, now)).respond()
 }
 
 fn check_room(state: State, now: Second) {

@@ -1,0 +1,16 @@
+// Remembers which transfer each idempotency key declared. The store's library answers most retries
+// itself, but it drops its keys by the machine's clock, even while that's in doubt.
+import sha256
+import server/store
+
+const lifetime = 24h  // as the library's keys have
+
+// A hash of the caller and their key, which may be too long to be a table's.
+pub type KeyHash = [u8; 32]
+
+pub data KeyUse { transfer_id: Text, at: Moment }
+pub type UsedKeys = store.Table<KeyHash, KeyUse>
+
+pub fn key_hash(caller: Str, key: Str) -> KeyHash { sha256.sha256("{caller} {key}") }
+
+pub fn KeyUse.has_expired(self, clock: Moment) -> Bool { clock >= @at + lifetime }
