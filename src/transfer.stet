@@ -5,10 +5,8 @@ import ./planner { Obstacle, Request }
 import ./slot { Slot, cutting_adds_nothing, running_at }
 import ./units { Second, TransferSize, minute }
 
-const top_priority = 9
-
 pub type Name = Text where 1 <= it.size <= 200
-pub type Priority = Int where 0 <= it <= top_priority
+pub type Priority = Int where 0 <= it <= 9
 
 // What the script asked for.
 pub data Order {
@@ -131,15 +129,15 @@ pub fn Transfer.request(self, id: Size, now: Second) -> Request? {
   bytes = @order.bytes - fixed.sum(slot => slot.bytes)
   if bytes == 0 { return none }
 
-  // Dropping a transfer that has begun would waste what it has sent, so it outranks the others.
-  rank = if fixed.is_empty() { @order.priority } else { @order.priority + top_priority + 1 }
+  // Dropping a transfer that has begun would waste what it has sent, so that breaks a tie.
+  rank = 2 * @order.priority + Int(not fixed.is_empty())
   Request {
     job: Job { id, rank, bytes, deadline: @order.deadline, can_pause: @order.can_pause },
     held: @slots.filter(slot => slot.span.start >= changeable_from(now)),
   }
 }
 
-// When room is short, transfers that have begun come first, and then the higher priority.
+// When room is short, the higher priority comes first, and then a transfer that has begun.
 pub proof fn ranks_follow_priorities(
   one: Transfer,
   other: Transfer,
@@ -148,8 +146,8 @@ pub proof fn ranks_follow_priorities(
 ) {
   claim if one.request(ids.0, now) is some(first) and other.request(ids.1, now) is some(second) {
     (first.job.rank > second.job.rank)
-      == ((not one.fixed(now).is_empty(), one.order.priority)
-        > (not other.fixed(now).is_empty(), other.order.priority))
+      == ((one.order.priority, not one.fixed(now).is_empty())
+        > (other.order.priority, not other.fixed(now).is_empty()))
   }
 }
 

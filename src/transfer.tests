@@ -18,11 +18,11 @@ test "a slot is fixed from a minute before it starts, and only the rest is plann
   transfer = in_two_slots()
   expect transfer.request(0, 59) is some(request)
     and request.job.bytes == 900
-    and request.job.rank == 3
+    and request.job.rank == 6
   expect transfer.request(0, 60) is some(rest)
     and rest.job.bytes == 600
     and rest.held == [Slot(300, 600, 10)]
-    and rest.job.rank > top_priority
+    and rest.job.rank == 7
   expect transfer.request(0, 240) is none
 }
 
