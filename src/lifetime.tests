@@ -109,6 +109,20 @@ fn World.check(self) {
   }
 }
 
+// With as much room as before, a transfer loses its place only if one of at least its priority
+// gains one.
+fn check_displaced(before: State, after: State) {
+  var admitted = List<Int>(), displaced = List<Int>()
+  for (id, transfer) in after.transfers.all().to_list() {
+    was_accepted = before.transfers.get(id) is some(was) and was.standing is :accepted
+    priority = transfer.order.priority
+    if transfer.standing is :accepted and not was_accepted { admitted.push(priority) }
+    if transfer.standing is :waiting(_) and was_accepted { displaced.push(priority) }
+  }
+
+  expect displaced.all(loser => admitted.any(winner => winner >= loser))
+}
+
 test "whatever happens the rules hold, and an ordinary month's bill is under the cap" (
   steps: List<Step>,
   is_calm: Bool,
@@ -124,5 +138,6 @@ test "whatever happens the rules hold, and an ordinary month's bill is under the
     saved_state.run_rules(before, world.state, edit tx)
     expect tx.broken_rule is none
     world.check()
+    if step is :declare(_, _, _, _) | :cancel(_) { check_displaced(before, world.state) }
   }
 }

@@ -276,3 +276,24 @@ test "a job lacks time just if no plan has any, and lacks data just if more woul
     }
   })
 }
+
+test "jobs that can pause get room by rank, then those that had it, and then the older" (
+  seed: u64,
+) {
+  set_time_limit(120s)
+  var rng = random.new(seed)
+  for _ in 0..50 {
+    allowed = (rng.below(13), rng.below(13))
+    var board = Board(small_terms(10 * allowed.0, 10 * allowed.1)), jobs = List<Job>()
+    for id in 0..10 {
+      jobs.push(job(id, 10 + 10 * rng.below(12), 5 + rng.below(40), rng.below(4)))
+      var fitting = List<Job>()
+      for next in jobs.sorted_by(job => (-job.rank, not board.has(job), job.id)) {
+        if seconds_short(fitting + [next], allowed) == 0 { fitting.push(next) }
+      }
+
+      board = plan_again(board.terms, board, jobs)
+      expect accepted(board) == fitting.map(job => Int(job.id)).sorted()
+    }
+  }
+}
