@@ -101,6 +101,8 @@ pub fn State.time(self, clock: Moment) -> Second {
 
 // Believes the clock, however far ahead it is, and brings the plan up to date.
 pub fn State.confirm_clock(edit self, clock: Moment) {
+  require @confirmed_at <= @planned_at  // since planning time never goes back
+
   @confirmed_at = max(clock.seconds(), @planned_at)
   @replan(@confirmed_at)
 }
@@ -266,8 +268,9 @@ pub State is saved_state.Stored {
     budget = Budget(line, reports.all().values(), planned_at)
     tx.guard_rule("slots leave the reserve alone", audit.keeps_reserve(slots, budget, planned_at))
 
+    // A change that edits nothing leaves a state of which this has been proved already.
     if not tx.skips_proof {
-      proved require if before.is_valid() {
+      proved require if before.is_valid() and not identical(before, after) {
         every month in budget.months { leave_reserve(slots, month, planned_at) }
       }
     }

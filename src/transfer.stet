@@ -5,8 +5,10 @@ import ./planner { Obstacle, Request }
 import ./slot { Slot, cutting_adds_nothing, running_at }
 import ./units { Second, TransferSize, minute }
 
+const top_priority = 9
+
 pub type Name = Text where 1 <= it.size <= 200
-pub type Priority = Int where 0 <= it <= 9
+pub type Priority = Int where 0 <= it <= top_priority
 
 // What the script asked for.
 pub data Order {
