@@ -18,6 +18,8 @@ def call(method, path, body=None, status=200):
     link = http.client.HTTPConnection("127.0.0.1", PORT, timeout=60)
     began = time.monotonic()
     headers = {"authorization": f"Bearer {TOKEN}", "content-type": "application/json"}
+    if (method, path) == ("POST", "/transfers"):
+        headers["idempotency-key"] = secrets.token_hex(16)
     link.request(method, path, body and json.dumps(body), headers)
     reply = link.getresponse()
     text = reply.read()
@@ -86,6 +88,7 @@ def run(closed):
     for id in ids[-5:]:
         call("POST", f"/transfers/{id}/cancel")
     assert declare(10**15, 10_000, 9, True)["status"] == "waiting"
+    call("POST", "/clock/confirm")
     check_plan()
     if closed + len(ids) + 1 == 10_000:
         assert declare(GB, 1, 5, True, status=409)["error"] == "too_many_stored"
