@@ -31,7 +31,9 @@ data NewTransfer is Json {
 }
 
 fn add(by: access.Script, request: Request, new: NewTransfer) -> Response {
-  key = request.header("idempotency-key").map(sent => key_hash(by.caller.id, sent))
+  // `database.write` refuses a key that can't be read, with the same error as on other routes.
+  header = request.header("idempotency-key") catch error.Error { status: 400, .. } { none }
+  key = header.map(sent => key_hash(by.caller.id, sent))
   database.write(request, by.caller, (state, tx) => {
     now = state.time(tx.now)
     deadline = error.check_field("deadline", Second.of(new.deadline.seconds()), "is out of range")

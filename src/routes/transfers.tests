@@ -1,8 +1,8 @@
 import tasks
 import server/scenarios { move_clock, power_loss, start, stored_rows }
 import ../scenes {
-  call_off, client, declare, order, report, send_usage, set_connection, latest, usual_connection,
-  with_connection, with_server,
+  call_off, client, declare, order, report, send_usage, set_connection, latest, token_of,
+  usual_connection, with_connection, with_server,
 }
 
 with scenarios
@@ -105,6 +105,24 @@ test "whatever fails, a retry doesn't declare the transfer twice" {
     _ = simulate(() => script.post("/transfers", order(3_000_000, "01T20:00")))
     expect script.post("/transfers", order(3_000_000, "01T20:00")).status() == 201
     expect client("owner").get("/budget").int_at("this_month.planned_bytes") == 3_000_000
+  })
+}
+
+test "a request with two idempotency keys is refused" {
+  with_connection(() => {
+    // A test client sends each header only once.
+    body = order(1, "03T00:00")
+    head = [
+      "POST /transfers HTTP/1.1",
+      "host: 127.0.0.1",
+      "authorization: Bearer {token_of("script")}",
+      "content-type: application/json",
+      "content-length: {body.size}",
+      "idempotency-key: a",
+      "idempotency-key: b",
+    ].join("\r\n")
+    reply = scenarios.write_bytes("script", "{head}\r\n\r\n{body}", 1s)
+    expect reply.bytes().contains(`"error":"odd_key"`) and stored_rows("transfers").is_empty()
   })
 }
 
