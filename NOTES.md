@@ -1,22 +1,24 @@
 # Notes
 
 ## Open questions
-- **Should the clock be doubted before the connection is set?** It isn't, as the owner asked. So a
-  leap of any size is believed then, and planning time stays ahead once the connection is set. The
-  cure is an empty `DATA`, which loses only reports. The alternative is to let the first
-  `PUT /connection` take planning time back.
+None.
 
 ## Rules that must always hold
 1. My transfers together never go faster than the line, less the speed kept for the household.
 2. My transfers are never granted bytes that the household is expected to need this month.
-3. An accepted transfer's slots add up to its full size, and end by its deadline.
-4. A transfer that can't pause gets one unbroken slot, and any part outside free hours is counted.
+3. An accepted transfer's slots add up to its full size, and end by its deadline. Once a count has
+   replanned it, its slots since the last such count add up to exactly what was left then.
+4. A transfer that can't pause gets one unbroken slot for each attempt, and any part outside free
+   hours is counted.
 5. A transfer isn't given daytime bytes when idle free hours would do.
-6. A slot that has begun, or is about to, isn't taken away unless I cancel the transfer.
+6. A slot that has begun, or is about to, isn't taken away unless I cancel the transfer or a full
+   count finishes it.
 7. No stretch of usage is counted twice, and a stretch that the router missed isn't taken as zero.
 8. Once the connection is set, planning time never moves more than 72 hours in one step, unless I
    confirm the clock.
 9. No transfer is displaced to admit a lower priority, even one that has begun.
+10. A transfer that reports progress is never `done` without a full count.
+11. Whatever a script counts, its transfer's slots never add up to more than three times its size.
 
 ## Other rules
 - One transfer runs at a time, at all the speed that transfers may have.
@@ -41,7 +43,12 @@
 - Priority decides who gets room, and not who runs first.
 - Slots move when that makes room, saves metered bytes, brings them into this month or speeds them
   up. The plan is brought up to date at every change, and every quarter of an hour.
-- `done` means that a transfer's slots are past. A script that missed them declares it again.
+- Without `reports_progress`, `done` means that a transfer's slots are past. A script that missed
+  them declares it again.
+- If a count lowers what's left of an accepted transfer, its coming slots are shortened from the
+  end. If it raises it, they're planned afresh, and the transfer ranks as one that's accepted
+  already but whose slots don't fit.
+- A count that's out of range gets 400, even if its transfer would give 409.
 - A `missed` transfer shows its last `reason`, which tends to be `not_enough_time` by the end.
 - Any script may read or cancel any transfer. Canceling one that's over changes nothing.
 - A cancel frees its bytes at once, though its script may send for another minute.
@@ -63,9 +70,13 @@
 - Once the connection is set, the clock is in doubt while it reads more than 72 hours after the plan
   was last brought up to date. Nothing is then planned, stored or forgotten (409 `clock_jumped`),
   until the clock comes back or the owner confirms it.
+- A leap before the connection is set is believed, and the first `PUT /connection` doesn't take
+  planning time back. The cure is an empty `DATA`, which loses only reports.
 - An `idempotency-key` lasts a day. After the clock has been in doubt, a repeat of `POST /transfers`
   may get the transfer as it is now, and not the first reply. Any other repeat may be done again.
 - If the machine's clock goes back, planning stays at the latest time seen until it catches up.
 - Reports, and transfers that are over, are forgotten after 35 days. A report that's older when it
   arrives is skipped, and isn't counted in the reply's `stored`.
+- An `unconfirmed` transfer is over at its deadline, and one with `too_many_retries` at once. A
+  count that comes after a transfer is over doesn't put off forgetting it.
 - At most 200 transfers may be open, and 10,000 stored (409). A batch of reports may take 1 MiB.
