@@ -3,6 +3,7 @@
 import json
 import server/scenarios { Reply, TestClient, as_user, move_clock, wait }
 import ./main
+import ./samples { march }
 
 pub fn token_of(name: Str) -> Text { "a-long-token-for-the-{name}" }
 
@@ -21,6 +22,11 @@ pub fn skip_days(days: Int) {
     move_clock(24h)
     wait(2s)
   }
+}
+
+// Moves the clock to a time in March 2027.
+pub fn move_to(date: Int, hours: Int, minutes: Int = 0) {
+  move_clock(Duration.from_seconds(march(date, hours) + 60 * minutes - Clock.now().seconds()))
 }
 
 // Returns one report as JSON. Its times are in March 2027, written as in "01T08:00".
@@ -76,6 +82,8 @@ pub fn order(bytes: Int, deadline: Str, priority: Int = 5, can_pause: Bool = tru
 }
 
 pub fn declare(body: Str) -> Reply { client("script").post("/transfers", body) }
+
+pub fn tracked(body: Str) -> Text { body.replace(`"name"`, `"reports_progress":true,"name"`) }
 
 // Returns the transfer that `declared` created, as it is now.
 pub fn latest(declared: Reply) -> Reply {

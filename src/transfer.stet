@@ -17,6 +17,7 @@ pub data Order {
   deadline: Second,
   priority: Priority,
   can_pause: Bool,
+  reports_progress: Bool = false,
 }
 
 pub type Standing = accepted | waiting(Obstacle) | canceled(Second)
@@ -42,17 +43,30 @@ pub fn Transfer.new(take order: Order) -> Transfer {
   Transfer { order, standing: :waiting(:not_enough_time), slots: [] }
 }
 
-pub type Status = accepted | waiting | done | missed | canceled
+pub type Status = accepted | waiting | unconfirmed | done | missed | canceled
 
 pub fn Transfer.status(self, now: Second) -> Status {
   match @standing {
-    :accepted => if @slots.all(slot => slot.span.end <= now) { :done } else { :accepted }
+    :accepted if @slots.any(slot => slot.span.end > now) => :accepted
+    :accepted => if @order.reports_progress { :unconfirmed } else { :done }
     :waiting(_) => if @order.deadline <= now { :missed } else { :waiting }
     :canceled(_) => :canceled
   }
 }
 
-pub fn Transfer.is_open(self, now: Second) -> Bool { @status(now) is :accepted | :waiting }
+pub fn Transfer.is_open(self, now: Second) -> Bool {
+  match @status(now) {
+    :accepted | :waiting => true
+    :unconfirmed => now < @order.deadline
+    :done | :missed | :canceled => false
+  }
+}
+
+pub fn Transfer.last_slot_end(self) -> Second {
+  require @standing is :accepted
+
+  @slots.map(slot => slot.span.end).max() else panic("an accepted transfer has slots")
+}
 
 // Returns when the transfer was over, or will be if nothing changes.
 pub fn Transfer.ends_at(self) -> Second {
@@ -62,8 +76,7 @@ pub fn Transfer.ends_at(self) -> Second {
   }
 
   match @standing {
-    :accepted =>
-      @slots.map(slot => slot.span.end).max() else panic("an accepted transfer has slots")
+    :accepted => if @order.reports_progress { @order.deadline } else { @last_slot_end() }
     :waiting(_) => @order.deadline
     :canceled(time) => time
   }

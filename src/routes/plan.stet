@@ -22,6 +22,7 @@ data PlanView is Json {
   next_month: List<Deferred>,   // accepted, but not finished this month
   waiting: List<TransferView>,  // with no room in either month
   missed: List<TransferView>,
+  unconfirmed: List<TransferView>,
 }
 
 fn show(_: access.Owner, request: Request) -> PlanView {
@@ -38,6 +39,7 @@ fn plan_view(state: State, now: Second) -> PlanView {
     next_month: [],
     waiting: [],
     missed: [],
+    unconfirmed: [],
   }
 
   for (id, transfer) in state.transfers.all().to_list() {
@@ -47,13 +49,14 @@ fn plan_view(state: State, now: Second) -> PlanView {
     }
 
     match transfer.status(now) {
-      :accepted => if transfer.ends_at() > month_end {
+      :accepted => if transfer.last_slot_end() > month_end {
         deferred_bytes = bytes - transfer.slots.sum(slot => slot.until(month_end)?.bytes else 0)
-        ends = timestamp(transfer.ends_at())
+        ends = timestamp(transfer.last_slot_end())
         plan.next_month.push(Deferred { id, name, bytes, deferred_bytes, ends })
       }
       :waiting => plan.waiting.push(transfer_view(id, transfer, calendar, now))
       :missed => plan.missed.push(transfer_view(id, transfer, calendar, now))
+      :unconfirmed => plan.unconfirmed.push(transfer_view(id, transfer, calendar, now))
       :done | :canceled => {}
     }
   }

@@ -28,6 +28,7 @@ data NewTransfer is Json {
   deadline: Moment,
   priority: Priority = 5,
   can_pause: Bool,
+  reports_progress: Bool = false,
 }
 
 fn add(by: access.Script, request: Request, new: NewTransfer) -> Response {
@@ -37,8 +38,8 @@ fn add(by: access.Script, request: Request, new: NewTransfer) -> Response {
   database.write(request, by.caller, (state, tx) => {
     now = state.time(tx.now)
     deadline = error.check_field("deadline", Second.of(new.deadline.seconds()), "is out of range")
-    NewTransfer { name, bytes, priority, can_pause, .. } = new
-    order = Order { name, bytes, deadline, priority, can_pause }
+    NewTransfer { name, bytes, priority, can_pause, reports_progress, .. } = new
+    order = Order { name, bytes, deadline, priority, can_pause, reports_progress }
     if key is some(hash)
         and state.used_keys.get(hash) is some(used)
         and not used.has_expired(tx.now) {
