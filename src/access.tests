@@ -13,6 +13,7 @@ const routes: List<(Text, Text, List<Text>)> = [
   ("POST", "/transfers", ["owner", "script"]),
   ("GET", "/transfers/1", ["owner", "script"]),
   ("POST", "/transfers/1/cancel", ["owner", "script"]),
+  ("POST", "/transfers/1/progress", ["owner", "script"]),
   ("POST", "/usage", ["owner", "router"]),
 ]
 

@@ -49,11 +49,11 @@ pub fn keeps_reserve(slots: [Slot], budget: Budget, now: Second) -> Bool {
   })
 }
 
-// Even a transfer that's canceled keeps what it may have sent, since that counts against the cap.
+// Even a transfer that's cut off keeps what it may have sent, since that counts against the cap.
 pub fn keeps_fixed_slots(before: Transfer?, after: Transfer?, now: Second) -> Bool {
   was = before else return true
   transfer = after else return not was.is_open(now)
-  if transfer.standing is :canceled(_) {
+  if transfer.standing is :canceled(_) | :confirmed(_) {
     return transfer.slots == was.slots.filter_map(slot => slot.until(now))
   }
 

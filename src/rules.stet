@@ -26,14 +26,15 @@ pub spec fn leave_reserve(slots: [Slot], month: Month, now: Int) -> Bool {
 }
 
 // How one change may alter a stored transfer. It gains no slot at short notice, and loses no fixed
-// one unless it's canceled, or is forgotten long after its slots have ended.
+// one unless it's canceled or counted in full, or is forgotten long after its slots have ended.
 pub spec fn keeps_promises(before: Transfer?, after: Transfer?, now: Second) -> Bool {
   match (before, after) {
     (none, none) => true
     (none, some(added)) => added.fixed(now).is_empty()
     (some(forgotten), none) => forgotten.slots.all(slot => slot.span.end < now - 35 * day)
     (some(was), some(transfer)) => {
-      is_cut_off = transfer.standing == :canceled(now)
+      is_counted_in_full = transfer.progress.sent_bytes == transfer.order.bytes
+      is_cut_off = (transfer.standing == :canceled(now) or is_counted_in_full)
         and transfer.slots == was.slots.filter_map(slot => slot.until(now))
       transfer.order == was.order and (transfer.fixed(now) == was.fixed(now) or is_cut_off)
     }

@@ -94,6 +94,11 @@ pub fn call_off(declared: Reply) -> Reply {
   client("script").post("/transfers/{declared.text_at("id")}/cancel", "")
 }
 
+pub fn send_count(declared: Reply, sent_bytes: Int, name: Str = "script") -> Reply {
+  body = json.object().put("sent_bytes", sent_bytes).finish()
+  client(name).post("/transfers/{declared.text_at("id")}/progress", body)
+}
+
 pub fn is_doubted(reply: Reply) -> Bool {
   reply.status() == 409 and reply.text_at("error") == "clock_jumped"
 }

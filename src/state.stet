@@ -12,7 +12,7 @@ import ./schedule { fixed_of, is_replanned }
 import ./slot { Slot, running_at }
 import ./span { Span }
 import ./transfer { Order, Transfer, slots_of }
-import ./units { Second, day, hour }
+import ./units { ByteCount, Second, day, hour }
 
 part validity, proofs/state
 
@@ -158,6 +158,18 @@ pub fn State.cancel_transfer(edit self, id: Str, now: Second) -> Bool {
   claim if is_sound(old @transfers, @connection, now) { is_sound(@transfers, @connection, now) }
 
   @transfers.update(id, transfer => transfer.cancel(now))
+}
+
+pub fn State.count_progress(edit self, id: Str, sent_bytes: ByteCount, now: Second) {
+  require @transfers.has(id)
+  claim identical(self, State { ..old self, transfers: @transfers })
+  claim every other: Text {
+    keeps_promises((old @transfers).row(other), @transfers.row(other), now)
+  }
+
+  claim if is_sound(old @transfers, @connection, now) { is_sound(@transfers, @connection, now) }
+
+  _ = @transfers.update(id, transfer => transfer.count(sent_bytes, now))
 }
 
 // Brings the plan up to date. Every change ends with this, since any may alter what fits.

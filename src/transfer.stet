@@ -3,7 +3,7 @@ import server/store
 import ./board { Grant, Job }
 import ./planner { Obstacle, Request }
 import ./slot { Slot, cutting_adds_nothing, running_at }
-import ./units { Second, TransferSize, minute }
+import ./units { ByteCount, Second, TransferSize, minute }
 
 const top_priority = 9
 
@@ -20,7 +20,14 @@ pub data Order {
   reports_progress: Bool = false,
 }
 
-pub type Standing = accepted | waiting(Obstacle) | canceled(Second)
+pub type Standing =
+  | accepted
+  | waiting(Obstacle)
+  | canceled(Second)
+  | confirmed(Second)  // by a full count, and over since then or earlier
+
+// What has come of the script's counts.
+pub data Progress { sent_bytes: ByteCount = 0 }
 
 // `slots` are in order, and include those that are past. A transfer that lost its place partway
 // through has just those.
@@ -28,14 +35,18 @@ pub type Transfer {
   pub readonly order: Order,
   pub readonly standing: Standing,
   pub readonly slots: List<Slot>,
+  pub readonly progress: Progress = Progress {},
 }
   claim if @standing is :accepted { @slots.sum(slot => slot.bytes) == @order.bytes }
   claim @slots.sum(slot => slot.bytes) <= @order.bytes
   claim every slot in @slots { slot.span.end <= @order.deadline }
   claim @order.can_pause or @slots.size <= 1
-  claim if @standing is :canceled(time) {
+  claim if @standing is :canceled(time) | :confirmed(time) {
     every slot in @slots { slot.span.end <= time }
   }
+
+  claim (@standing is :confirmed(_)) == (@progress.sent_bytes == @order.bytes)
+  claim @order.reports_progress or @progress == Progress {}
 
 pub Transfer is store.Row, Equal
 
@@ -46,11 +57,14 @@ pub fn Transfer.new(take order: Order) -> Transfer {
 pub type Status = accepted | waiting | unconfirmed | done | missed | canceled
 
 pub fn Transfer.status(self, now: Second) -> Status {
+  claim if @order.reports_progress { (result is :done) == (@progress.sent_bytes == @order.bytes) }
+
   match @standing {
     :accepted if @slots.any(slot => slot.span.end > now) => :accepted
     :accepted => if @order.reports_progress { :unconfirmed } else { :done }
     :waiting(_) => if @order.deadline <= now { :missed } else { :waiting }
     :canceled(_) => :canceled
+    :confirmed(_) => :done
   }
 }
 
@@ -78,7 +92,7 @@ pub fn Transfer.ends_at(self) -> Second {
   match @standing {
     :accepted => if @order.reports_progress { @order.deadline } else { @last_slot_end() }
     :waiting(_) => @order.deadline
-    :canceled(time) => time
+    :canceled(time) | :confirmed(time) => time
   }
 }
 
@@ -206,4 +220,18 @@ pub fn Transfer.cancel(edit self, now: Second) {
   proof cutting_adds_nothing(@slots, now)
   @slots = @slots.filter_map(slot => slot.until(now))
   @standing = :canceled(now)
+}
+
+// Takes the script's count of all that it has sent so far.
+pub fn Transfer.count(edit self, sent_bytes: ByteCount, now: Second) {
+  require @order.reports_progress, sent_bytes <= @order.bytes
+  require @status(now) is not :done | :canceled
+
+  if sent_bytes == @order.bytes {
+    proof cutting_adds_nothing(@slots, now)
+    @standing = :confirmed(min(now, @ends_at()))
+    @slots = @slots.filter_map(slot => slot.until(now))
+  }
+
+  @progress.sent_bytes = sent_bytes
 }

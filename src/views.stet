@@ -34,11 +34,13 @@ pub data TransferView is Json {
   can_pause: Bool,
   status: Status,
   reason: Obstacle?,
+  sent_bytes: Int?,
   slots: List<SlotView>,
 }
 
 pub fn transfer_view(id: Str, transfer: Transfer, calendar: Calendar, now: Second) -> TransferView {
   order = transfer.order
+  progress = if order.reports_progress { some(transfer.progress) } else { none }
   TransferView {
     id,
     name: order.name,
@@ -48,6 +50,7 @@ pub fn transfer_view(id: Str, transfer: Transfer, calendar: Calendar, now: Secon
     can_pause: order.can_pause,
     status: transfer.status(now),
     reason: if transfer.standing is :waiting(obstacle) { obstacle } else { none },
+    sent_bytes: progress?.sent_bytes,
     slots: transfer.slots.map(slot => slot_view(slot, calendar)),
   }
 }

@@ -1,4 +1,4 @@
-// The routes by which scripts declare transfers and get their slots.
+// The routes by which scripts declare transfers, get their slots and say what they've sent.
 import error
 import json { Json }
 import server/http { Created, Reply, Request, Response }
@@ -7,8 +7,8 @@ import ../access
 import ../calendar { Calendar }
 import ../retries { KeyUse, key_hash }
 import ../state { State, database }
-import ../transfer { Name, Order, Priority }
-import ../units { Second, TransferSize }
+import ../transfer { Name, Order, Priority, Transfer }
+import ../units { ByteCount, Second, TransferSize }
 import ../views { TransferView, transfer_view }
 
 // Every change plans all of the open transfers again, and reads all of the stored ones.
@@ -20,6 +20,7 @@ pub fn add_routes(edit router: http.Router<Text>) {
   router.read("GET /transfers", list)
   router.read("GET /transfers/:id", show)
   router.write("POST /transfers/:id/cancel", cancel)
+  router.write("POST /transfers/:id/progress", count)
 }
 
 data NewTransfer is Json {
@@ -111,6 +112,34 @@ fn cancel(by: access.Script, request: Request, id: Str) -> Response {
     state.replan(now)
     http.json_of(200, view_of(state, id, now))
   })
+}
+
+data Count is Json { sent_bytes: ByteCount }
+
+fn count(by: access.Script, request: Request, id: Str, body: Count) -> Response {
+  database.write(request, by.caller, (state, tx) => {
+    now = state.time(tx.now)
+    transfer = error.found(state.transfers.get(id))
+    check_count(transfer, body.sent_bytes, now)
+    if transfer.status(now) is not :done { state.count_progress(id, body.sent_bytes, now) }
+    state.replan(now)
+    http.json_of(200, view_of(state, id, now))
+  })
+}
+
+fn check_count(transfer: Transfer, sent_bytes: ByteCount, now: Second) {
+  if sent_bytes > transfer.order.bytes {
+    fail error.with_field(error.bad_request("can't be more than the transfer's size"), "sent_bytes")
+  }
+
+  if not transfer.order.reports_progress {
+    fail error.conflict("this transfer was declared without reports_progress", code: "not_tracked")
+  }
+
+  status = transfer.status(now)
+  if status is :canceled or (status is :done and sent_bytes < transfer.order.bytes) {
+    fail error.conflict("this transfer is done or canceled", code: "transfer_over")
+  }
 }
 
 fn view_of(state: State, id: Str, now: Second) -> TransferView {
