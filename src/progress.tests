@@ -1,8 +1,8 @@
 // Transfers whose scripts say what they really sent.
-import server/scenarios { Reply, move_clock, stored_rows }
+import server/scenarios { Reply, move_clock, power_loss, start, stored_rows }
 import ./scenes {
-  call_off, client, declare, gb, is_doubted, latest, move_to, order, send_count, skip_days, tracked,
-  with_nights_only,
+  call_off, client, declare, gb, is_doubted, latest, move_to, nights_only, order, report,
+  send_count, send_usage, set_connection, skip_days, tracked, with_nights_only, with_server,
 }
 
 with scenarios
@@ -14,6 +14,10 @@ fn times(transfer: Reply) -> List<Text> {
     to = transfer.text_at("slots.{index}.to")
     "{from[8..16]}-{to[11..16]}"
   })
+}
+
+fn has_reason(transfer: Reply, status: Str, reason: Str) -> Bool {
+  transfer.text_at("status") == status and transfer.text_at("reason") == reason
 }
 
 fn is_conflict(reply: Reply, code: Str) -> Bool {
@@ -146,5 +150,125 @@ test "a count that's refused changes nothing" {
     move_clock(24h * 400)
     expect is_doubted(send_count(second, 9 * gb))
     expect stored_rows("transfers") == rows
+  })
+}
+
+test "a slow script gets a slot for the rest, and is done only when it says so" {
+  with_nights_only(() => {
+    backup = declare(tracked(order(18 * gb, "02T06:00")))
+    expect times(backup) == ["02T00:00-01:00", "02T01:00-02:00"] and backup.int_at("retries") == 0
+    move_to(2, 2, 10)
+    expect client("owner").get("/plan").text_at("unconfirmed.0.id") == backup.text_at("id")
+    retried = send_count(backup, 13_500_000_000)
+    expect retried.text_at("status") == "accepted" and retried.int_at("retries") == 1
+    expect times(retried) == times(backup) + ["02T02:12-02:42"]
+    expect retried.int_at("slots.2.bytes") == 4_500_000_000
+    expect send_count(backup, 13_500_000_000).body == retried.body
+    power_loss()
+    start([])
+    expect latest(backup).body == retried.body
+
+    move_to(2, 2, 50)
+    expect latest(backup).text_at("status") == "unconfirmed"
+    expect send_count(backup, 18 * gb).text_at("status") == "done"
+    expect send_count(backup, 18 * gb).status() == 200
+    expect is_conflict(send_count(backup, 17 * gb), "transfer_over")
+  })
+}
+
+test "counts between two nights shorten and lengthen the second" {
+  with_nights_only(() => {
+    backup = declare(tracked(order(81 * gb, "03T06:00")))
+    expect backup.text_at("slots.8.to") == "2027-03-03T03:00:00Z"
+    move_to(2, 12)
+    expect send_count(backup, 54 * gb).json_at("slots") == backup.json_at("slots")
+    ahead = send_count(backup, 63 * gb)
+    expect times(ahead) == times(backup)[..8] and ahead.int_at("retries") == 0
+    behind = send_count(backup, 36 * gb)
+    expect times(behind) == times(backup) + ["03T03:00-04:00", "03T04:00-05:00"]
+    expect behind.int_at("retries") == 1
+    far_behind = send_count(backup, 18 * gb)
+    expect has_reason(far_behind, "waiting", "not_enough_data")
+    expect times(far_behind) == times(backup)[..6] and far_behind.int_at("retries") == 2
+
+    move_to(3, 7)
+    expect latest(backup).text_at("status") == "missed"
+    expect send_count(backup, 81 * gb).text_at("status") == "done"
+  })
+}
+
+test "what's left displaces a lower priority, and waits for a higher one" {
+  priority = each(9, 0)
+  with_nights_only(() => {
+    backup = declare(tracked(order(18 * gb, "02T04:00", priority)))
+    isos = declare(tracked(order(36 * gb, "02T06:00")))
+    move_to(2, 2, 10)
+    retried = send_count(backup, 9 * gb)
+    if priority == 9 {
+      expect times(retried) == times(backup) + ["02T03:00-04:00"]
+      expect has_reason(latest(isos), "waiting", "not_enough_time")
+      expect times(latest(isos)) == ["02T02:00-03:00"]
+    } else {
+      expect has_reason(retried, "waiting", "not_enough_time") and latest(isos).body == isos.body
+    }
+  })
+}
+
+test "a count doesn't cost an accepted transfer its place to an older one that waits" {
+  (sent_bytes, last) = each((18 * gb, "03T01:00-02:00"), (0, "03T03:00-04:00"))
+  with_nights_only(() => {
+    older = declare(tracked(order(45 * gb, "03T06:00")))
+    newer = declare(tracked(order(36 * gb, "03T06:00")))
+    move_to(2, 12)
+    expect send_count(older, 0).text_at("status") == "waiting"
+    expect times(send_count(newer, sent_bytes)).last() == last
+    expect latest(older).text_at("status") == "waiting"
+  })
+}
+
+test "past slots stay charged until the router reports them, whatever the script counts" {
+  with_server(() => {
+    days_only = nights_only
+      .replace(`"cap_bytes":0`, `"cap_bytes":30000000000`)
+      .replace(`"free_hours":{"from":"00:00","to":"06:00"},`, "")
+    expect set_connection(days_only).status() == 200
+    backup = declare(tracked(order(18 * gb, "05T06:00")))
+    expect times(backup) == ["01T09:02-10:02", "01T10:02-11:02"]
+    move_to(1, 12)
+    expect has_reason(send_count(backup, 0), "waiting", "not_enough_data")
+    expect client("owner").get("/budget").int_at("this_month.planned_bytes") == 18 * gb
+
+    hours = [("01T09:00", "01T10:00"), ("01T10:00", "01T11:00"), ("01T11:00", "01T12:00")]
+    _ = send_usage(hours.map(((from, to)) => report(from, to, gb, server_bytes: gb)))
+    expect latest(backup).text_at("status") == "accepted"
+    budget = client("owner").get("/budget")
+    expect ["used", "planned", "left"].map(kind => budget.int_at("this_month.{kind}_bytes"))
+      == [3 * gb, 18 * gb, 9 * gb]
+  })
+}
+
+test "what's deferred is what the slots carry after the month's end" {
+  with_server(() => {
+    _ = set_connection(nights_only.replace(`"cap_bytes"`, `"reset_day":3,"cap_bytes"`))
+    backup = declare(tracked(order(18 * gb, "05T06:00")))
+    move_to(2, 12)
+    expect times(send_count(backup, 4_500_000_000))[2..] == ["03T00:00-01:00", "03T01:00-01:30"]
+    plan = client("owner").get("/plan")
+    expect plan.int_at("next_month.0.deferred_bytes") == 13_500_000_000
+    expect plan.text_at("next_month.0.ends") == "2027-03-03T01:30:00Z"
+  })
+}
+
+test "from the deadline on, a short count makes a transfer missed, and more are only recorded" {
+  hours = each(6, 7)
+  with_nights_only(() => {
+    backup = declare(tracked(order(9 * gb, "02T06:00")))
+    move_to(2, hours)
+    expect call_off(backup).text_at("status") == "unconfirmed"
+    missed = send_count(backup, 5 * gb)
+    expect has_reason(missed, "missed", "not_enough_time")
+    expect missed.int_at("retries") == 0 and times(missed) == ["02T00:00-01:00"]
+    expect send_count(backup, 0).body
+      == missed.body.replace(`"sent_bytes":5000000000`, `"sent_bytes":0`)
   })
 }

@@ -36,6 +36,18 @@ pub fn Slot.until(self, time: Second) -> Slot? {
   }
 }
 
+// Returns the slots, or the parts of them, that carry their first `bytes`.
+pub fn shortened_to(slots: [Slot], bytes: Size) -> List<Slot> {
+  var kept = List<Slot>(), needed = bytes
+  for slot in slots {
+    part = min(needed, slot.bytes)
+    if part > 0 { kept.push(Slot(slot.span.start, part, slot.speed)) }
+    needed -= part
+  }
+
+  kept
+}
+
 // Every second outside free hours is counted at full speed, up to the slot's size.
 pub spec fn Slot.cost(self, metered: Spans) -> Int {
   claim result >= 0

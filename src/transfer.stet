@@ -2,7 +2,7 @@
 import server/store
 import ./board { Grant, Job }
 import ./planner { Obstacle, Request }
-import ./slot { Slot, cutting_adds_nothing, running_at }
+import ./slot { Slot, cutting_adds_nothing, running_at, shortened_to }
 import ./units { ByteCount, Second, TransferSize, minute }
 
 const top_priority = 9
@@ -27,7 +27,13 @@ pub type Standing =
   | confirmed(Second)  // by a full count, and over since then or earlier
 
 // What has come of the script's counts.
-pub data Progress { sent_bytes: ByteCount = 0 }
+pub data Progress {
+  sent_bytes: ByteCount = 0,
+  retries: Size = 0,
+  // The bytes of its past slots that had to be planned again, as of the last count that replanned
+  // the transfer. It's negative if the script was ahead of its slots.
+  shortfall: Int = 0,
+}
 
 // `slots` are in order, and include those that are past. A transfer that lost its place partway
 // through has just those.
@@ -37,16 +43,26 @@ pub type Transfer {
   pub readonly slots: List<Slot>,
   pub readonly progress: Progress = Progress {},
 }
-  claim if @standing is :accepted { @slots.sum(slot => slot.bytes) == @order.bytes }
-  claim @slots.sum(slot => slot.bytes) <= @order.bytes
+  claim if @standing is :accepted {
+    @slots.sum(slot => slot.bytes) == @order.bytes + @progress.shortfall
+  }
+
+  claim @slots.sum(slot => slot.bytes) <= @order.bytes + @progress.shortfall
+  claim @order.bytes + @progress.shortfall > 0
   claim every slot in @slots { slot.span.end <= @order.deadline }
-  claim @order.can_pause or @slots.size <= 1
   claim if @standing is :canceled(time) | :confirmed(time) {
     every slot in @slots { slot.span.end <= time }
   }
 
   claim (@standing is :confirmed(_)) == (@progress.sent_bytes == @order.bytes)
   claim @order.reports_progress or @progress == Progress {}
+
+  // One that can't pause gets a slot of its whole size for each attempt.
+  claim @order.can_pause or @slots.size <= 1 + @progress.retries
+  claim @order.can_pause or @progress.shortfall == @progress.retries * @order.bytes
+  claim if @order.reports_progress and @standing is not :canceled(_) | :confirmed(_) {
+    @order.can_pause or every slot in @slots { slot.bytes == @order.bytes }
+  }
 
 pub Transfer is store.Row, Equal
 
@@ -133,6 +149,12 @@ pub fn Transfer.fixed_slots(self, now: Second) -> List<Slot> {
   @slots.filter(slot => slot.span.start < changeable_from(now))
 }
 
+fn Transfer.changeable_slots(self, now: Second) -> List<Slot> {
+  claim result == @changeable(now)
+
+  @slots.filter(slot => slot.span.start >= changeable_from(now))
+}
+
 pub proof fn fixed_slots_stay_fixed(transfer: Transfer, now: Second, later: Second) {
   require now <= later
   claim every slot in transfer.fixed_slots(now) { transfer.fixed_slots(later).has(slot) }
@@ -154,15 +176,17 @@ pub fn Transfer.request(self, id: Size, now: Second) -> Request? {
   proof filter_sum(@slots, slot => slot.is_fixed(now), slot => slot.bytes)
   if not @is_open(now) { return none }
   fixed = @fixed_slots(now)
-  if not @order.can_pause and not fixed.is_empty() { return none }
-  bytes = @order.bytes - fixed.sum(slot => slot.bytes)
+
+  // One that can't pause can move only while its fixed slots are those of its earlier attempts.
+  if not @order.can_pause and fixed.size != @progress.retries { return none }
+  bytes = @order.bytes + @progress.shortfall - fixed.sum(slot => slot.bytes)
   if bytes == 0 { return none }
 
   // Dropping a transfer that has begun would waste what it has sent, so that breaks a tie.
   rank = 2 * @order.priority + Int(not fixed.is_empty())
   Request {
     job: Job { id, rank, bytes, deadline: @order.deadline, can_pause: @order.can_pause },
-    held: @slots.filter(slot => slot.span.start >= changeable_from(now)),
+    held: @changeable_slots(now),
   }
 }
 
@@ -231,7 +255,29 @@ pub fn Transfer.count(edit self, sent_bytes: ByteCount, now: Second) {
     proof cutting_adds_nothing(@slots, now)
     @standing = :confirmed(min(now, @ends_at()))
     @slots = @slots.filter_map(slot => slot.until(now))
+  } else if @is_open(now) {
+    if @fixed_slots(now).all(slot => slot.span.end <= now) { @resume_from(sent_bytes, now) }
+  } else if @status(now) is :unconfirmed {
+    @standing = :waiting(:not_enough_time)  // Its deadline has passed, so it's missed.
   }
 
   @progress.sent_bytes = sent_bytes
+}
+
+// Makes what's left to plan just what the script still has to send.
+fn Transfer.resume_from(edit self, sent_bytes: ByteCount, now: Second) {
+  require @order.reports_progress, sent_bytes < @order.bytes, @is_open(now)
+
+  past = @fixed_slots(now)
+  left = if @order.can_pause { @order.bytes - sent_bytes } else { @order.bytes }
+  shortfall = past.sum(slot => slot.bytes) + left - @order.bytes
+  if shortfall > @progress.shortfall {
+    // It holds its coming slots until it's planned again, so it still ranks as accepted already.
+    @standing = :waiting(:not_enough_time)
+    @progress.retries += 1
+    @progress.shortfall = shortfall
+  } else if @order.can_pause {
+    @slots = past + shortened_to(@changeable_slots(now), left)
+    @progress.shortfall = shortfall
+  }
 }

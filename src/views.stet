@@ -35,6 +35,7 @@ pub data TransferView is Json {
   status: Status,
   reason: Obstacle?,
   sent_bytes: Int?,
+  retries: Int?,
   slots: List<SlotView>,
 }
 
@@ -51,6 +52,7 @@ pub fn transfer_view(id: Str, transfer: Transfer, calendar: Calendar, now: Secon
     status: transfer.status(now),
     reason: if transfer.standing is :waiting(obstacle) { obstacle } else { none },
     sent_bytes: progress?.sent_bytes,
+    retries: progress?.retries,
     slots: transfer.slots.map(slot => slot_view(slot, calendar)),
   }
 }

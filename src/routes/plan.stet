@@ -50,7 +50,8 @@ fn plan_view(state: State, now: Second) -> PlanView {
 
     match transfer.status(now) {
       :accepted => if transfer.last_slot_end() > month_end {
-        deferred_bytes = bytes - transfer.slots.sum(slot => slot.until(month_end)?.bytes else 0)
+        deferred_bytes =
+          transfer.slots.sum(slot => slot.bytes - (slot.until(month_end)?.bytes else 0))
         ends = timestamp(transfer.last_slot_end())
         plan.next_month.push(Deferred { id, name, bytes, deferred_bytes, ends })
       }
