@@ -272,3 +272,62 @@ test "from the deadline on, a short count makes a transfer missed, and more are 
       == missed.body.replace(`"sent_bytes":5000000000`, `"sent_bytes":0`)
   })
 }
+
+test "a transfer that can't pause gets three whole attempts, and no more" {
+  with_nights_only(() => {
+    image = declare(tracked(order(9 * gb, "05T06:00", can_pause: false)))
+    expect send_count(image, gb).json_at("slots") == image.json_at("slots")
+    move_to(2, 1, 10)
+    second = send_count(image, 8 * gb)
+    expect second.int_at("slots.1.bytes") == 9 * gb
+      and send_count(image, 8 * gb).body == second.body
+    move_to(2, 2, 20)
+    _ = send_count(image, 0)
+    move_to(2, 3, 30)
+    missed = send_count(image, 8 * gb)
+    expect has_reason(missed, "missed", "too_many_retries")
+    expect times(missed) == ["02T00:00-01:00", "02T01:12-02:12", "02T02:22-03:22"]
+    expect missed.int_at("sent_bytes") == 8 * gb and missed.int_at("retries") == 2
+    expect client("owner").get("/plan").json_at("missed.0") == missed.body.trim()
+
+    skip_days(1)
+    expect latest(image).body == missed.body and call_off(image).body == missed.body
+    expect send_count(image, 9 * gb).text_at("status") == "done"
+  })
+}
+
+test "a transfer's slots may add up to three times its size, and not a byte more" {
+  with_nights_only(() => {
+    backup = declare(tracked(order(gb, "09T06:00")))
+    for hours in 1..=2 {
+      move_to(2, hours)
+      expect send_count(backup, 0).int_at("slots.{hours}.bytes") == gb
+    }
+
+    move_to(2, 3)
+    expect has_reason(send_count(backup, gb - 1), "missed", "too_many_retries")
+  })
+}
+
+test "retry 101 ends a transfer, which no short count revives, and it's forgotten 35 days later" {
+  set_time_limit(120s)
+  with_nights_only(() => {
+    backup = declare(tracked(order(gb, "30T06:00")))
+    for retries in 1..=100 {
+      _ = send_count(backup, 1)
+      expect send_count(backup, 0).int_at("retries") == retries
+    }
+
+    expect [0, 1].all(sent => send_count(backup, sent).text_at("status") == "accepted")
+    for sent_bytes in [0, gb - 1] {
+      missed = send_count(backup, sent_bytes)
+      expect has_reason(missed, "missed", "too_many_retries") and times(missed).is_empty()
+      expect missed.int_at("retries") == 100 and missed.int_at("sent_bytes") == sent_bytes
+    }
+
+    skip_days(34)
+    expect latest(backup).status() == 200
+    skip_days(2)
+    expect latest(backup).status() == 404
+  })
+}

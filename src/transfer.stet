@@ -7,6 +7,10 @@ import ./units { ByteCount, Second, TransferSize, minute }
 
 const top_priority = 9
 
+// These stop a broken script from draining the cap.
+const max_retries = 100
+const max_size_multiple = 3  // what a transfer's slots may add up to
+
 pub type Name = Text where 1 <= it.size <= 200
 pub type Priority = Int where 0 <= it <= top_priority
 
@@ -25,6 +29,7 @@ pub type Standing =
   | waiting(Obstacle)
   | canceled(Second)
   | confirmed(Second)  // by a full count, and over since then or earlier
+  | given_up(Second)   // after too many retries
 
 // What has come of the script's counts.
 pub data Progress {
@@ -48,9 +53,10 @@ pub type Transfer {
   }
 
   claim @slots.sum(slot => slot.bytes) <= @order.bytes + @progress.shortfall
-  claim @order.bytes + @progress.shortfall > 0
+  claim 0 < @order.bytes + @progress.shortfall <= 3 * @order.bytes
+  claim @progress.retries <= 100
   claim every slot in @slots { slot.span.end <= @order.deadline }
-  claim if @standing is :canceled(time) | :confirmed(time) {
+  claim if @standing is :canceled(time) | :confirmed(time) | :given_up(time) {
     every slot in @slots { slot.span.end <= time }
   }
 
@@ -81,6 +87,7 @@ pub fn Transfer.status(self, now: Second) -> Status {
     :waiting(_) => if @order.deadline <= now { :missed } else { :waiting }
     :canceled(_) => :canceled
     :confirmed(_) => :done
+    :given_up(_) => :missed
   }
 }
 
@@ -108,7 +115,7 @@ pub fn Transfer.ends_at(self) -> Second {
   match @standing {
     :accepted => if @order.reports_progress { @order.deadline } else { @last_slot_end() }
     :waiting(_) => @order.deadline
-    :canceled(time) | :confirmed(time) => time
+    :canceled(time) | :confirmed(time) | :given_up(time) => time
   }
 }
 
@@ -264,14 +271,19 @@ pub fn Transfer.count(edit self, sent_bytes: ByteCount, now: Second) {
   @progress.sent_bytes = sent_bytes
 }
 
-// Makes what's left to plan just what the script still has to send.
+// Makes what's left to plan just what the script still has to send, or gives up on it.
 fn Transfer.resume_from(edit self, sent_bytes: ByteCount, now: Second) {
   require @order.reports_progress, sent_bytes < @order.bytes, @is_open(now)
 
   past = @fixed_slots(now)
   left = if @order.can_pause { @order.bytes - sent_bytes } else { @order.bytes }
-  shortfall = past.sum(slot => slot.bytes) + left - @order.bytes
-  if shortfall > @progress.shortfall {
+  total = past.sum(slot => slot.bytes) + left
+  shortfall = total - @order.bytes
+  is_retry = shortfall > @progress.shortfall
+  if total > max_size_multiple * @order.bytes or (is_retry and @progress.retries == max_retries) {
+    @slots = past
+    @standing = :given_up(now)
+  } else if is_retry {
     // It holds its coming slots until it's planned again, so it still ranks as accepted already.
     @standing = :waiting(:not_enough_time)
     @progress.retries += 1

@@ -2,9 +2,8 @@
 import json { Json }
 import time { Timestamp }
 import ./calendar { Calendar }
-import ./planner { Obstacle }
 import ./slot { Slot }
-import ./transfer { Status, Transfer }
+import ./transfer { Standing, Status, Transfer }
 import ./units { Second, timestamp }
 
 pub data SlotView {
@@ -25,6 +24,15 @@ pub fn slot_view(slot: Slot, calendar: Calendar) -> SlotView {
   }
 }
 
+pub type Reason = not_enough_time | not_enough_data | too_many_retries
+
+table reason_for(standing: Standing) -> Reason? {
+  :waiting(:not_enough_time)                 => :not_enough_time
+  :waiting(:not_enough_data)                 => :not_enough_data
+  :given_up(_)                               => :too_many_retries
+  :accepted or :canceled(_) or :confirmed(_) => none
+}
+
 pub data TransferView is Json {
   id: Text,
   name: Text,
@@ -33,7 +41,7 @@ pub data TransferView is Json {
   priority: Int,
   can_pause: Bool,
   status: Status,
-  reason: Obstacle?,
+  reason: Reason?,
   sent_bytes: Int?,
   retries: Int?,
   slots: List<SlotView>,
@@ -50,7 +58,7 @@ pub fn transfer_view(id: Str, transfer: Transfer, calendar: Calendar, now: Secon
     priority: order.priority,
     can_pause: order.can_pause,
     status: transfer.status(now),
-    reason: if transfer.standing is :waiting(obstacle) { obstacle } else { none },
+    reason: reason_for(transfer.standing),
     sent_bytes: progress?.sent_bytes,
     retries: progress?.retries,
     slots: transfer.slots.map(slot => slot_view(slot, calendar)),
