@@ -1,4 +1,5 @@
 // Transfers whose scripts say what they really sent.
+import tasks
 import server/scenarios { Reply, move_clock, power_loss, start, stored_rows }
 import ./scenes {
   call_off, client, declare, gb, is_doubted, latest, move_to, nights_only, order, report,
@@ -329,5 +330,47 @@ test "retry 101 ends a transfer, which no short count revives, and it's forgotte
     expect latest(backup).status() == 200
     skip_days(2)
     expect latest(backup).status() == 404
+  })
+}
+
+test "a script that's ahead gives back its daytime bytes before its free hours" {
+  with_server(() => {
+    _ = set_connection(nights_only.replace(`"cap_bytes":0`, `"cap_bytes":9000000000`))
+    backup = declare(tracked(order(63 * gb, "02T06:00")))
+    expect times(backup)[0] == "01T09:02-10:02"
+    expect times(send_count(backup, 9 * gb)) == times(backup)[1..]
+  })
+}
+
+test "when two scripts count at once, each twice, each has one retry and only one gets the room" {
+  with_nights_only(() => {
+    backups = List.filled_by(2, _ => declare(tracked(order(9 * gb, "02T04:00"))))
+    move_to(2, 2, 10)
+    replies = simulate(only: [], () => tasks.map_index(4, call => send_count(backups[call % 2], 0)))
+    expect replies.all(reply => reply.int_at("retries") == 1)
+    expect backups.map(reply => latest(reply).text_at("status")).sorted() == ["accepted", "waiting"]
+  })
+}
+
+test "of a cancel and a full count that race, one wins and the other is told so" {
+  with_nights_only(() => {
+    backup = declare(tracked(order(9 * gb, "02T06:00")))
+    move_to(2, 0, 30)
+    replies = simulate(only: [], () => tasks.map_index(2, caller => {
+      if caller == 0 { call_off(backup) } else { send_count(backup, 9 * gb) }
+    }))
+
+    expect latest(backup).body == replies[0].body
+    expect (replies[0].text_at("status"), replies[1].status()) is ("canceled", 409) | ("done", 200)
+  })
+}
+
+test "whatever fails, a count that's sent again is one retry" {
+  with_nights_only(() => {
+    backup = declare(tracked(order(9 * gb, "09T06:00")))
+    move_to(2, 7)
+    _ = simulate(() => send_count(backup, 0))
+    retried = send_count(backup, 0)
+    expect retried.int_at("retries") == 1 and times(retried) == ["02T00:00-01:00", "03T00:00-01:00"]
   })
 }

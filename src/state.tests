@@ -7,10 +7,10 @@ pub fn sample_state(planned_at: Second) -> State {
 }
 
 // Returns a state that has one transfer, with a daytime slot from 09:02 to 09:52.
-fn planned() -> State {
+fn planned(reports_progress: Bool = false) -> State {
   var state = sample_state(march(1, 9))
   order = Order { name: "a", bytes: 30_000, deadline: march(1, 12), priority: 5, can_pause: true }
-  state.transfers.insert("a", Transfer(order))
+  state.transfers.insert("a", Transfer(Order { ..order, reports_progress }))
   state.replan(march(1, 9))
   state
 }
@@ -87,6 +87,14 @@ test "canceling can't drop what may have been sent" {
     _ = state.transfers.update("a", transfer => transfer.cancel(march(1, 9) + seconds))
   })
 
+  expect broken == expected
+}
+
+test "a full count can't drop what may have been sent" {
+  var running = planned(reports_progress: true)
+  running.replan(march(1, 9) + 600)
+  (seconds, expected) = each((600, "none"), (599, "a slot that has begun is kept"))
+  broken = broken_rule(running, state => state.count_progress("a", 30_000, march(1, 9) + seconds))
   expect broken == expected
 }
 
