@@ -18,7 +18,7 @@ pub fn reschedule(edit transfers: [Transfer], connection: Connection, budget: Bu
   claim every id, transfer in transfers { is_replanned((old transfers)[id], transfer, now) }
 
   // Rules 1 and 2 hold of the slots that the transfers end up with, unless fixed ones break rule 1.
-  spec none_lingers = every transfer in old transfers { transfer.is_off_if_canceled(now) }
+  spec none_lingers = every transfer in old transfers { transfer.is_possible_at(now) }
   spec kept = fixed_of(old transfers, now)
   claim if none_lingers and are_apart(kept) { are_apart(slots_of(transfers)) }
   claim if none_lingers and leave_speed(kept, connection, now) {
@@ -61,15 +61,13 @@ pub fn fixed_slots_of(transfers: [Transfer], now: Second) -> List<Slot> {
   transfers.flat_map(transfer => transfer.fixed_slots(now))
 }
 
-// Planning leaves a transfer's order and its fixed slots alone, and neither cancels nor revives it.
+// Planning leaves a transfer's order, progress and fixed slots alone, and neither stops nor revives
+// it.
 pub spec fn is_replanned(before: Transfer, after: Transfer, now: Int) -> Bool {
   after.order == before.order
+    and after.progress == before.progress
     and after.fixed(now) == before.fixed(now)
-    and if before.standing is :canceled(_) {
-      after == before
-    } else {
-      after.standing is not :canceled(_)
-    }
+    and if before.is_stopped() { after == before } else { not after.is_stopped() }
 }
 
 // Any slots that the transfer has beyond its fixed ones are those that the board grants it.
@@ -81,11 +79,11 @@ spec fn follows(transfer: Transfer, id: Int, board: Board, now: Int) -> Bool {
 
 fn requests_of(transfers: [Transfer], now: Second) -> List<Request> {
   claim every request in result {
-    request.job.id < transfers.size and transfers[request.job.id].standing is not :canceled(_)
+    request.job.id < transfers.size and not transfers[request.job.id].is_stopped()
   }
 
   claim every id, transfer in transfers {
-    if transfer.is_off_if_canceled(now) and not transfer.changeable(now).is_empty() {
+    if transfer.is_possible_at(now) and not transfer.changeable(now).is_empty() {
       result.any(request => request.job.id == id)
     }
   }
@@ -101,7 +99,7 @@ fn requests_of(transfers: [Transfer], now: Second) -> List<Request> {
 // Accepts the transfers that the board has slots for, and puts off the others that asked.
 fn hand_out(edit transfers: [Transfer], requests: [Request], board: Board, now: Second) {
   proved require every request in requests {
-    request.job.id < transfers.size and transfers[request.job.id].standing is not :canceled(_)
+    request.job.id < transfers.size and not transfers[request.job.id].is_stopped()
   }
 
   proved require every grant in board.grants { grant.slots.all(slot => not slot.is_fixed(now)) }

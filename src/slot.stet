@@ -36,10 +36,29 @@ pub fn Slot.until(self, time: Second) -> Slot? {
   }
 }
 
+// This slot is the whole of the other, or its first part.
+pub spec fn Slot.begins(self, whole: Slot) -> Bool {
+  @span.start == whole.span.start and @span.end <= whole.span.end and @speed == whole.speed
+}
+
+// The parts need no time and no speed that the slots didn't have.
+pub spec fn takes_no_more(parts: [Slot], slots: [Slot]) -> Bool {
+  parts.all(part => slots.any(slot => part.begins(slot)))
+    and every time: Int { running_at(parts, time) <= running_at(slots, time) }
+}
+
 // Returns the slots, or the parts of them, that carry their first `bytes`.
 pub fn shortened_to(slots: [Slot], bytes: Size) -> List<Slot> {
+  claim result.sum(slot => slot.bytes) == min(bytes, slots.sum(slot => slot.bytes))
+  claim takes_no_more(result, slots)
+
   var kept = List<Slot>(), needed = bytes
-  for slot in slots {
+  for done, slot in slots {
+    invariant needed == max(bytes - slots[..done].sum(each => each.bytes), 0)
+    invariant kept.sum(each => each.bytes) + needed == bytes
+    invariant every piece in kept { slots.any(each => piece.begins(each)) }
+    invariant every time: Int { running_at(kept, time) <= running_at(slots[..done], time) }
+
     part = min(needed, slot.bytes)
     if part > 0 { kept.push(Slot(slot.span.start, part, slot.speed)) }
     needed -= part

@@ -11,7 +11,7 @@ import ./rules { are_apart, keeps_promises, leave_reserve, leave_speed }
 import ./schedule { fixed_of, is_replanned }
 import ./slot { Slot, running_at }
 import ./span { Span }
-import ./transfer { Order, Transfer, slots_of }
+import ./transfer { Order, Transfer, slots_of, stays_possible }
 import ./units { ByteCount, Second, day, hour }
 
 part validity, proofs/state
@@ -88,6 +88,7 @@ pub fn State.time(self, clock: Moment) -> Second {
   claim if succeeds and @is_valid() { is_sound(@transfers, @connection, result) }
 
   now = max(clock.seconds(), @planned_at)
+  proof stays_sound(@transfers, @connection, @planned_at, now)
   if @connection is not none and now - @planned_at > longest_step {
     last_planned = Moment.from_seconds(@planned_at)
     fail error.conflict(
@@ -104,6 +105,7 @@ pub fn State.confirm_clock(edit self, clock: Moment) {
   require @confirmed_at <= @planned_at  // since planning time never goes back
 
   @confirmed_at = max(clock.seconds(), @planned_at)
+  proof stays_sound(@transfers, @connection, @planned_at, @confirmed_at)
   @replan(@confirmed_at)
 }
 

@@ -2,7 +2,7 @@
 import server/store
 import ./board { Grant, Job }
 import ./planner { Obstacle, Request }
-import ./slot { Slot, cutting_adds_nothing, running_at, shortened_to }
+import ./slot { Slot, cutting_adds_nothing, running_at, shortened_to, takes_no_more }
 import ./units { ByteCount, Second, TransferSize, minute }
 
 const top_priority = 9
@@ -133,9 +133,19 @@ pub spec fn Transfer.changeable(self, now: Int) -> [Slot] {
   @slots.filter(slot => not slot.is_fixed(now))
 }
 
-// A transfer that's canceled has no time left on the line.
-pub spec fn Transfer.is_off_if_canceled(self, now: Int) -> Bool {
-  @standing is not :canceled(_) or every slot in @slots { slot.span.end <= now }
+pub spec fn Transfer.is_stopped(self) -> Bool {
+  @standing is :canceled(_) | :confirmed(_) | :given_up(_)
+}
+
+// A transfer that's stopped has no time left on the line, and no earlier attempt is still to come.
+pub spec fn Transfer.is_possible_at(self, now: Int) -> Bool {
+  (not @is_stopped() or every slot in @slots { slot.span.end <= now })
+    and (@order.can_pause or @is_stopped() or @fixed(now).size >= @progress.retries)
+}
+
+// What the slots that aren't fixed have to carry.
+pub spec fn Transfer.left_to_plan(self, now: Int) -> Int {
+  @order.bytes + @progress.shortfall - @fixed(now).sum(slot => slot.bytes)
 }
 
 pub spec fn slots_of(transfers: [Transfer]) -> [Slot] {
@@ -167,13 +177,18 @@ pub proof fn fixed_slots_stay_fixed(transfer: Transfer, now: Second, later: Seco
   claim every slot in transfer.fixed_slots(now) { transfer.fixed_slots(later).has(slot) }
 }
 
+pub proof fn stays_possible(transfer: Transfer, now: Int, later: Int) {
+  require now <= later
+  claim if transfer.is_possible_at(now) { transfer.is_possible_at(later) }
+}
+
 // Returns what's still to be planned, if anything.
 pub fn Transfer.request(self, id: Size, now: Second) -> Request? {
   // No slot is left out of the plan: each is either fixed or held.
   claim if result is some(request) {
     @is_open(now) and request.job.id == id and request.held == @changeable(now)
   } else {
-    not @is_off_if_canceled(now) or @changeable(now).is_empty()
+    not @is_possible_at(now) or @changeable(now).is_empty()
   }
 
   claim if result is some(request) and @standing is :accepted {
@@ -215,9 +230,14 @@ pub proof fn ranks_follow_priorities(
 pub fn Transfer.accept(edit self, grant: Grant, now: Second) {
   require @request(grant.job.id, now)?.job == grant.job
   claim @slots == (old self).fixed(now) + grant.slots
-  claim @order == old @order and @standing is :accepted and (old @standing) is not :canceled(_)
+  claim @order == old @order and @progress == old @progress
+  claim @standing is :accepted and not (old self).is_stopped()
   claim if grant.slots.all(slot => not slot.is_fixed(now)) {
     @fixed(now) == (old self).fixed(now) and @changeable(now) == grant.slots
+  }
+
+  prove if @order.reports_progress and not @order.can_pause {
+    @fixed(now).sum(slot => slot.bytes) == @fixed(now).size * @order.bytes
   }
 
   @slots = @fixed_slots(now) + grant.slots
@@ -226,8 +246,9 @@ pub fn Transfer.accept(edit self, grant: Grant, now: Second) {
 
 // Gives up the slots that can still be changed.
 pub fn Transfer.put_off(edit self, obstacle: Obstacle, now: Second) {
+  proved require not @is_stopped()
   claim @slots == (old self).fixed(now)
-  claim @order == old @order and @standing is :waiting(_)
+  claim @order == old @order and @progress == old @progress and @standing is :waiting(_)
   claim @fixed(now) == (old self).fixed(now) and @changeable(now).is_empty()
 
   @slots = @fixed_slots(now)
@@ -257,6 +278,24 @@ pub fn Transfer.cancel(edit self, now: Second) {
 pub fn Transfer.count(edit self, sent_bytes: ByteCount, now: Second) {
   require @order.reports_progress, sent_bytes <= @order.bytes
   require @status(now) is not :done | :canceled
+  claim @order == old @order and @progress.sent_bytes == sent_bytes
+  claim if sent_bytes == @order.bytes {
+    @slots == (old @slots).filter_map(slot => slot.until(now))
+  } else {
+    @fixed(now) == (old self).fixed(now)
+  }
+
+  // A short count replans the transfer, unless it's over or has a fixed slot that hasn't ended.
+  spec replans = sent_bytes < (old @order).bytes
+    and (old self).is_open(now)
+    and (old self).fixed(now).all(slot => slot.span.end <= now)
+  claim if replans and (old self).is_possible_at(now) {
+    is_resumed(old self, self, sent_bytes, now)
+  }
+
+  claim if not replans { @progress == Progress { ..old @progress, sent_bytes } }
+  claim takes_no_more(@slots, old @slots)
+  claim if (old self).is_possible_at(now) { @is_possible_at(now) }
 
   if sent_bytes == @order.bytes {
     proof cutting_adds_nothing(@slots, now)
@@ -271,11 +310,30 @@ pub fn Transfer.count(edit self, sent_bytes: ByteCount, now: Second) {
   @progress.sent_bytes = sent_bytes
 }
 
+// What's left is what the script still has to send, unless that takes too many retries or bytes.
+pub spec fn is_resumed(before: Transfer, after: Transfer, sent_bytes: Int, now: Second) -> Bool {
+  size = before.order.bytes
+  left = if before.order.can_pause { size - sent_bytes } else { size }
+  retries = before.progress.retries + Int(left > before.left_to_plan(now))
+  if retries > 100 or before.fixed(now).sum(slot => slot.bytes) + left > 3 * size {
+    after.standing == :given_up(now) and after.progress.retries == before.progress.retries
+  } else {
+    after.is_open(now) and after.left_to_plan(now) == left and after.progress.retries == retries
+  }
+}
+
 // Makes what's left to plan just what the script still has to send, or gives up on it.
 fn Transfer.resume_from(edit self, sent_bytes: ByteCount, now: Second) {
-  require @order.reports_progress, sent_bytes < @order.bytes, @is_open(now)
+  proved require @order.reports_progress and sent_bytes < @order.bytes and @is_open(now)
+  proved require @fixed(now).all(slot => slot.span.end <= now)
+  claim @order == old @order and @fixed(now) == (old self).fixed(now)
+  claim takes_no_more(@slots, old @slots)
+  claim if (old self).is_possible_at(now) {
+    @is_possible_at(now) and is_resumed(old self, self, sent_bytes, now)
+  }
 
   past = @fixed_slots(now)
+  prove @order.can_pause or past.sum(slot => slot.bytes) == past.size * @order.bytes
   left = if @order.can_pause { @order.bytes - sent_bytes } else { @order.bytes }
   total = past.sum(slot => slot.bytes) + left
   shortfall = total - @order.bytes
@@ -289,7 +347,13 @@ fn Transfer.resume_from(edit self, sent_bytes: ByteCount, now: Second) {
     @progress.retries += 1
     @progress.shortfall = shortfall
   } else if @order.can_pause {
-    @slots = past + shortened_to(@changeable_slots(now), left)
+    prove every time: Int {
+      running_at(@slots, time) == running_at(past, time) + running_at(@changeable(now), time)
+    }
+
+    coming = shortened_to(@changeable_slots(now), left)
+    prove coming.all(slot => not slot.is_fixed(now))
+    @slots = past + coming
     @progress.shortfall = shortfall
   }
 }

@@ -16,13 +16,13 @@ pub spec fn are_filed_apart(reports: Reports) -> Bool {
   }
 }
 
-// No two slots overlap, none is too fast, and no canceled transfer has time left on the line.
+// No two slots overlap, none is too fast, and no stopped transfer has time left on the line.
 pub spec fn is_sound(transfers: Transfers, connection: Connection?, now: Int) -> Bool {
   claim if result { can_be_planned(transfers, connection, now) }
 
   rows_are_apart(transfers) and every id: Text {
     if transfers.row(id) is some(transfer) {
-      transfer.is_off_if_canceled(now)
+      transfer.is_possible_at(now)
         and (connection is not some(line) or leave_speed(transfer.slots, line, now))
     }
   }
@@ -32,7 +32,7 @@ pub spec fn is_sound(transfers: Transfers, connection: Connection?, now: Int) ->
 pub spec fn can_be_planned(transfers: Transfers, connection: Connection?, now: Int) -> Bool {
   rows_are_apart(transfers) and every id: Text {
     if transfers.row(id) is some(transfer) {
-      transfer.is_off_if_canceled(now)
+      transfer.is_possible_at(now)
         and (connection is not some(line) or leave_speed(transfer.fixed(now), line, now))
     }
   }

@@ -4,7 +4,7 @@ part of state
 proof fn ready_as_a_list(table: Transfers, connection: Connection, now: Int) {
   spec is_ready = can_be_planned(table, connection, now)
   claim if is_ready {
-    every transfer in listed(table) { transfer.is_off_if_canceled(now) }
+    every transfer in listed(table) { transfer.is_possible_at(now) }
   }
 
   claim if is_ready { are_apart(fixed_of(listed(table), now)) }
@@ -22,7 +22,7 @@ proof fn sound_as_a_list(table: Transfers, connection: Connection, now: Int) {
   spec slots = slots_of(listed(table))
   claim if are_apart(slots)
       and leave_speed(slots, connection, now)
-      and listed(table).all(transfer => transfer.is_off_if_canceled(now)) {
+      and listed(table).all(transfer => transfer.is_possible_at(now)) {
     is_sound(table, connection, now)
   }
 
@@ -92,5 +92,16 @@ proof fn fixed_speeds_by_rows(table: Transfers, connection: Connection, now: Int
 
   prove every id: Text {
     if table.row(id) is some(transfer) { listed(table).has(transfer) }
+  }
+}
+
+proof fn stays_sound(table: Transfers, connection: Connection?, now: Int, later: Int) {
+  require now <= later
+  claim if is_sound(table, connection, now) { is_sound(table, connection, later) }
+
+  prove every transfer: Transfer {
+    if transfer.is_possible_at(now) { transfer.is_possible_at(later) }
+  } by {
+    stays_possible(transfer, now, later)
   }
 }
