@@ -38,7 +38,6 @@ proof fn valid_as_a_list(table: Transfers, connection: Connection, now: Int) {
   claim are_apart(slots_of(listed(table))) and leave_speed(slots_of(listed(table)), connection, now)
 
   apart_by_rows(table, listed(table))
-  prove every i, transfer in listed(table) { table.row(table.entries()[i].0) == transfer }
 }
 
 // The table's slots are apart just if each transfer's are, and no two transfers share a second.
