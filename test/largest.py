@@ -25,6 +25,8 @@ def call(method, path, body=None, status=200):
     text = reply.read()
     link.close()
     route = f"{method} /{path.split('?')[0].split('/')[1]}"
+    if path.endswith("/progress"):
+        route += "/:id/progress"
     slowest[route] = max(slowest.get(route, 0), time.monotonic() - began)
     assert reply.status == status, (method, path, reply.status, text[:300])
     return json.loads(text)
@@ -34,9 +36,9 @@ def stamp(second):
     return datetime.fromtimestamp(second, timezone.utc).strftime("%Y-%m-%dT%H:%M:%SZ")
 
 
-def declare(size, days, priority, can_pause, status=201):
+def declare(size, days, priority, can_pause, status=201, reports_progress=False):
     order = {"name": "n" * 200, "bytes": size, "deadline": stamp(time.time() + days * DAY),
-             "priority": priority, "can_pause": can_pause}
+             "priority": priority, "can_pause": can_pause, "reports_progress": reports_progress}
     return call("POST", "/transfers", order, status)
 
 
@@ -63,6 +65,24 @@ def check_plan():
         assert each["can_pause"] or len(each["slots"]) == 1
 
 
+def count_progress():
+    """Has each script get halfway, start over and then finish."""
+    transfers = call("GET", "/transfers?limit=200")["transfers"]
+    tracked = [each for each in transfers if "sent_bytes" in each and each["status"] != "canceled"]
+    assert tracked
+    for halves in [1, 0, 2]:
+        for each in tracked:
+            sent = each["bytes"] * halves // 2
+            counted = call("POST", f"/transfers/{each['id']}/progress", {"sent_bytes": sent})
+            assert counted["sent_bytes"] == sent and (counted["status"] == "done") == (halves == 2)
+
+            # The clock is real, so one transfer may have a fixed slot, and not be replanned.
+            slots = counted["slots"]
+            if counted["status"] == "accepted" and slots[0]["from"] >= stamp(time.time() + 120):
+                left = each["bytes"] - sent if each["can_pause"] else each["bytes"]
+                assert sum(slot["bytes"] for slot in slots) == left
+
+
 def run(closed):
     wait_until_up()
     for _ in range(closed):
@@ -70,7 +90,8 @@ def run(closed):
 
     # Rising priorities make each newcomer displace others.
     rng = random.Random(1)
-    ids = [declare(rng.randint(20, 400) * GB, rng.uniform(2, 62), index // 20, index % 2 == 0)["id"]
+    ids = [declare(rng.randint(20, 400) * GB, rng.uniform(2, 62), index // 20, index % 2 == 0,
+                   reports_progress=index % 3 > 0)["id"]
            for index in range(200)]
     assert declare(GB, 1, 5, True, status=409)["error"] == "too_many_open"
     check_plan()
@@ -90,6 +111,7 @@ def run(closed):
     assert declare(10**15, 10_000, 9, True)["status"] == "waiting"
     call("POST", "/clock/confirm")
     check_plan()
+    count_progress()
     if closed + len(ids) + 1 == 10_000:
         assert declare(GB, 1, 5, True, status=409)["error"] == "too_many_stored"
 
