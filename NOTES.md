@@ -19,9 +19,13 @@ None.
 9. No transfer is displaced to admit a lower priority, even one that has begun.
 10. A transfer that reports progress is never `done` without a full count.
 11. Whatever a script counts, its transfer's slots never add up to more than three times its size.
+12. A script that keeps up the speed that it named has time to send each slot's bytes within that
+    slot.
 
 ## Other rules
-- One transfer runs at a time, at all the speed that transfers may have.
+- One transfer runs at a time, at the speed that it named, or else at all the speed that transfers
+  may have. One that names more than that gets slots at what they may have, because of rule 1.
+- A `bytes_per_second` of null names no speed.
 - A transfer that can pause gets slots of at most an hour.
 - A new slot starts at least a minute from now, and is fixed one to two minutes before it starts.
 - When room is short, the higher priority comes first. Among equal priorities, a transfer that has
@@ -40,7 +44,7 @@ None.
   waits, however late its deadline, so a script has to split one that large.
 - The planner tries four layouts for transfers that can't pause, and fits the others around them. So
   a transfer may wait for data, or get daytime bytes, where moving one of those would have helped.
-- Priority decides who gets room, and not who runs first.
+- Priority decides who gets room, and not who runs first. Speed decides neither.
 - Slots move when that makes room, saves metered bytes, brings them into this month or speeds them
   up. The plan is brought up to date at every change, and every quarter of an hour.
 - Without `reports_progress`, `done` means that a transfer's slots are past. A script that missed
