@@ -2,7 +2,7 @@
 // only if they keep its claims, so no search can make a plan that breaks one.
 import ./slot { Slot, running_at, total_metered_bytes }
 import ./span { Span, Spans }
-import ./units { Second, Speed, TransferSize }
+import ./units { Second, Speed, TransferSize, max_speed }
 
 // How many bytes transfers may send during one month's metered seconds.
 pub data Allowance { metered: Spans, bytes: Size }
@@ -32,11 +32,23 @@ pub fn Terms.new(
 
 // The part of a transfer that needs slots. `id` tells the jobs of one plan apart, and a higher
 // `rank` comes first when there isn't room for all.
-pub data Job { id: Size, rank: Int = 0, bytes: TransferSize, deadline: Second, can_pause: Bool }
+pub data Job {
+  id: Size,
+  rank: Int = 0,
+  bytes: TransferSize,
+  deadline: Second,
+  can_pause: Bool,
+  top_speed: Speed = max_speed,  // what its script can keep up
+}
+
+pub fn Terms.speed_for(self, job: Job) -> Speed { min(job.top_speed, @speed) }
+
+pub fn Terms.seconds_for(self, job: Job) -> Int { job.bytes.ceil_div(@speed_for(job)) }
 
 pub spec fn Job.is_met_by(self, slots: [Slot]) -> Bool {
   slots.sum(slot => slot.bytes) == @bytes
     and slots.all(slot => slot.span.end <= @deadline)
+    and slots.all(slot => slot.speed <= @top_speed)
     and (@can_pause or slots.size == 1)
 }
 
@@ -44,12 +56,15 @@ pub type Grant { pub readonly job: Job, pub readonly slots: List<Slot> }
   // The slots add up to the job's full size, by its deadline.
   claim @slots.sum(slot => slot.bytes) == @job.bytes
   claim every slot in @slots { slot.span.end <= @job.deadline }
+  // None is too fast for the job's script.
+  claim every slot in @slots { slot.speed <= @job.top_speed }
   // A job that can't pause has one unbroken slot.
   claim @job.can_pause or @slots.size == 1
 
 fn Grant.of(job: Job, slots: [Slot]) -> Grant? {
   is_whole = slots.sum(slot => slot.bytes) == job.bytes and (job.can_pause or slots.size == 1)
   if not is_whole or slots.any(slot => slot.span.end > job.deadline) { return none }
+  if slots.any(slot => slot.speed > job.top_speed) { return none }
   Grant { job, slots }
 }
 

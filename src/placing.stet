@@ -31,7 +31,7 @@ pub fn place_soonest(edit board: Board, job: Job) -> Bool {
     if (old board).has(other) { board.has(other) }
   }
 
-  speed = board.terms.speed
+  speed = board.terms.speed_for(job)
   gap = gaps_for(board, job).first() else return false
   if gap.seconds() < job.bytes.ceil_div(speed) { return false }
   if not job.can_pause { return board.grant(job, [Slot(gap.start, job.bytes, speed)]) }
@@ -48,12 +48,13 @@ fn gaps_for(board: Board, job: Job) -> List<Span> {
 
 // Fills the earliest free hours, and then the earliest metered ones.
 fn in_pieces(board: Board, job: Job) -> List<Slot>? {
+  speed = board.terms.speed_for(job)
   gaps = gaps_for(board, job)
   var slots = List<Slot>(), needed: Int = job.bytes
-  needed -= fill(edit slots, gaps, board.terms.free, needed, board.terms.speed)
+  needed -= fill(edit slots, gaps, board.terms.free, needed, speed)
   for month, allowance in board.terms.allowances {
     affordable = min(needed, board.left[month])
-    needed -= fill(edit slots, gaps, allowance.metered, affordable, board.terms.speed)
+    needed -= fill(edit slots, gaps, allowance.metered, affordable, speed)
   }
 
   if needed > 0 { return none }
@@ -81,9 +82,9 @@ fn fill(edit slots: List<Slot>, gaps: [Span], hours: Spans, bytes: Int, speed: S
 
 // Returns the earliest of the slots that have the fewest metered bytes.
 fn unbroken(board: Board, job: Job) -> List<Slot>? {
-  speed = board.terms.speed
+  speed = board.terms.speed_for(job)
   seconds = job.bytes.ceil_div(speed)
-  limits = allowance_limits(board, seconds)
+  limits = allowance_limits(board, seconds, speed)
   var best: List<Slot>? = none, least = 0
   for gap in gaps_for(board, job) {
     if gap.seconds() < seconds { continue }
@@ -126,8 +127,8 @@ fn starts_to_try(board: Board, gap: Span, seconds: Int, limits: [Int]) -> List<I
 
 // Returns the starts at which a slot that runs from this month into the next would use up all of
 // one month's allowance.
-fn allowance_limits(board: Board, seconds: Int) -> List<Int> {
-  var starts = List<Int>(), affordable = board.left[0] / board.terms.speed
+fn allowance_limits(board: Board, seconds: Int, speed: Speed) -> List<Int> {
+  var starts = List<Int>(), affordable = board.left[0] / speed
   for span in reverse board.terms.allowances[0].metered.items {
     if span.seconds() > affordable {
       starts.push(span.end - affordable)
@@ -137,7 +138,7 @@ fn allowance_limits(board: Board, seconds: Int) -> List<Int> {
     affordable -= span.seconds()
   }
 
-  affordable = board.left[1] / board.terms.speed
+  affordable = board.left[1] / speed
   for span in board.terms.allowances[1].metered.items {
     if span.seconds() > affordable {
       starts.push(span.start + affordable - seconds)

@@ -194,7 +194,8 @@ fn is_overbooked(terms: Terms, jobs: [Job]) -> Bool {
   false
 }
 
-// The ways to place jobs afresh. If some jobs can't pause, all of them may miss a plan that fits.
+// The ways to place jobs afresh. If some jobs can't pause, or their speeds differ, all of them may
+// miss a plan that fits.
 type Layout =
   | by_deadline     // each job in turn takes the cheapest time that's left
   | unbroken_stay   // the same, but those that can't pause keep their slots
@@ -202,7 +203,7 @@ type Layout =
   | back_to_back    // each job in turn takes the soonest time, whatever it costs
 
 fn layouts_for(jobs: [Job]) -> List<Layout> {
-  if jobs.all(job => job.can_pause) { return [:by_deadline] }  // No plan does better.
+  if jobs.all(job => job.can_pause) { return [:by_deadline] }  // At one speed, it's the best.
   if jobs.any(job => job.can_pause) { Layout.all } else { [:by_deadline, :back_to_back] }
 }
 
@@ -261,21 +262,24 @@ fn improve(edit board: Board) {
 }
 
 fn could_improve(terms: Terms, grant: Grant) -> Bool {
+  speed = terms.speed_for(grant.job)
   grant.slots.any(slot => {
-    not terms.free.covers(slot.span) or slot.span.end > terms.month_end or slot.speed < terms.speed
+    not terms.free.covers(slot.span) or slot.span.end > terms.month_end or slot.speed < speed
   })
 }
 
 // A plan is better if it has fewer metered bytes, or else leaves less for next month, or else has
 // less in slots that were planned when the line was slower.
 fn drawback(board: Board) -> (Int, Int, Int) {
-  late = bytes_where(board, slot => slot.span.end > board.terms.month_end)
-  slow = bytes_where(board, slot => slot.speed < board.terms.speed)
+  late = bytes_where(board, (_, slot) => slot.span.end > board.terms.month_end)
+  slow = bytes_where(board, (job, slot) => slot.speed < board.terms.speed_for(job))
   (board.spent(), late, slow)
 }
 
-fn bytes_where(board: Board, is_counted: fn(Slot) -> Bool) -> Int {
-  board.grants.sum(grant => grant.slots.sum(slot => if is_counted(slot) { slot.bytes } else { 0 }))
+fn bytes_where(board: Board, is_counted: fn(Job, Slot) -> Bool) -> Int {
+  board.grants.sum(grant => {
+    grant.slots.sum(slot => if is_counted(grant.job, slot) { slot.bytes } else { 0 })
+  })
 }
 
 // Why a job has no slots: the line hasn't the time for it and the jobs that it can't displace, or
@@ -287,7 +291,7 @@ pub fn obstacle(board: Board, job: Job) -> Obstacle {
   jobs = board.jobs().filter(other => other.rank >= job.rank) + [job]
   var end: Int = board.terms.open.start
   for next in jobs.sorted_by(other => other.deadline) {
-    end += next.bytes.ceil_div(board.terms.speed)
+    end += board.terms.seconds_for(next)
     if end > min(next.deadline, board.terms.open.end) { return :not_enough_time }
   }
 

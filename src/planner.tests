@@ -192,6 +192,10 @@ test "no job keeps metered bytes when idle free time would do" (
   terms = small_terms(10 * allowed.0, 10 * allowed.1)
   jobs = jobs_of(drawn)
   board = plan_again(terms, declare_all(terms, jobs), jobs.filter(job => job.id != canceled))
+  expect_free_time_first(board)
+}
+
+fn expect_free_time_first(board: Board) {
   for grant in board.grants {
     own = seconds_in(grant.slots)
     if own.all(at => is_free(at)) { continue }
@@ -215,12 +219,19 @@ fn seconds_in(slots: [Slot]) -> List<Int> {
 
 // Declares a few jobs of both kinds, changes the allowances, perhaps cancels a job, and passes on
 // the plan that follows. The faults that these find are in one plan in thousands, so it makes many.
-fn for_crowded_plans(seed: u64, check: fn(Board, [Job])) {
+fn for_crowded_plans(seed: u64, check: fn(Board, [Job]), speeds_differ: Bool = false) {
   var rng = random.new(seed)
   for _ in 0..200 {
     var jobs = List.filled_by(3 + rng.below(4), id => {
       job(id, 30 + 10 * rng.below(12), 10 + rng.below(35), rng.below(2), rng.below(3) == 0)
     })
+
+    if speeds_differ {
+      for edit job in jobs {
+        job.top_speed = 1 + rng.below(12)
+        job.bytes = 1 + rng.below(14 * job.top_speed)
+      }
+    }
 
     before = declare_all(small_terms(10 * rng.below(13), 10 * rng.below(13)), jobs)
     canceled = rng.below(2 * jobs.size)
@@ -231,14 +242,16 @@ fn for_crowded_plans(seed: u64, check: fn(Board, [Job])) {
 
 test "no job waits beside room that it could have, and planning again changes nothing" (seed: u64) {
   set_time_limit(120s)
-  for_crowded_plans(seed, (board, jobs) => {
-    again = plan_again(board.terms, board, jobs)
-    for job in jobs {
-      var tried = copy board
-      expect board.has(job) or not place(edit tried, job)
-      expect slots_of(again, job) == slots_of(board, job)
-    }
-  })
+  for_crowded_plans(seed, (board, jobs) => expect_settled(board, jobs))
+}
+
+fn expect_settled(board: Board, jobs: [Job]) {
+  again = plan_again(board.terms, board, jobs)
+  for job in jobs {
+    var tried = copy board
+    expect board.has(job) or not place(edit tried, job)
+    expect slots_of(again, job) == slots_of(board, job)
+  }
 }
 
 test "around the jobs that can't pause, the others get in if they can, and at the least cost" (
@@ -296,4 +309,43 @@ test "jobs that can pause get room by rank, then those that had it, and then the
       expect accepted(board) == fitting.map(job => Int(job.id)).sorted()
     }
   }
+}
+
+test "jobs that name the same speed get the plan that a line of that speed would give" (seed: u64) {
+  set_time_limit(120s)
+  for_crowded_plans(seed, (board, jobs) => {
+    [this_month, next_month] = board.terms.allowances
+    named = jobs.map(job => Job { ..job, top_speed: 10 })
+    on_fast_line = declare_all(small_terms(this_month.bytes, next_month.bytes, speed: 37), named)
+    on_slow_line = declare_all(board.terms, jobs)
+    expect named.map(job => slots_of(on_fast_line, job))
+      == jobs.map(job => slots_of(on_slow_line, job))
+  })
+}
+
+test "where speeds differ, each job has its own, and none is kept from idle room" (seed: u64) {
+  set_time_limit(120s)
+  for_crowded_plans(seed, speeds_differ: true, (board, jobs) => {
+    expect jobs.all(job => slots_of(board, job).all(slot => slot.speed == min(job.top_speed, 10)))
+    expect_free_time_first(board)
+    expect_settled(board, jobs)
+  })
+}
+
+test "where speeds differ, a job lacks data just if more would get it in" (seed: u64) {
+  set_time_limit(120s)
+  for_crowded_plans(seed, speeds_differ: true, (board, jobs) => {
+    for waiting in jobs.filter(job => not board.has(job)) {
+      wanted = board.jobs().filter(job => job.rank >= waiting.rank) + [waiting]
+      match obstacle(board, waiting) {
+        :not_enough_time => expect seconds_short(wanted.map(at_full_speed), (40, 40)) > 0
+        :not_enough_data => expect plan_again(small_terms(400, 400), board, wanted).has(waiting)
+      }
+    }
+  })
+}
+
+// Returns a job that fills the line for as long as this one takes.
+fn at_full_speed(slow: Job) -> Job {
+  job(slow.id, 10 * slow.bytes.ceil_div(min(slow.top_speed, 10)), slow.deadline)
 }

@@ -4,7 +4,7 @@ import ./board { Allowance, Terms }
 import ./connection { Connection, FreeHours }
 import ./report { Report }
 import ./span { Span, Spans }
-import ./units { Second, day, hour }
+import ./units { Second, Speed, day, hour }
 
 // Returns a time that's counted from the start of Monday 2027-03-01, in UTC.
 pub fn march(date: Int, hours: Int = 0) -> Second {
@@ -35,11 +35,11 @@ pub fn hourly(date: Int, from: Int, to: Int, bytes: Int, server_bytes: Int = 0) 
   })
 }
 
-// Two tiny months of 20 seconds each, at 10 bytes a second. Seconds 0 to 8 and 24 to 29 are free.
-pub fn small_terms(this_month: Size, next_month: Size) -> Terms {
+// Two tiny months of 20 seconds each. Seconds 0 to 8 and 24 to 29 are free.
+pub fn small_terms(this_month: Size, next_month: Size, speed: Speed = 10) -> Terms {
   var later = Spans.of(Span { start: 20, end: 40 })
   later.remove(Span { start: 24, end: 30 })
-  Terms(Span { start: 0, end: 40 }, 20, 10, [
+  Terms(Span { start: 0, end: 40 }, 20, speed, [
     Allowance { metered: Spans.of(Span { start: 9, end: 20 }), bytes: this_month },
     Allowance { metered: later, bytes: next_month },
   ])
