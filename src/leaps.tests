@@ -105,6 +105,8 @@ test "a key names one caller's one transfer for a day, whether or not the clock 
     if leaps { during_a_leap(restarts, () => wait(1h, jumps: 10)) } else { move_clock(1h) }
 
     expect script.post("/transfers", order(2 * gb, "09T06:00")).text_at("error") == "key_reused"
+    slower = backup.replace(`"name"`, `"bytes_per_second":400000,"name"`)
+    expect script.post("/transfers", slower).text_at("error") == "key_reused"
     owners = client("owner").with_header("idempotency-key", key).post("/transfers", backup)
     expect owners.text_at("id") != first.text_at("id")
 

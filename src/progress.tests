@@ -2,28 +2,12 @@
 import tasks
 import server/scenarios { Reply, move_clock, power_loss, start, stored_rows }
 import ./scenes {
-  call_off, client, declare, gb, is_doubted, latest, move_to, nights_only, order, report,
-  send_count, send_usage, set_connection, skip_days, tracked, with_nights_only, with_server,
+  call_off, client, declare, gb, has_reason, is_conflict, is_doubted, latest, move_to, nights_only,
+  order, report, send_count, send_usage, set_connection, skip_days, times, tracked,
+  with_nights_only, with_server,
 }
 
 with scenarios
-
-// Returns each slot's date and times, as in "02T00:00-01:00".
-fn times(transfer: Reply) -> List<Text> {
-  List.filled_by(transfer.int_at("slots.size"), index => {
-    from = transfer.text_at("slots.{index}.from")
-    to = transfer.text_at("slots.{index}.to")
-    "{from[8..16]}-{to[11..16]}"
-  })
-}
-
-fn has_reason(transfer: Reply, status: Str, reason: Str) -> Bool {
-  transfer.text_at("status") == status and transfer.text_at("reason") == reason
-}
-
-fn is_conflict(reply: Reply, code: Str) -> Bool {
-  reply.status() == 409 and reply.text_at("error") == code
-}
 
 test "once its slots are past, a transfer that reports progress is unconfirmed, and not done" {
   with_nights_only(() => {

@@ -102,3 +102,20 @@ pub fn send_count(declared: Reply, sent_bytes: Int, name: Str = "script") -> Rep
 pub fn is_doubted(reply: Reply) -> Bool {
   reply.status() == 409 and reply.text_at("error") == "clock_jumped"
 }
+
+// Returns each slot's date and times, as in "02T00:00-01:00".
+pub fn times(transfer: Reply) -> List<Text> {
+  List.filled_by(transfer.int_at("slots.size"), index => {
+    from = transfer.text_at("slots.{index}.from")
+    to = transfer.text_at("slots.{index}.to")
+    "{from[8..16]}-{to[11..16]}"
+  })
+}
+
+pub fn has_reason(transfer: Reply, status: Str, reason: Str) -> Bool {
+  transfer.text_at("status") == status and transfer.text_at("reason") == reason
+}
+
+pub fn is_conflict(reply: Reply, code: Str) -> Bool {
+  reply.status() == 409 and reply.text_at("error") == code
+}

@@ -3,7 +3,7 @@ import server/store
 import ./board { Grant, Job }
 import ./planner { Obstacle, Request }
 import ./slot { Slot, cutting_adds_nothing, running_at, shortened_to, takes_no_more }
-import ./units { ByteCount, Second, TransferSize, minute }
+import ./units { ByteCount, Second, Speed, TransferSize, max_speed, minute }
 
 const top_priority = 9
 
@@ -22,6 +22,7 @@ pub data Order {
   priority: Priority,
   can_pause: Bool,
   reports_progress: Bool = false,
+  bytes_per_second: Speed? = none,  // what the script can keep up
 }
 
 pub type Standing =
@@ -58,6 +59,11 @@ pub type Transfer {
   claim every slot in @slots { slot.span.end <= @order.deadline }
   claim if @standing is :canceled(time) | :confirmed(time) | :given_up(time) {
     every slot in @slots { slot.span.end <= time }
+  }
+
+  // No slot asks the script for more than the speed that it named.
+  claim if @order.bytes_per_second is some(named) {
+    every slot in @slots { slot.speed <= named }
   }
 
   claim (@standing is :confirmed(_)) == (@progress.sent_bytes == @order.bytes)
@@ -206,8 +212,9 @@ pub fn Transfer.request(self, id: Size, now: Second) -> Request? {
 
   // Dropping a transfer that has begun would waste what it has sent, so that breaks a tie.
   rank = 2 * @order.priority + Int(not fixed.is_empty())
+  top_speed = @order.bytes_per_second else max_speed
   Request {
-    job: Job { id, rank, bytes, deadline: @order.deadline, can_pause: @order.can_pause },
+    job: Job { id, rank, bytes, deadline: @order.deadline, can_pause: @order.can_pause, top_speed },
     held: @changeable_slots(now),
   }
 }

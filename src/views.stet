@@ -40,6 +40,7 @@ pub data TransferView is Json {
   deadline: Timestamp,
   priority: Int,
   can_pause: Bool,
+  bytes_per_second: Int?,
   status: Status,
   reason: Reason?,
   sent_bytes: Int?,
@@ -57,6 +58,7 @@ pub fn transfer_view(id: Str, transfer: Transfer, calendar: Calendar, now: Secon
     deadline: timestamp(order.deadline),
     priority: order.priority,
     can_pause: order.can_pause,
+    bytes_per_second: order.bytes_per_second,
     status: transfer.status(now),
     reason: reason_for(transfer.standing),
     sent_bytes: progress?.sent_bytes,

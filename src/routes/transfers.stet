@@ -8,7 +8,7 @@ import ../calendar { Calendar }
 import ../retries { KeyUse, key_hash }
 import ../state { State, database }
 import ../transfer { Name, Order, Priority, Transfer }
-import ../units { ByteCount, Second, TransferSize }
+import ../units { ByteCount, Second, Speed, TransferSize }
 import ../views { TransferView, transfer_view }
 
 // Every change plans all of the open transfers again, and reads all of the stored ones.
@@ -30,6 +30,7 @@ data NewTransfer is Json {
   priority: Priority = 5,
   can_pause: Bool,
   reports_progress: Bool = false,
+  bytes_per_second: Speed? = none,
 }
 
 fn add(by: access.Script, request: Request, new: NewTransfer) -> Response {
@@ -39,8 +40,8 @@ fn add(by: access.Script, request: Request, new: NewTransfer) -> Response {
   database.write(request, by.caller, (state, tx) => {
     now = state.time(tx.now)
     deadline = error.check_field("deadline", Second.of(new.deadline.seconds()), "is out of range")
-    NewTransfer { name, bytes, priority, can_pause, reports_progress, .. } = new
-    order = Order { name, bytes, deadline, priority, can_pause, reports_progress }
+    NewTransfer { name, bytes, priority, can_pause, reports_progress, bytes_per_second, .. } = new
+    order = Order { name, bytes, deadline, priority, can_pause, reports_progress, bytes_per_second }
     if key is some(hash)
         and state.used_keys.get(hash) is some(used)
         and not used.has_expired(tx.now) {

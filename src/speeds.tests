@@ -1,0 +1,175 @@
+// Transfers that name the speed that their scripts can keep up.
+import tasks
+import server/scenarios { Reply, power_loss, start, stored_rows }
+import ./scenes {
+  call_off, client, declare, gb, has_reason, is_conflict, latest, move_to, nights_only, order,
+  send_count, set_connection, times, tracked, with_nights_only,
+}
+
+with scenarios
+
+// The usual speed is 1.8 GB an hour.
+fn paced(body: Str, speed: Str = "500000") -> Text {
+  body.replace(`"name"`, `"bytes_per_second":` + speed + `,"name"`)
+}
+
+fn of_slots(transfer: Reply, field: Str) -> List<Int> {
+  List.filled_by(transfer.int_at("slots.size"), index => transfer.int_at("slots.{index}.{field}"))
+}
+
+fn set_cap(bytes: Int) {
+  expect set_connection(nights_only.replace(`"cap_bytes":0`, "\"cap_bytes\":{bytes}")).status()
+    == 200
+}
+
+fn set_line_speed(speed: Int) -> Reply { set_connection(nights_only.replace("2500000", "{speed}")) }
+
+fn left_in_march() -> Int {
+  client("owner").get("/budget").int_at("this_month.left_bytes")
+}
+
+test "a slow backup gets the five hours that it needs, and keeps them" {
+  with_nights_only(() => {
+    backup = declare(paced(order(9 * gb, "02T06:00")))
+    expect times(backup) == List.filled_by(5, hour => "02T0{hour}:00-0{hour + 1}:00")
+    expect of_slots(backup, "bytes") == List.filled(5, 1_800_000_000)
+    expect of_slots(backup, "bytes_per_second") == List.filled(5, 500_000)
+    expect backup.int_at("bytes_per_second") == 500_000
+
+    power_loss()
+    start([])
+    expect latest(backup).body == backup.body
+    move_to(1, 12)
+    set_cap(0)  // which plans again
+    expect latest(backup).body == backup.body
+  })
+}
+
+test "a transfer that names no speed fills the line in the hour that a slow one leaves" {
+  with_nights_only(() => {
+    _ = declare(paced(order(9 * gb, "02T06:00")))
+    plain = declare(order(9 * gb, "02T06:00"))
+    expect times(plain) == ["02T05:00-06:00"] and of_slots(plain, "bytes_per_second") == [2_500_000]
+    expect plain.body.count("bytes_per_second") == 1
+    expect has_reason(declare(paced(order(gb, "02T06:00"))), "waiting", "not_enough_data")
+  })
+}
+
+test "time outside free hours is charged at the slot's own speed" {
+  with_nights_only(() => {
+    image = declare(paced(order(12_600_000_000, "02T06:00", can_pause: false)))
+    expect has_reason(image, "waiting", "not_enough_data")
+    set_cap(1_800_000_000)
+    expect times(latest(image)) == ["01T23:00-06:00"]
+    expect of_slots(latest(image), "metered_bytes") == [1_800_000_000] and left_in_march() == 0
+  })
+}
+
+test "a transfer that's too slow for its deadline lacks time, though the line could carry it" {
+  with_nights_only(() => {
+    expect has_reason(declare(paced(order(45 * gb, "02T06:00"))), "waiting", "not_enough_time")
+    expect times(declare(order(45 * gb, "02T06:00")))
+      == List.filled_by(5, hour => "02T0{hour}:00-0{hour + 1}:00")
+  })
+}
+
+test "what's left after a short count is planned at the named speed" {
+  with_nights_only(() => {
+    backup = declare(tracked(paced(order(9 * gb, "02T06:00"))))
+    move_to(2, 5, 10)
+    expect latest(backup).text_at("status") == "unconfirmed"
+    counted = send_count(backup, 8_100_000_000)
+    expect times(counted) == times(backup) + ["02T05:12-05:42"]
+    expect counted.int_at("slots.5.bytes") == 900_000_000 and counted.int_at("retries") == 1
+  })
+}
+
+test "a cancel or a full count cuts a slot off at the named speed" {
+  cancels = each(true, false)
+  with_nights_only(() => {
+    body = paced(order(9 * gb, "02T06:00"))
+    backup = declare(if cancels { body } else { tracked(body) })
+    move_to(2, 0, 30)
+    ended = if cancels { call_off(backup) } else { send_count(backup, 9 * gb) }
+    expect times(ended) == ["02T00:00-00:30"] and of_slots(ended, "bytes") == [900_000_000]
+  })
+}
+
+test "a slot's length is rounded up to a second" {
+  with_nights_only(() => {
+    small = declare(paced(order(1_000_001, "02T06:00")))
+    expect of_slots(small, "bytes") == [1_000_001]
+    expect small.text_at("slots.0.from") == "2027-03-02T00:00:00Z"
+    expect small.text_at("slots.0.to") == "2027-03-02T00:00:03Z"
+  })
+}
+
+test "a speed has to be one that a line could have" {
+  with_nights_only(() => {
+    for speed in ["0", "-1", "1.5", "12500000001", `"500000"`] {
+      refused = declare(paced(order(9 * gb, "02T06:00"), speed))
+      expect refused.status() == 400 and refused.text_at("field") == "bytes_per_second"
+    }
+
+    expect stored_rows("transfers").is_empty()
+    for speed in [1, 12_500_000_000] {
+      for can_pause in [true, false] {
+        largest = declare(paced(order(1_000_000 * gb, "02T06:00", 5, can_pause), "{speed}"))
+        expect largest.int_at("bytes_per_second") == speed
+        expect has_reason(largest, "waiting", "not_enough_time")
+      }
+    }
+  })
+}
+
+test "a speed of null names none" {
+  with_nights_only(() => {
+    plain = declare(paced(order(9 * gb, "02T06:00"), "null"))
+    expect times(plain) == ["02T00:00-01:00"] and plain.body.count("bytes_per_second") == 1
+  })
+}
+
+test "the speed is part of what an idempotency key stands for" {
+  with_nights_only(() => {
+    script = client("script").with_header("idempotency-key", "nightly")
+    body = order(9 * gb, "02T06:00")
+    first = script.post("/transfers", paced(body))
+    expect script.post("/transfers", paced(body)).body == first.body
+    expect is_conflict(script.post("/transfers", paced(body, "400000")), "key_reused")
+    expect is_conflict(script.post("/transfers", body), "key_reused")
+    expect stored_rows("transfers").size == 1
+  })
+}
+
+test "a transfer that names more than the line can spare leaves the household its speed" {
+  with_nights_only(() => {
+    _ = set_connection(nights_only.replace(`"cap`, `"household_bytes_per_second":500000,"cap`))
+    eager = declare(paced(order(7_200_000_000, "02T06:00"), "2400000"))
+    expect eager.int_at("bytes_per_second") == 2_400_000
+    expect times(eager) == ["02T00:00-01:00"] and of_slots(eager, "bytes_per_second") == [2_000_000]
+  })
+}
+
+test "slots slow down with the line, and speed up again only as far as the named speed" {
+  can_pause = each(true, false)
+  with_nights_only(() => {
+    backup = declare(paced(order(900_000_000, "02T06:00", 5, can_pause)))
+    _ = set_line_speed(250_000)
+    expect times(latest(backup)) == ["02T00:00-01:00"]
+    _ = set_line_speed(2_500_000)
+    expect times(backup) == ["02T00:00-00:30"] and latest(backup).body == backup.body
+
+    move_to(2, 0, 10)
+    expect is_conflict(set_line_speed(499_999), "slot_running")
+    expect set_line_speed(500_000).status() == 200
+  })
+}
+
+test "when a slow script and a fast one want the night at once, priority decides" {
+  (priority, slow, fast) = each((4, "waiting", "accepted"), (6, "accepted", "waiting"))
+  with_nights_only(() => {
+    bodies = [paced(order(9 * gb, "02T06:00", priority)), order(18 * gb, "02T06:00")]
+    replies = simulate(only: [], () => tasks.map_index(2, index => declare(bodies[index])))
+    expect replies.map(reply => latest(reply).text_at("status")) == [slow, fast]
+  })
+}
