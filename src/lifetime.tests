@@ -14,9 +14,10 @@ import ./transfer { Order, Transfer }
 type Amount = Int where 1 <= it <= 40
 type Hours = Int where 1 <= it <= 120
 type Few = Int where 0 <= it <= 3
+type Pace = Int where 1 <= it <= 12  // The line carries 10 bytes a second.
 
 type Step =
-  | declare(Amount, Hours, Few, Bool, Bool)
+  | declare(Amount, Hours, Few, Bool, Bool, Pace?)
   | cancel(Few)
   | count(Few, Few)     // and how many thirds of it were sent
   | pass(Amount, Bool)  // and whether the router is up
@@ -49,10 +50,19 @@ fn World.count(edit self, index: Int, thirds: Int) {
 
 fn World.take_step(edit self, step: Step) {
   match step {
-    :declare(size, hours, priority, can_pause, reports_progress) => {
+    :declare(size, hours, priority, can_pause, reports_progress, bytes_per_second) => {
       deadline = @now + hours * 3600
       bytes = size * size * 211
-      order = Order { name: "a", bytes, deadline, priority, can_pause, reports_progress }
+      order = Order {
+        name: "a",
+        bytes,
+        deadline,
+        priority,
+        can_pause,
+        reports_progress,
+        bytes_per_second,
+      }
+
       @scripts.push(Script(order))
       @state.transfers.insert(@state.transfers.size().zero_pad(4), Transfer(order))
     }
@@ -148,7 +158,9 @@ fn World.take_checked_step(edit self, step: Step) {
   saved_state.run_rules(before, @state, edit tx)
   expect tx.broken_rule is none
   @check()
-  if step is :declare(_, _, _, _, _) | :cancel(_) | :count(_, _) { check_displaced(before, @state) }
+  if step is :declare(_, _, _, _, _, _) | :cancel(_) | :count(_, _) {
+    check_displaced(before, @state)
+  }
 }
 
 test "whatever happens the rules hold, and an ordinary month's bill is under the cap" (
@@ -167,11 +179,23 @@ test "whatever happens the rules hold, and an ordinary month's bill is under the
 // Steps that are drawn evenly seldom count one transfer often enough to use up its retries.
 test "whatever four busy scripts count, the rules hold and the bill is under the cap" (seed: u64) {
   set_time_limit(120s)
+  play_busy_scripts(seed, [none, none, none, none])
+}
+
+test "whatever speeds four busy scripts name, the rules hold and the bill is under the cap" (
+  seed: u64,
+  speeds: [Pace; 3],
+) {
+  set_time_limit(120s)
+  play_busy_scripts(seed, [speeds[0], speeds[1], none, speeds[2]])
+}
+
+fn play_busy_scripts(seed: u64, speeds: [Pace?; 4]) {
   now = march(30, 23)
   var rng = random.new(seed), world = World { state: sample_state(now), now }
-  for _ in 0..4 {
+  for speed in speeds {
     (size, hours) = (1 + rng.below(24), 1 + rng.below(60))
-    world.take_checked_step(:declare(size, hours, rng.below(3), rng.below(3) > 0, true))
+    world.take_checked_step(:declare(size, hours, rng.below(3), rng.below(3) > 0, true, speed))
   }
 
   for _ in 0..50 {

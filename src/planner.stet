@@ -180,7 +180,8 @@ fn fit(edit board: Board, job: Job) -> Bool {
 }
 
 // Returns whether more bytes are due by some deadline than any plan could send. Most jobs that wait
-// do so for this reason, which is far quicker to find than by trying each layout.
+// do so for this reason, which is far quicker to find than by trying each layout. It
+// goes by the line's speed, so slower jobs may pass it and still not fit.
 fn is_overbooked(terms: Terms, jobs: [Job]) -> Bool {
   var due = 0
   for job in jobs.sorted_by(job => job.deadline) {

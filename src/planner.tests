@@ -349,3 +349,12 @@ test "where speeds differ, a job lacks data just if more would get it in" (seed:
 fn at_full_speed(slow: Job) -> Job {
   job(slow.id, 10 * slow.bytes.ceil_div(min(slow.top_speed, 10)), slow.deadline)
 }
+
+test "where speeds differ, jobs that some layout has room for aren't overbooked" (seed: u64) {
+  set_time_limit(120s)
+  for_crowded_plans(seed, speeds_differ: true, (board, jobs) => {
+    if is_overbooked(board.terms, jobs) {
+      expect Layout.all.all(layout => laid_out(board, jobs, layout) is none)
+    }
+  })
+}

@@ -55,6 +55,10 @@ pub fn Script.cancel(edit self, slots: [Slot], now: Int) {
 pub fn Script.check(self, transfer: Transfer, now: Int) {
   expect transfer.progress.sent_bytes == @sent_bytes and transfer.progress.retries == @retries
   expect bytes_of(transfer.slots) <= 3 * @order.bytes
+  if @order.bytes_per_second is some(named) {
+    expect transfer.slots.all(slot => slot.bytes <= named * (slot.span.end - slot.span.start))
+  }
+
   current = @current(transfer.slots)
   expect @order.can_pause or current.size <= 1
 
