@@ -1,6 +1,7 @@
 #!/usr/bin/env python3
 """Runs the built server at its limits: 35 days of reports by the minute, and 200 open transfers
-that compete for the line. An argument says how many closed transfers to store as well."""
+that compete for the line. An argument says how many closed transfers to store as well, and
+`own-speeds` after it has each open one name a different speed."""
 import http.client, json, os, random, secrets, subprocess, sys, time
 from datetime import datetime, timezone
 
@@ -36,9 +37,16 @@ def stamp(second):
     return datetime.fromtimestamp(second, timezone.utc).strftime("%Y-%m-%dT%H:%M:%SZ")
 
 
-def declare(size, days, priority, can_pause, status=201, reports_progress=False):
+def seconds_of(slot):
+    start, end = (datetime.strptime(slot[key], "%Y-%m-%dT%H:%M:%SZ") for key in ["from", "to"])
+    return int((end - start).total_seconds())
+
+
+def declare(size, days, priority, can_pause, status=201, reports_progress=False, speed=None):
     order = {"name": "n" * 200, "bytes": size, "deadline": stamp(time.time() + days * DAY),
              "priority": priority, "can_pause": can_pause, "reports_progress": reports_progress}
+    if speed:
+        order["bytes_per_second"] = speed
     return call("POST", "/transfers", order, status)
 
 
@@ -63,6 +71,10 @@ def check_plan():
         assert sum(slot["bytes"] for slot in each["slots"]) == each["bytes"]
         assert each["slots"][-1]["to"] <= each["deadline"]
         assert each["can_pause"] or len(each["slots"]) == 1
+        speed = each.get("bytes_per_second", SPEED)
+        for slot in each["slots"]:
+            assert slot["bytes_per_second"] == speed
+            assert seconds_of(slot) == (slot["bytes"] + speed - 1) // speed
 
 
 def count_progress():
@@ -83,16 +95,19 @@ def count_progress():
                 assert sum(slot["bytes"] for slot in slots) == left
 
 
-def run(closed):
+def run(closed, names_speeds):
     wait_until_up()
     for _ in range(closed):
         call("POST", f"/transfers/{declare(GB, 1, 5, True)['id']}/cancel")
 
     # Rising priorities make each newcomer displace others.
     rng = random.Random(1)
-    ids = [declare(rng.randint(20, 400) * GB, rng.uniform(2, 62), index // 20, index % 2 == 0,
-                   reports_progress=index % 3 > 0)["id"]
-           for index in range(200)]
+    ids = []
+    for index in range(200):
+        speed = rng.randint(1, SPEED) if names_speeds else None
+        size = rng.randint(20, 400) * GB * (speed or SPEED) // SPEED
+        ids.append(declare(size, rng.uniform(2, 62), index // 20, index % 2 == 0,
+                           reports_progress=index % 3 > 0, speed=speed)["id"])
     assert declare(GB, 1, 5, True, status=409)["error"] == "too_many_open"
     check_plan()
 
@@ -120,7 +135,7 @@ tokens = {"OWNER_TOKEN": TOKEN, "ROUTER_TOKEN": TOKEN + "r", "SCRIPT_TOKEN": TOK
 with open("server.log", "w") as log:
     server = subprocess.Popen([os.environ["PROGRAM"]], env=os.environ | tokens, stderr=log)
     try:
-        run(int(sys.argv[1]) if sys.argv[1:] else 0)
+        run(int(sys.argv[1]) if sys.argv[1:] else 0, sys.argv[2:] == ["own-speeds"])
     finally:
         server.terminate()
         server.wait()
