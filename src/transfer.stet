@@ -82,6 +82,12 @@ pub fn Transfer.new(take order: Order) -> Transfer {
   Transfer { order, standing: :waiting(:not_enough_time), slots: [] }
 }
 
+// Rule 12, as a script sees it: at the speed that it named, it gets through each slot in time.
+pub proof fn named_speed_is_enough(transfer: Transfer, named: Speed) {
+  require transfer.order.bytes_per_second == named
+  claim every slot in transfer.slots { slot.bytes <= named * (slot.span.end - slot.span.start) }
+}
+
 pub type Status = accepted | waiting | unconfirmed | done | missed | canceled
 
 pub fn Transfer.status(self, now: Second) -> Status {

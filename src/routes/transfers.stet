@@ -6,7 +6,7 @@ import server/verbs { Verbs }
 import ../access
 import ../calendar { Calendar }
 import ../retries { KeyUse, key_hash }
-import ../state { State, database }
+import ../state { State, can_be_planned, database }
 import ../transfer { Name, Order, Priority, Transfer }
 import ../units { ByteCount, Second, Speed, TransferSize }
 import ../views { TransferView, transfer_view }
@@ -60,7 +60,9 @@ fn add(by: access.Script, request: Request, new: NewTransfer) -> Response {
       state.used_keys.put(hash, KeyUse { transfer_id: id, at: tx.now })
     }
 
+    spec was_valid = state.is_valid()
     state.add_transfer(id, order)
+    prove if was_valid { can_be_planned(state.transfers, state.connection, now) }
     state.replan(now)
     Created(view_of(state, id, now)).respond()
   })
