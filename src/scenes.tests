@@ -4,6 +4,7 @@ import json
 import server/scenarios { Reply, TestClient, as_user, move_clock, wait }
 import ./main
 import ./samples { march }
+import ./units { Second, timestamp }
 
 pub fn token_of(name: Str) -> Text { "a-long-token-for-the-{name}" }
 
@@ -39,6 +40,15 @@ pub fn report(from: Str, to: Str, bytes: Int, server_bytes: Int = 0) -> Text {
     .finish()
 }
 
+// Returns a report for the hour from `start`, which may leave out `server_bytes`.
+pub fn hour_report(start: Second, bytes: Int, server_bytes: Int? = none) -> Text {
+  fields = json.object()
+    .put("from", timestamp(start))
+    .put("to", timestamp(start + 3600))
+    .put("bytes", bytes)
+  fields.put("server_bytes", server_bytes else return fields.finish()).finish()
+}
+
 pub fn send_usage(reports: [Text]) -> Reply {
   client("router").post("/usage", "\{\"reports\":[{reports.join(",")}]}")
 }
@@ -69,6 +79,17 @@ pub fn with_nights_only(scene: fn()) {
     scene()
   })
 }
+
+// Changes the terms of `nights_only`.
+pub fn set_terms(cap: Int, guess: Int = 0, speed: Int = 2_500_000) {
+  terms = nights_only
+    .replace("2500000", "{speed}")
+    .replace(`"cap_bytes":0`, "\"cap_bytes\":{cap}")
+    .replace(`"household_daily_bytes":0`, "\"household_daily_bytes\":{guess}")
+  expect set_connection(terms).status() == 200
+}
+
+pub fn budget_at(path: Str) -> Int { client("owner").get("/budget").int_at(path) }
 
 // Returns a transfer as JSON. Its deadline is written like a report's times.
 pub fn order(bytes: Int, deadline: Str, priority: Int = 5, can_pause: Bool = true) -> Text {
