@@ -1,6 +1,7 @@
 // Helpers for the tests that run the real server on a simulated network, disk and clock. Each scene
 // begins on Monday 2027-03-01, just after 09:00 UTC.
 import json
+import time
 import server/scenarios { Reply, TestClient, as_user, move_clock, wait }
 import ./main
 import ./samples { march }
@@ -106,6 +107,11 @@ pub fn declare(body: Str) -> Reply { client("script").post("/transfers", body) }
 
 pub fn tracked(body: Str) -> Text { body.replace(`"name"`, `"reports_progress":true,"name"`) }
 
+// The usual speed is 1.8 GB an hour.
+pub fn paced(body: Str, speed: Str = "500000") -> Text {
+  body.replace(`"name"`, `"bytes_per_second":` + speed + `,"name"`)
+}
+
 // Returns the transfer that `declared` created, as it is now.
 pub fn latest(declared: Reply) -> Reply {
   client("script").get("/transfers/{declared.text_at("id")}")
@@ -122,6 +128,10 @@ pub fn send_count(declared: Reply, sent_bytes: Int, name: Str = "script") -> Rep
 
 pub fn is_doubted(reply: Reply) -> Bool {
   reply.status() == 409 and reply.text_at("error") == "clock_jumped"
+}
+
+pub fn second_at(reply: Reply, path: Str) -> Int {
+  (time.parse(reply.text_at(path)) else panic("replies show times in RFC 3339")).seconds()
 }
 
 // Returns each slot's date and times, as in "02T00:00-01:00".

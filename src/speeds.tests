@@ -3,15 +3,10 @@ import tasks
 import server/scenarios { Reply, power_loss, start, stored_rows }
 import ./scenes {
   call_off, client, declare, gb, has_reason, is_conflict, latest, move_to, nights_only, order,
-  send_count, set_connection, times, tracked, with_nights_only,
+  paced, send_count, set_connection, times, tracked, with_nights_only,
 }
 
 with scenarios
-
-// The usual speed is 1.8 GB an hour.
-fn paced(body: Str, speed: Str = "500000") -> Text {
-  body.replace(`"name"`, `"bytes_per_second":` + speed + `,"name"`)
-}
 
 fn of_slots(transfer: Reply, field: Str) -> List<Int> {
   List.filled_by(transfer.int_at("slots.size"), index => transfer.int_at("slots.{index}.{field}"))

@@ -1,9 +1,10 @@
 // What's held back for the household when the router leaves out `server_bytes`.
+import random
 import server/scenarios { Reply, kill, start }
 import ./samples { march }
 import ./scenes {
-  budget_at, declare, gb, has_reason, hour_report, latest, move_to, order, send_usage, set_terms,
-  times, with_server,
+  budget_at, declare, gb, has_reason, hour_report, latest, move_to, order, paced, second_at,
+  send_usage, set_terms, times, with_server,
 }
 
 with scenarios
@@ -62,5 +63,60 @@ test "what the slots can't have carried is the household's, and the estimates ta
     expect budget_at("this_month.household_bytes") == 553 * gb
     report_hours(12, List.filled(12, gb))
     expect budget_at("weekdays.0.household_bytes") == 35 * gb
+  })
+}
+
+type Gigabytes = Int where 1 <= it <= 30
+type Pace = Int where 1 <= it <= 5  // in fifths of the line's speed
+data Backup { size: Gigabytes, pace: Pace, can_pause: Bool, is_due_today: Bool }
+
+// Returns all that a transfer's slots could carry in the hour from `start`.
+fn could_carry(transfer: Reply, start: Int) -> Int {
+  List
+    .filled_by(transfer.int_at("slots.size"), index => {
+      from = max(second_at(transfer, "slots.{index}.from"), start)
+      to = min(second_at(transfer, "slots.{index}.to"), start + 3600)
+      ((to - from) * transfer.int_at("slots.{index}.bytes_per_second")).clamp(
+        0,
+        transfer.int_at("slots.{index}.bytes"),
+      )
+    })
+    .sum()
+}
+
+fn held_back_after(reports: [Text]) -> (Int, Int) {
+  expect send_usage(reports).status() == 200
+  (budget_at("this_month.household_bytes"), budget_at("next_month.household_bytes"))
+}
+
+test "leaving out server_bytes never holds back less than marking the slots' traffic" (
+  backups: [Backup; 3],
+  seed: u64,
+) {
+  set_time_limit(120s)
+  with_server(() => {
+    set_terms(cap: 9000 * gb, guess: 90 * gb)
+    declared = backups.map(backup => {
+      deadline = if backup.is_due_today { "01T23:00" } else { "02T12:00" }
+      declare(
+        paced(order(backup.size * gb, deadline, 5, backup.can_pause), "{backup.pace * 500_000}")
+      )
+    })
+
+    var rng = random.new(seed), marked = List<Text>(), unmarked = List<Text>()
+    end = 10 + rng.below(28)
+    move_to(1, end)
+    transfers = declared.map(reply => latest(reply))
+    for hour in 6..end {
+      start = march(1, hour)
+      carried = transfers.sum(transfer => could_carry(transfer, start))
+      bytes = carried * rng.below(3) / 2 + rng.below(3) * gb  // A script may send less, or nothing.
+      marked.push(hour_report(start, bytes, min(bytes, carried)))
+      unmarked.push(hour_report(start, bytes))
+    }
+
+    // The two differ only once Monday is over, and its traffic is in the estimates.
+    (least, held) = (held_back_after(marked), held_back_after(unmarked))
+    expect if end < 24 { held == least } else { held.0 >= least.0 and held.1 >= least.1 }
   })
 }
