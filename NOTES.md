@@ -21,6 +21,8 @@ None.
 11. Whatever a script counts, its transfer's slots never add up to more than three times its size.
 12. A script that keeps up the speed that it named has time to send each slot's bytes within that
     slot.
+13. Leaving out `server_bytes` never holds back less for the household than marking the slots'
+    traffic would.
 
 ## Other rules
 - One transfer runs at a time, at the speed that it named, or else at all the speed that transfers
@@ -60,8 +62,11 @@ None.
 - A weekday's estimate is the mean of the household's metered use on that weekday in the last four
   weeks. A day counts if nine tenths of its metered time was reported. With none, it's the guess.
 - Metered time that has no report is charged at the estimate, even before the service was set up.
-- Traffic that the router doesn't mark as `server_bytes` is taken for the household's. Nothing is
-  held back for marked traffic that no script declared, so `margin_bytes` has to cover that.
+- Where a report's `server_bytes` is left out or null, what's held back for its day is as if it had
+  marked all that slots could carry in its time, up to its `bytes`. The weekday estimates still take
+  that traffic for the household's.
+- A report that gives `server_bytes`, even as 0, is believed, as is one that an older build stored.
+  Nothing is held back for marked traffic that no script declared, so `margin_bytes` has to cover it.
 - A report that's partly in free hours is charged all that its metered part could have carried,
   the server's bytes included. The estimates count the household's bytes in it the same way.
 - A report across the month's end is charged that way in each month, so the two charges may add up

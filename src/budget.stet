@@ -57,6 +57,7 @@ fn Month.new(
   connection: Connection,
   calendar: Calendar,
   reports: [Report],
+  slots: [Slot],
   weekdays: [Estimate],
   now: Second,
 ) -> Month {
@@ -74,7 +75,7 @@ fn Month.new(
     cap_bytes: connection.cap_bytes,
     used_bytes: reported_bytes(during, metered, connection.line_bytes_per_second),
     household_bytes: dates.list().sum(date => {
-      day = household.observe(calendar, reports, connection.line_bytes_per_second, date, now)
+      day = household.observe(calendar, reports, slots, connection.line_bytes_per_second, date, now)
       day.unreported_bytes(weekdays[date.weekday() - 1].bytes)
     }),
     margin_bytes: connection.margin_bytes,
@@ -111,8 +112,8 @@ pub fn Month.bytes_left_after(self, slots: [Slot]) -> Int {
 
 pub data Budget { weekdays: List<Estimate>, months: [Month; 2] }
 
-// The reports have to be in order, and not overlap.
-pub fn Budget.new(connection: Connection, reports: [Report], now: Second) -> Budget {
+// The reports have to be in order, and not overlap. No report reaches a slot that isn't fixed.
+pub fn Budget.new(connection: Connection, reports: [Report], fixed: [Slot], now: Second) -> Budget {
   // The months are the billing month that it's now by the owner's clock, and the one after it.
   claim tzdata.load(connection.time_zone) is some(zone) and any this: Dates {
     this.is_billing_month(connection.reset_day)
@@ -135,9 +136,10 @@ pub fn Budget.new(connection: Connection, reports: [Report], now: Second) -> Bud
   )
   this_month = calendar.month_of(calendar.date_at(now))
   next_month = calendar.month_of(this_month.end)
+  slots = fixed.sorted_by(slot => slot.span.start)
   months = [
-    Month(this_month, connection, calendar, reports, weekdays, now),
-    Month(next_month, connection, calendar, reports, weekdays, now),
+    Month(this_month, connection, calendar, reports, slots, weekdays, now),
+    Month(next_month, connection, calendar, reports, slots, weekdays, now),
   ]
 
   Budget { weekdays, months }

@@ -3,12 +3,12 @@ import ./connection { FreeHours }
 import ./samples { at_minute, hourly, march, sample_connection }
 
 fn march_budget(reports: [Report], now: Second) -> Month {
-  Budget(sample_connection(), reports, now).months[0]
+  Budget(sample_connection(), reports, [], now).months[0]
 }
 
 test "with no reports, every day is held back at the owner's guess, even those that are past" {
   connection = Connection { ..sample_connection(), margin_bytes: 200 }
-  months = Budget(connection, [], march(20)).months
+  months = Budget(connection, [], [], march(20)).months
   expect months[0].span == Span { start: march(1), end: march(32) }
   expect months[0].spare_bytes() == 100_000 - 31 * 1800 - 200
   expect months[1].spare_bytes() == 100_000 - 30 * 1800 - 200
@@ -34,15 +34,15 @@ test "a partly metered report is charged at the whole line's speed, as the house
   connection = Connection { ..sample_connection(), household_bytes_per_second: 6 }
   span = Span { start: march(1, 5) + 2, end: march(1, 6) + 2 }
   reports = [Report { span, bytes: 3000, server_bytes: 0 }]
-  expect Budget(connection, reports, march(2)).months[0].used_bytes == 20
+  expect Budget(connection, reports, [], march(2)).months[0].used_bytes == 20
 }
 
 test "months run from the owner's billing day" {
   connection = Connection { ..sample_connection(), reset_day: 15 }
   reports = hourly(14, 23, 24, 70) + hourly(15, 6, 7, 5)
-  before = Budget(connection, reports[..1], march(15) - 1).months
+  before = Budget(connection, reports[..1], [], march(15) - 1).months
   expect before[0].span == Span { start: march(-13), end: march(15) } and before[0].used_bytes == 70
-  after = Budget(connection, reports, march(15, 7)).months
+  after = Budget(connection, reports, [], march(15, 7)).months
   expect after[0].span == Span { start: march(15), end: march(46) } and after[0].used_bytes == 5
   expect after[1].span == Span { start: march(46), end: march(76) }
 }
@@ -51,9 +51,9 @@ test "a report across the month's end is charged to each month for what its part
   connection = Connection { ..sample_connection(), free_hours: none }
   span = Span { start: march(32) - 100, end: march(32) + 20 }
   reports = [Report { span, bytes: 1100, server_bytes: 0 }]
-  months = Budget(connection, reports, march(32) - 1).months
+  months = Budget(connection, reports, [], march(32) - 1).months
   expect months[0].used_bytes == 1000 and months[1].used_bytes == 200
-  april = Budget(connection, reports, march(33)).months[0]
+  april = Budget(connection, reports, [], march(33)).months[0]
   expect april.used_bytes == 200
   expect april.unreported.items == [Span { start: span.end, end: march(62) }]
 }
@@ -61,7 +61,7 @@ test "a report across the month's end is charged to each month for what its part
 test "an evening's use is held back in full, though its report runs on into the free hours" {
   free_hours = FreeHours { from: at_minute(23 * 60 + 30), to: at_minute(6 * 60) }
   connection = Connection { ..sample_connection(), free_hours }
-  budget = Budget(connection, hourly(1, 0, 23, 0) + hourly(1, 23, 24, 1000), march(2))
+  budget = Budget(connection, hourly(1, 0, 23, 0) + hourly(1, 23, 24, 1000), [], march(2))
   expect budget.months[0].used_bytes == 1000
   expect budget.weekdays[0].bytes == 1000
 }
@@ -99,7 +99,7 @@ test "a household that repeats itself has its provider's bill held back, however
   }
 
   // Only the two reports at the ends of the free hours can have bytes that aren't billed.
-  april = Budget(connection, reports, march(11) + first_report * 600).months[1]
+  april = Budget(connection, reports, [], march(11) + first_report * 600).months[1]
   expect april.household_bytes >= 30 * daily_bill
   expect april.household_bytes <= 30 * (daily_bill + 2 * (length - 1) * 6000 + 1)
 }

@@ -5,6 +5,7 @@ import ./budget { Budget }
 import ./connection { Connection, FreeHours }
 import ./report { Report }
 import ./samples { march }
+import ./slot { Slot }
 import ./span { Span }
 
 const tick = 600
@@ -19,7 +20,13 @@ table Place | zone: Str        | seconds_ahead: Int {
 // Dates are counted as `march` counts them. These are the firsts of January to August 2027.
 const firsts: List<Int> = [-58, -27, 1, 32, 62, 93, 123, 154]
 
-type Model { place: Place, connection: Connection, reports: List<Report>, now: Int }
+type Model {
+  place: Place,
+  connection: Connection,
+  reports: List<Report>,
+  slots: List<Slot>,
+  now: Int,
+}
 
 fn ticks(start: Int, end: Int) -> List<Int> {
   List.filled_by(max(end - start, 0) / tick, index => start + index * tick)
@@ -65,7 +72,15 @@ fn Model.used_bytes(self, first: Int, end: Int) -> Int {
 
 data Day { metered: Int, reported: Int, household: Int, counts: Bool }
 
-fn Model.day(self, date: Int) -> Day {
+fn could_carry(slots: [Slot], report: Report) -> Int {
+  slots.sum(slot => {
+    running = ticks(report.span.start, report.span.end)
+      .count(second => slot.span.start <= second < slot.span.end)
+    min(slot.bytes, slot.speed * running * tick)
+  })
+}
+
+fn Model.day(self, date: Int, slots: [Slot]) -> Day {
   metered = @metered_seconds(@midnight(date), @midnight(date + 1))
   var reported = 0, household = 0
   for report in @reports {
@@ -73,7 +88,8 @@ fn Model.day(self, date: Int) -> Day {
     if seconds == 0 { continue }
     reported += seconds
     on_any_day = @metered_seconds(report.span.start, report.span.end)
-    charged = min(report.bytes - report.server_bytes, @top_speed(report) * on_any_day)
+    server_bytes = report.server_bytes else min(report.bytes, could_carry(slots, report))
+    charged = min(report.bytes - server_bytes, @top_speed(report) * on_any_day)
     household += (charged * seconds).ceil_div(on_any_day)
   }
 
@@ -87,7 +103,7 @@ fn Model.estimates(self) -> List<Int> {
   List.filled_by(7, wanted => {
     totals = dates
       .filter(date => weekday(date) == wanted)
-      .map(date => @day(date))
+      .map(date => @day(date, slots: []))
       .filter(day => day.counts)
       .map(day => (day.household * day.metered).ceil_div(day.reported))
     if totals.is_empty() { return @connection.household_daily_bytes }
@@ -99,7 +115,7 @@ fn Model.reserve(self, first: Int, end: Int) -> Int {
   estimates = @estimates()
   var total = 0
   for date in first..end {
-    day = @day(date)
+    day = @day(date, @slots)
     if day.reported == day.metered { continue }
     estimate = estimates[weekday(date)]
     share = (estimate * (day.metered - day.reported)).ceil_div(day.metered)
@@ -116,8 +132,10 @@ type Count = Int where 1 <= it <= 100
 type Rate = Int where 0 <= it <= 15  // The line's speed is 10.
 type KeptSpeed = Int where 0 <= it <= 9
 
+type Marking = nothing | a_third | left_out
+
 // After `gap` ticks of silence, the router sends `count` reports of `length` ticks each.
-data Run { gap: Gap, count: Count, length: Length, rate: Rate, has_server_traffic: Bool }
+data Run { gap: Gap, count: Count, length: Length, rate: Rate, marking: Marking }
 type Runs = List<Run> where it.size <= 5
 
 fn reports_from(first: Int, runs: [Run]) -> List<Report> {
@@ -127,13 +145,37 @@ fn reports_from(first: Int, runs: [Run]) -> List<Report> {
     for index in 0..run.count {
       end = start + run.length * tick
       bytes = run.rate * (end - start) + index
-      server_bytes = if run.has_server_traffic { bytes / 3 } else { 0 }
+      server_bytes: Int? = match run.marking {
+        :nothing => 0
+        :a_third => bytes / 3
+        :left_out => none
+      }
+
       reports.push(Report { span: Span { start, end }, bytes, server_bytes })
       start = end
     }
   }
 
   reports
+}
+
+type Pause = Int where 0 <= it <= 20
+type Pace = Int where 1 <= it <= 10
+
+// A slot of `length` ticks, which ends `gap` ticks before the next one starts.
+data Sending { gap: Pause, length: Count, speed: Pace }
+type Sendings = List<Sending> where it.size <= 4
+
+fn slots_before(last: Int, sendings: [Sending]) -> List<Slot> {
+  var slots = List<Slot>(), start = last
+  for sending in sendings {
+    start -= (sending.gap + sending.length) * tick
+
+    // Its last second has just one byte.
+    slots.push(Slot(start, sending.speed * (sending.length * tick - 1) + 1, sending.speed))
+  }
+
+  slots
 }
 
 fn o_clock(hour: Hour) -> TimeOfDay { TimeOfDay { hour, minute: 0, second: 0, ms: 0 } }
@@ -145,6 +187,7 @@ test "the budget agrees with a model that goes through every ten minutes" (
   to: Hour,
   kept_speed: KeptSpeed,
   runs: Runs,
+  sendings: Sendings,
   silence: Gap,
 ) {
   set_time_limit(120s)
@@ -161,9 +204,11 @@ test "the budget agrees with a model that goes through every ten minutes" (
 
   first = march(-1) + tick
   reports = reports_from(first, runs)
-  now = (reports.last()?.span.end else first) + silence * tick
-  model = Model { place, connection, reports, now }
-  budget = Budget(connection, reports, now)
+  last = reports.last()?.span.end else first
+  slots = slots_before(last, sendings)
+  now = last + silence * tick
+  model = Model { place, connection, reports, slots, now }
+  budget = Budget(connection, reports, slots, now)
   expect budget.weekdays.map(estimate => Int(estimate.bytes)) == model.estimates()
   resets = model.resets()
   for index, month in budget.months {

@@ -2,6 +2,7 @@
 import time { Date }
 import ./calendar { Calendar, Dates, days_after }
 import ./report { Report, reports_during }
+import ./slot { Slot }
 import ./units { ByteCount, Second, Speed }
 
 const history_days = 28
@@ -15,9 +16,11 @@ pub data Day {
   household_bytes: Size,
 } where reported_seconds <= metered_seconds
 
+// Unmarked traffic is the household's unless `slots`, which are in order, could have carried it.
 pub fn observe(
   calendar: Calendar,
   reports: [Report],
+  slots: [Slot],
   line_speed: Speed,
   date: Date,
   now: Second,
@@ -33,8 +36,7 @@ pub fn observe(
 
     // The household is expected to need what it's charged. Two days may share a report's charge.
     charged_seconds = metered_nearby.overlap(report.span)
-    charge =
-      min(report.most_bytes_in(charged_seconds, line_speed), report.bytes - report.server_bytes)
+    charge = min(report.most_bytes_in(charged_seconds, line_speed), report.household_bytes(slots))
     household_bytes += scaled(charge, seconds, charged_seconds)
   }
 
@@ -75,7 +77,8 @@ pub data Estimate { bytes: Size, days_seen: Size }
 // Returns the first date that the estimates look at.
 pub fn history_start(today: Date) -> Date { days_after(today, -history_days) }
 
-// Returns an estimate for each weekday, from Monday to Sunday.
+// Returns an estimate for each weekday, from Monday to Sunday. These take all unmarked traffic for
+// the household's, since a script may not have used its slots.
 pub fn estimates(
   calendar: Calendar,
   reports: [Report],
@@ -86,7 +89,7 @@ pub fn estimates(
   today = calendar.date_at(now)
   dates = Dates { first: history_start(today), end: today }
   known = dates.list()
-    .map(date => observe(calendar, reports, line_speed, date, now))
+    .map(date => observe(calendar, reports, [], line_speed, date, now))
     .filter(day => day.is_known())
   List.filled_by(7, index => {
     days = known.filter(day => day.date.weekday() == index + 1)

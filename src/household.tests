@@ -34,7 +34,7 @@ test "a day counts once it's over, and for four weeks" {
 
 fn still_expected(reports: [Report], now: Second) -> Int {
   calendar = Calendar(sample_connection())
-  observe(calendar, reports, 10, calendar.date_at(march(1)), now).unreported_bytes(1800)
+  observe(calendar, reports, [], 10, calendar.date_at(march(1)), now).unreported_bytes(1800)
 }
 
 test "what's still expected of a day" {
@@ -49,7 +49,8 @@ test "a report across midnight is shared between its two days" {
   calendar = Calendar(Connection { ..sample_connection(), free_hours: none })
   span = Span { start: march(2) - 600, end: march(2) + 1800 }
   reports = [Report { span, bytes: 400, server_bytes: 0 }]
-  days = [1, 2].map(date => observe(calendar, reports, 10, calendar.date_at(march(date)), march(3)))
+  days =
+    [1, 2].map(date => observe(calendar, reports, [], 10, calendar.date_at(march(date)), march(3)))
   expect days.map(day => (day.reported_seconds, day.household_bytes)) == [(600, 100), (1800, 300)]
 }
 

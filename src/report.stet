@@ -1,3 +1,4 @@
+import ./slot { Slot }
 import ./span { Span }
 import ./units { ByteCount, Speed, hour, max_speed, minute }
 
@@ -5,10 +6,20 @@ import ./units { ByteCount, Speed, hour, max_speed, minute }
 pub const shortest = minute
 pub const longest = hour
 
-// What the router saw during a span. `bytes` is all the traffic, including `server_bytes`.
-pub data Report { span: Span, bytes: ByteCount, server_bytes: ByteCount }
+// What the router saw during a span. `bytes` is all the traffic, including `server_bytes`, which is
+// none if the router didn't say.
+pub data Report { span: Span, bytes: ByteCount, server_bytes: ByteCount? }
   where shortest <= span.seconds() <= longest
-    and server_bytes <= bytes <= max_speed * span.seconds()
+    and (server_bytes else 0) <= bytes <= max_speed * span.seconds()
+
+// Returns the traffic that wasn't the server's. Unless the router said how much that was, it's all
+// that the slots could carry. They have to be in order, and not overlap.
+pub fn Report.household_bytes(self, slots: [Slot]) -> Size {
+  if @server_bytes is some(marked) { return @bytes - marked }
+  first = slots.partition_point(slot => slot.span.end <= @span.start)
+  during = slots[first..slots.partition_point(slot => slot.span.start < @span.end)]
+  @bytes - min(@bytes, during.sum(slot => slot.most_bytes_in(@span)))
+}
 
 // What a report is charged for some of its seconds: all that they could have carried.
 pub spec fn Report.charge(self, seconds: Int, line_speed: Int) -> Int {

@@ -10,7 +10,8 @@ fn order(bytes: Int, deadline: Second, can_pause: Bool = true) -> Transfer {
 
 fn planned(take transfers: List<Transfer>, reports: [Report], now: Second) -> List<Transfer> {
   connection = sample_connection()
-  reschedule(edit transfers, connection, Budget(connection, reports, now), now)
+  budget = Budget(connection, reports, fixed_slots_of(transfers, now), now)
+  reschedule(edit transfers, connection, budget, now)
   transfers
 }
 

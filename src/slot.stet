@@ -67,6 +67,9 @@ pub fn shortened_to(slots: [Slot], bytes: Size) -> List<Slot> {
   kept
 }
 
+// Returns the most that this slot can send during `span`.
+pub fn Slot.most_bytes_in(self, span: Span) -> Size { min(@bytes, @speed * @span.overlap(span)) }
+
 // Every second outside free hours is counted at full speed, up to the slot's size.
 pub spec fn Slot.cost(self, metered: Spans) -> Int {
   claim result >= 0

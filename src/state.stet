@@ -8,7 +8,7 @@ import ./connection { Connection }
 import ./report { Report, are_in_order }
 import ./retries { UsedKeys }
 import ./rules { are_apart, keeps_promises, leave_reserve, leave_speed }
-import ./schedule { fixed_of, is_replanned }
+import ./schedule { fixed_of, fixed_slots_of, is_replanned }
 import ./slot { Slot, running_at }
 import ./span { Span }
 import ./transfer { Order, Transfer, slots_of, stays_possible }
@@ -113,8 +113,8 @@ pub fn State.required_connection(self) -> Connection {
   @connection else fail error.conflict("PUT /connection first", code: "no_connection")
 }
 
-pub fn State.budget(self, now: Second) -> Budget {
-  Budget(@required_connection(), @reports.all().values(), now)
+pub fn State.budget(self, connection: Connection, now: Second) -> Budget {
+  Budget(connection, @reports.all().values(), fixed_slots_of(@transfers.all().values(), now), now)
 }
 
 pub fn State.slots(self) -> List<Slot> {
@@ -131,7 +131,7 @@ pub fn State.set_connection(edit self, connection: Connection, now: Second) -> B
     can_be_planned(@transfers, connection, now)
   }
 
-  fixed = schedule.fixed_slots_of(@transfers.all().values(), now)
+  fixed = fixed_slots_of(@transfers.all().values(), now)
   if fixed.any(slot => slot.span.end > now and slot.speed > connection.transfer_speed()) {
     return false
   }
@@ -188,7 +188,7 @@ pub fn State.replan(edit self, now: Second) {
   spec is_ready = can_be_planned(old @transfers, old @connection, now)
   claim if is_ready { is_sound(@transfers, @connection, now) }
   claim if is_ready and @connection is some(connection) {
-    every month in Budget(connection, @reports.all().values(), now).months {
+    every month in @budget(connection, now).months {
       leave_reserve(slots_of(listed(@transfers)), month, now)
     }
   }
@@ -198,7 +198,7 @@ pub fn State.replan(edit self, now: Second) {
   before = @transfers.all().values()
   proof ready_as_a_list(@transfers, connection, now)
   var after = copy before
-  schedule.reschedule(edit after, connection, Budget(connection, @reports.all().values(), now), now)
+  schedule.reschedule(edit after, connection, @budget(connection, now), now)
   put_changed(edit @transfers, before, after)
   proof sound_as_a_list(@transfers, connection, now)
 }
@@ -279,7 +279,7 @@ pub State is saved_state.Stored {
     slots = after.slots()
     tx.guard_rule("slots fit the line", audit.fits_line(slots, line, planned_at))
 
-    budget = Budget(line, reports.all().values(), planned_at)
+    budget = after.budget(line, planned_at)
     tx.guard_rule("slots leave the reserve alone", audit.keeps_reserve(slots, budget, planned_at))
 
     // A change that edits nothing leaves a state of which this has been proved already.

@@ -35,7 +35,7 @@ fn show(_: access.Owner, request: Request) -> BudgetView {
   clock = Clock.now()
   database.read(request, state => {
     now = state.time(clock)
-    budget = state.budget(now)
+    budget = state.budget(state.required_connection(), now)
     slots = state.slots()
     BudgetView {
       this_month: view(budget.months[0], slots),

@@ -17,7 +17,7 @@ pub fn add_routes(edit router: http.Router<Text>) {
   router.with(http.Options { max_body: 1 << 20 }, group => group.write("POST /usage", add))
 }
 
-data SentReport { from: Moment, to: Moment, bytes: ByteCount, server_bytes: ByteCount = 0 }
+data SentReport { from: Moment, to: Moment, bytes: ByteCount, server_bytes: ByteCount? = none }
 data Usage is Json { reports: List<SentReport> }
 data Receipt is Json { stored: Int }
 
@@ -49,7 +49,7 @@ fn SentReport.checked(self, now: Second) -> Report {
   error.check(shortest <= end - start <= longest, "must cover from a minute to an hour")
   error.check(start >= 0, "can't start before 1970")
   error.check(end <= now + clock_skew, "can't end in the future")
-  error.check(@server_bytes <= @bytes, "server_bytes can't be more than bytes")
+  error.check((@server_bytes else 0) <= @bytes, "server_bytes can't be more than bytes")
   error.check(@bytes <= max_speed * (end - start), "has more bytes than any line could carry")
   Report { span: Span { start, end }, bytes: @bytes, server_bytes: @server_bytes }
 }
