@@ -1,7 +1,8 @@
 import server/scenarios { move_clock }
+import ../samples { march }
 import ../scenes {
-  client, declare, order, with_connection, report, send_usage, set_connection, usual_connection,
-  with_server,
+  budget_at, client, declare, gb, hour_report, order, set_terms, skip_days, with_connection, report,
+  send_usage, set_connection, usual_connection, with_server,
 }
 
 with scenarios
@@ -52,5 +53,35 @@ test "a Monday's reports set what's held back for Mondays, beside the margin" {
       == `{"from":"2027-04-01T00:00:00Z","to":"2027-05-01T00:00:00Z","cap_bytes":100000000,`
         + `"used_bytes":0,"household_bytes":78072000,"margin_bytes":500,"planned_bytes":0,`
         + `"left_bytes":21927500}`
+  })
+}
+
+// Sets a guess of 20 GB a day, lets some weeks pass, and reports every hour of them.
+fn report_weeks(weeks: Int, daily_bytes: Int) {
+  set_terms(cap: 620 * gb, guess: 20 * gb)
+  skip_days(7 * weeks)
+  reports = List.filled_by(weeks * 7 * 24, hour => {
+    hour_report(march(1, hour), if hour % 24 >= 12 { daily_bytes / 12 } else { 0 })
+  })
+
+  expect send_usage(reports).status() == 200
+}
+
+test "a first week away leaves most of the reserve" {
+  with_server(() => {
+    report_weeks(1, daily_bytes: 0)
+    expect budget_at("this_month.household_bytes") == 360 * gb
+    expect budget_at("next_month.household_bytes") == 450 * gb
+  })
+}
+
+test "the guess stands in for each week that's missing, unless it would lower the estimate" {
+  (weeks, daily, estimate) = each((1, 0, 15), (2, 0, 10), (4, 0, 0), (1, 24, 24))
+  with_server(() => {
+    report_weeks(weeks, daily * gb)
+    for weekday in 0..7 {
+      expect budget_at("weekdays.{weekday}.household_bytes") == estimate * gb
+      expect budget_at("weekdays.{weekday}.days_seen") == weeks
+    }
   })
 }
