@@ -60,3 +60,22 @@ test "a day counts if just nine tenths of its metered time was reported" {
   reports = hourly(1, 6, 22, 10) + [Report { span, bytes: 2, server_bytes: 0 }]
   expect mondays(reports, march(2)).days_seen == days_seen
 }
+
+type HourlyBytes = Int where 0 <= it <= 300
+
+test "no quiet day takes over a quarter off the guess, and the guess hides no busy one" (
+  weeks: [HourlyBytes?; 4],
+) {
+  var reports = List<Report>(), seen = List<Int>()
+  for week, reported in weeks {
+    bytes = reported else continue
+    reports.append(hourly(1 + 7 * week, 6, 24, bytes))
+    seen.push(18 * bytes)
+  }
+
+  estimate = mondays(reports, march(23))
+  expect estimate.days_seen == seen.size
+  expect estimate.bytes >= 1800 - 450 * seen.size
+  expect estimate.bytes * seen.size >= seen.sum()
+  expect estimate.bytes <= max(1800, seen.max() else 0)
+}
