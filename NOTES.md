@@ -60,7 +60,9 @@ None.
 - A cancel frees its bytes at once, though its script may send for another minute.
 - The speed can't be lowered under a slot that's fixed (409 `slot_running`).
 - A weekday's estimate is the mean of the household's metered use on that weekday in the last four
-  weeks. A day counts if nine tenths of its metered time was reported. With none, it's the guess.
+  weeks. A day counts if nine tenths of its metered time was reported. Until a weekday has four
+  days that count, the guess stands in for each missing one, if that makes the mean higher. The mean
+  is rounded up, and `days_seen` counts only real days.
 - Metered time that has no report is charged at the estimate, even before the service was set up.
 - Where a report's `server_bytes` is left out or null, what's held back for its day is as if it had
   marked all that slots could carry in its time, up to its `bytes`. The weekday estimates still take

@@ -17,7 +17,7 @@ test "with no reports, every day is held back at the owner's guess, even those t
 test "reports take the place of the guess, and set what later Mondays hold back" {
   month = march_budget(hourly(1, 0, 6, 30_000) + hourly(1, 6, 24, 15, server_bytes: 5), march(2))
   expect month.used_bytes == 270
-  expect month.household_bytes == 4 * 180 + 26 * 1800
+  expect month.household_bytes == 4 * 1395 + 26 * 1800  // 1395 is (180 + 3 * 1800) / 4.
 }
 
 test "last month's usage isn't counted against this month's cap" {
@@ -60,7 +60,7 @@ test "a report across the month's end is charged to each month for what its part
 
 test "an evening's use is held back in full, though its report runs on into the free hours" {
   free_hours = FreeHours { from: at_minute(23 * 60 + 30), to: at_minute(6 * 60) }
-  connection = Connection { ..sample_connection(), free_hours }
+  connection = Connection { ..sample_connection(), free_hours, household_daily_bytes: 0 }
   budget = Budget(connection, hourly(1, 0, 23, 0) + hourly(1, 23, 24, 1000), [], march(2))
   expect budget.months[0].used_bytes == 1000
   expect budget.weekdays[0].bytes == 1000

@@ -107,7 +107,8 @@ fn Model.estimates(self) -> List<Int> {
       .filter(day => day.counts)
       .map(day => (day.household * day.metered).ceil_div(day.reported))
     if totals.is_empty() { return @connection.household_daily_bytes }
-    totals.sum().ceil_div(totals.size)
+    four = totals + List.filled(4 - totals.size, Int(@connection.household_daily_bytes))
+    max(totals.sum().ceil_div(totals.size), four.sum().ceil_div(4))
   })
 }
 

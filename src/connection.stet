@@ -13,7 +13,7 @@ pub data Connection {
   time_zone: Text,
   reset_day: time.Day = 1,  // A month that's too short resets on its last day.
   free_hours: FreeHours? = none,
-  household_daily_bytes: ByteCount,  // a guess, for weekdays that the router hasn't reported yet
+  household_daily_bytes: ByteCount,  // a guess, for the days that the router hasn't reported yet
   household_bytes_per_second: ByteCount = 0,
   margin_bytes: ByteCount = 0,  // held back each month, on top of the estimate
 }

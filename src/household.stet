@@ -5,7 +5,7 @@ import ./report { Report, reports_during }
 import ./slot { Slot }
 import ./units { ByteCount, Second, Speed }
 
-const history_days = 28
+const history_weeks = 4
 
 // What the router has said about one day's metered hours.
 pub data Day {
@@ -71,11 +71,20 @@ pub fn Day.unreported_bytes(self, ordinary: Size) -> Size {
   if @is_known() { share } else { max(share, ordinary - @household_bytes) }
 }
 
-// A weekday's ordinary demand, and how many days that's the mean of. With none, it's the guess.
+// A weekday's ordinary demand, and how many reported days that comes from.
 pub data Estimate { bytes: Size, days_seen: Size }
 
+// The guess stands in for each week that has no day, if that makes the mean higher.
+fn Estimate.new(total: Size, days_seen: Size, guess: ByteCount) -> Estimate {
+  require days_seen <= history_weeks
+
+  padded = (total + (history_weeks - days_seen) * guess).ceil_div(history_weeks)
+  bytes = if days_seen == 0 { padded } else { max(padded, total.ceil_div(days_seen)) }
+  Estimate { bytes, days_seen }
+}
+
 // Returns the first date that the estimates look at.
-pub fn history_start(today: Date) -> Date { days_after(today, -history_days) }
+pub fn history_start(today: Date) -> Date { days_after(today, -7 * history_weeks) }
 
 // Returns an estimate for each weekday, from Monday to Sunday. These take all unmarked traffic for
 // the household's, since a script may not have used its slots.
@@ -94,9 +103,6 @@ pub fn estimates(
   List.filled_by(7, index => {
     days = known.filter(day => day.date.weekday() == index + 1)
     total = days.sum(day => scaled(day.household_bytes, day.metered_seconds, day.reported_seconds))
-    Estimate {
-      bytes: if days.is_empty() { guess } else { total.ceil_div(days.size) },
-      days_seen: days.size,
-    }
+    Estimate(total, days.size, guess)
   })
 }

@@ -8,21 +8,22 @@ fn mondays(reports: [Report], now: Second) -> Estimate {
 
 const guess = Estimate { bytes: 1800, days_seen: 0 }
 
-test "each weekday is the mean of its own days" {
+test "each weekday is the mean of its own days, and of the guess if that's higher" {
   reports = hourly(1, 0, 24, 10) + hourly(2, 0, 24, 500) + hourly(8, 0, 24, 30)
   week = estimates(Calendar(sample_connection()), reports, 10, 1800, march(10))
-  expect week[0] == Estimate { bytes: 360, days_seen: 2 }
+  expect week[0] == Estimate { bytes: (180 + 540 + 2 * 1800) / 4, days_seen: 2 }
   expect week[1] == Estimate { bytes: 9000, days_seen: 1 }
   expect week[2] == guess
 }
 
 test "free hours and the server's own traffic aren't household demand" {
   reports = hourly(1, 0, 6, 9999) + hourly(1, 6, 24, 510, server_bytes: 500)
-  expect mondays(reports, march(2)).bytes == 180
+  expect mondays(reports, march(2)).bytes == (180 + 3 * 1800) / 4
 }
 
 test "a short gap is filled in, and a day with a long one is left out" {
-  expect mondays(hourly(1, 6, 23, 10), march(2)) == Estimate { bytes: 180, days_seen: 1 }
+  expect mondays(hourly(1, 6, 23, 10), march(2))
+    == Estimate { bytes: (180 + 3 * 1800) / 4, days_seen: 1 }
   expect mondays(hourly(1, 6, 22, 10), march(2)) == guess
 }
 

@@ -48,11 +48,11 @@ test "a Monday's reports set what's held back for Mondays, beside the margin" {
     _ = send_usage(List.filled_by(24, hour => report(hours[hour], hours[hour + 1], 1000)))
     budget = client("owner").get("/budget")
     expect budget.json_at("weekdays.0")
-      == `{"weekday":"monday","household_bytes":18000,"days_seen":1}`
+      == `{"weekday":"monday","household_bytes":2254500,"days_seen":1}`
     expect budget.json_at("next_month")
       == `{"from":"2027-04-01T00:00:00Z","to":"2027-05-01T00:00:00Z","cap_bytes":100000000,`
-        + `"used_bytes":0,"household_bytes":78072000,"margin_bytes":500,"planned_bytes":0,`
-        + `"left_bytes":21927500}`
+        + `"used_bytes":0,"household_bytes":87018000,"margin_bytes":500,"planned_bytes":0,`
+        + `"left_bytes":12981500}`
   })
 }
 
