@@ -1,6 +1,7 @@
-import server/scenarios { kill, move_clock, start }
+import server/scenarios { Reply, kill, move_clock, start }
 import ../scenes {
-  client, declare, latest, order, set_connection, usual_connection, with_connection, with_server,
+  client, declare, gb, latest, order, second_at, set_connection, set_terms, usual_connection,
+  with_connection, with_server,
 }
 
 with scenarios
@@ -72,5 +73,30 @@ test "slots follow the free hours when those change" {
     backup = declare(order(900_000, "03T00:00"))
     _ = set_connection(usual_connection.replace(`"UTC"`, `"America/New_York"`))
     expect latest(backup).int_at("slots.0.metered_bytes") == 0
+  })
+}
+
+fn slot_seconds(transfer: Reply) -> Int {
+  second_at(transfer, "slots.0.to") - second_at(transfer, "slots.0.from")
+}
+
+test "a slot takes a faster line, though its last second is then charged a little more" {
+  with_server(() => {
+    set_terms(cap: 1000 * gb, speed: 1_250_000)
+    image = declare(order(144 * gb + 1, "11T09:00", can_pause: false))
+    expect slot_seconds(image) == 32 * 3600 + 1
+    set_terms(cap: 1000 * gb, speed: 2_500_000)
+    expect slot_seconds(latest(image)) == 16 * 3600 + 1
+    expect latest(image).int_at("slots.0.metered_bytes") == 90_002_500_000
+  })
+}
+
+test "a slot stays slow if a faster one would lose a free night" {
+  with_server(() => {
+    set_terms(cap: 1000 * gb, speed: 1_250_000)
+    image = declare(order(135 * gb, "11T09:00", can_pause: false))
+    expect slot_seconds(image) == 30 * 3600 and image.int_at("slots.0.metered_bytes") == 81 * gb
+    set_terms(cap: 1000 * gb, speed: 2_000_000)
+    expect latest(image).body == image.body
   })
 }
