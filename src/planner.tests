@@ -358,3 +358,46 @@ test "where speeds differ, jobs that some layout has room for aren't overbooked"
     }
   })
 }
+
+// Returns whether some start would give this job its full speed, for at most a second's bytes more.
+fn could_speed_up(board: Board, slow: Job) -> Bool {
+  speed = min(slow.top_speed, board.terms.speed)
+  for start in 0..40 {
+    var tried = board.keeping(other => other != slow)
+    if not tried.grant(slow, [Slot(start, slow.bytes, speed)]) { continue }
+    if tried.spent() <= board.spent() + speed { return true }
+  }
+
+  false
+}
+
+test "on a faster line, a job stays slow just if speed would cost over a second's bytes" (
+  seed: u64,
+) {
+  set_time_limit(120s)
+  var rng = random.new(seed)
+  for _ in 0..200 {
+    jobs = List.filled_by(1 + rng.below(3), id => {
+      drawn = job(id, 1 + rng.below(350), 10 + rng.below(35), can_pause: rng.below(4) == 0)
+      Job { ..drawn, top_speed: 8 + rng.below(30) }
+    })
+
+    allowed = (rng.below(200), rng.below(200))
+    before = declare_all(small_terms(allowed.0, allowed.1), jobs)
+    speed = 11 + rng.below(20)
+    after = plan_again(small_terms(allowed.0, allowed.1, speed), before, before.jobs())
+    expect accepted(after) == accepted(before)
+    var most = before.spent()
+    for job in after.jobs() {
+      full_speed = min(job.top_speed, speed)
+      if slots_of(after, job).any(slot => slot.speed < full_speed) {
+        expect not job.can_pause and not could_speed_up(after, job)
+      } else if full_speed > 10 {
+        most += full_speed
+      }
+    }
+
+    expect after.spent() <= most
+    expect_settled(after, after.jobs())
+  }
+}
