@@ -49,6 +49,8 @@ None.
 - Priority decides who gets room, and not who runs first. Speed decides neither.
 - Slots move when that makes room, saves metered bytes, brings them into this month or speeds them
   up. The plan is brought up to date at every change, and every quarter of an hour.
+- When the line gets faster, a slot that isn't fixed takes the higher speed if that fits, unless it
+  would add more metered bytes than one second at that speed carries, as losing a free night may.
 - Without `reports_progress`, `done` means that a transfer's slots are past. A script that missed
   them declares it again.
 - If a count lowers what's left of an accepted transfer, its coming slots are shortened from the

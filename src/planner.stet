@@ -249,13 +249,13 @@ fn improve(edit board: Board) {
       board.grants.filter(grant => could_improve(board.terms, grant)).map(grant => grant.job)
     for job in movable.sorted_by(job => (-job.rank, job.id)) {
       var moved = board.keeping(other => other != job)
-      if place(edit moved, job) and drawback(moved) < drawback(board) { board = moved }
+      if place(edit moved, job) and is_better(moved, board) { board = moved }
     }
 
-    if drawback(board) < before { continue }
+    if drawback(board) != before { continue }
     for layout in layouts_for(board.jobs()) {
       fresh = laid_out(board, board.jobs(), layout) else continue
-      if drawback(fresh) < drawback(board) { board = fresh }
+      if is_better(fresh, board) { board = fresh }
     }
 
     if drawback(board) == before { return }
@@ -263,9 +263,23 @@ fn improve(edit board: Board) {
 }
 
 fn could_improve(terms: Terms, grant: Grant) -> Bool {
-  speed = terms.speed_for(grant.job)
-  grant.slots.any(slot => {
-    not terms.free.covers(slot.span) or slot.span.end > terms.month_end or slot.speed < speed
+  is_slow(terms, grant)
+    or grant.slots.any(slot => not terms.free.covers(slot.span) or slot.span.end > terms.month_end)
+}
+
+fn is_slow(terms: Terms, grant: Grant) -> Bool {
+  grant.slots.any(slot => slot.speed < terms.speed_for(grant.job))
+}
+
+// A slot's last second is charged in full, so speeding one up is worth a second's metered bytes. No
+// move slows a job down again, so this can't go round in circles.
+fn is_better(after: Board, before: Board) -> Bool {
+  if drawback(after) < drawback(before) { return true }
+  added = after.spent() - before.spent()
+  before.grants.any(was => {
+    added <= before.terms.speed_for(was.job)
+      and is_slow(before.terms, was)
+      and after.grants.any(grant => grant.job == was.job and not is_slow(after.terms, grant))
   })
 }
 
