@@ -1,7 +1,8 @@
 // What the server does when the machine's clock goes back.
-import server/scenarios { kill, move_clock, start }
+import server/scenarios { Reply, kill, move_clock, power_loss, start }
 import ./scenes {
-  budget_at, declare, gb, has_reason, latest, move_to, order, set_terms, with_server,
+  budget_at, call_off, client, declare, gb, has_reason, is_conflict, latest, move_to, nights_only,
+  order, set_connection, set_terms, with_server,
 }
 
 with scenarios
@@ -28,5 +29,55 @@ test "a transfer that has read done stays done, though only reads came since it 
     urgent = declare(order(10 * gb, "01T12:00", priority: 9, can_pause: false))
     expect has_reason(urgent, "waiting", "not_enough_data")
     expect latest(backup).body == done.body and budget_at("this_month.left_bytes") == 9 * gb
+  })
+}
+
+// Takes 9 GB of a cap of 10 GB, from 09:02 to 10:02.
+fn declare_backup() -> Reply {
+  script = client("script").with_header("idempotency-key", "nightly")
+  script.post("/transfers", order(9 * gb, "01T12:00", can_pause: false))
+}
+
+// The requests that change no transfer, but whose replies tell of its slots.
+type Look = transfer | transfers | plan | budget | retry | slower_line
+
+fn take_a_look(look: Look, backup: Reply) {
+  match look {
+    :transfer => expect latest(backup).status() == 200
+    :transfers | :plan | :budget => expect client("owner").get("/{look.name}").status() == 200
+    :retry => expect declare_backup().body == backup.body
+    :slower_line =>
+      expect is_conflict(set_connection(nights_only.replace("2500000", "1")), "slot_running")
+  }
+}
+
+// These are the seconds after 09:00 at which the backup is fixed, and the job hasn't run yet.
+type Unplanned = Int where 60 <= it < 890
+type Setback = Int where 1 <= it <= 40_000_000
+
+test "whichever reply has shown a slot, no clock takes away what had begun of it" (
+  look: Look,
+  seconds: Unplanned,
+  setback: Setback,
+  loses_power: Bool,
+) {
+  set_time_limit(120s)
+  with_server(() => {
+    set_terms(cap: 10 * gb)
+    backup = declare_backup()
+    move_clock(Duration.from_seconds(seconds))
+    take_a_look(look, backup)
+
+    if loses_power { power_loss() }
+    move_clock(Duration.from_seconds(-setback))
+    if loses_power { start([]) }
+    urgent = declare(order(10 * gb, "01T12:00", priority: 9))
+    expect latest(backup).body == backup.body
+    expect has_reason(urgent, "waiting", "not_enough_data")
+
+    // Even a cancel leaves what could have been sent by the time of that reply.
+    _ = call_off(urgent)
+    _ = call_off(backup)
+    expect budget_at("this_month.planned_bytes") == 2_500_000 * max(seconds - 120, 0)
   })
 }
