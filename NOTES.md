@@ -23,6 +23,7 @@ None.
     slot.
 13. Leaving out `server_bytes` never holds back less for the household than marking the slots'
     traffic would.
+14. A slot that any reply has shown as begun is never taken away because the clock went back.
 
 ## Other rules
 - One transfer runs at a time, at the speed that it named, or else at all the speed that transfers
@@ -87,7 +88,11 @@ None.
   planning time back. The cure is an empty `DATA`, which loses only reports.
 - An `idempotency-key` lasts a day. After the clock has been in doubt, a repeat of `POST /transfers`
   may get the transfer as it is now, and not the first reply. Any other repeat may be done again.
-- If the machine's clock goes back, planning stays at the latest time seen until it catches up.
+- If the machine's clock goes back, planning stays at the latest time seen until it catches up, even
+  across a restart. So a read, a retry of `POST /transfers` and a 409 `slot_running` each save the
+  time before they reply, though they plan nothing. That 409 may then have `x-partly-done`.
+- If the time can't be saved, as on a full disk, those get the store's 5xx, because of rule 14. They
+  go on working so long as every fixed slot had ended by the time that was last saved.
 - Reports, and transfers that are over, are forgotten after 35 days. A report that's older when it
   arrives is skipped, and isn't counted in the reply's `stored`.
 - An `unconfirmed` transfer is over at its deadline, and one with `too_many_retries` at once. A

@@ -1,5 +1,6 @@
 // What the server does when the machine's clock goes back.
-import server/scenarios { Reply, kill, move_clock, power_loss, start }
+import tasks
+import server/scenarios { Reply, kill, move_clock, power_loss, set_disk_fault, start }
 import ./scenes {
   budget_at, call_off, client, declare, gb, has_reason, is_conflict, latest, move_to, nights_only,
   order, set_connection, set_terms, with_server,
@@ -79,5 +80,44 @@ test "whichever reply has shown a slot, no clock takes away what had begun of it
     _ = call_off(urgent)
     _ = call_off(backup)
     expect budget_at("this_month.planned_bytes") == 2_500_000 * max(seconds - 120, 0)
+  })
+}
+
+test "while the time can't be saved, reads go on until they'd show a slot that's fixed" {
+  with_server(() => {
+    set_terms(cap: 10 * gb)
+    backup = declare_backup()
+    set_disk_fault(:full)
+    move_clock(30s)
+    expect latest(backup).body == backup.body
+    move_clock(30s)
+    expect latest(backup).status() == 507
+    set_disk_fault(:ok)
+    expect latest(backup).body == backup.body
+  })
+}
+
+test "a transfer that's refused isn't said to be partly done, though the time has moved on" {
+  with_server(() => {
+    set_terms(cap: 10 * gb)
+    _ = declare_backup()
+    move_clock(5m)
+    late =
+      client("script").with_header("idempotency-key", "k").post("/transfers", order(gb, "01T09:01"))
+    expect late.status() == 400 and not late.contains("x-partly-done")
+  })
+}
+
+test "whatever fails while several scripts read, a transfer that one has seen done stays done" {
+  with_server(() => {
+    set_terms(cap: 10 * gb)
+    backup = declare(order(gb, "01T12:00", can_pause: false))
+    move_to(1, 9, 12)
+    replies = simulate(() => tasks.map_index(3, _ => latest(backup)))
+    shown = replies.filter(reply => reply.end is :status(200))
+    restart_behind(48h)
+    expect shown.all(
+      reply => reply.text_at("status") == "done" and reply.body == latest(backup).body
+    )
   })
 }

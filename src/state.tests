@@ -102,6 +102,21 @@ test "the planning time can't go back" {
   expect broken_rule(planned(), state => { state.planned_at -= 1 }) == "time doesn't go back"
 }
 
+test "a reply's time is kept, but doesn't put off doubting the clock" {
+  var state = planned()
+  state.see(Moment.from_seconds(march(3)))
+  expect state.time(Moment.from_seconds(march(2))) == march(3)
+  expect state.time(Moment.from_seconds(march(4, 9) + 1)) fails error.Error { status: 409, .. }
+}
+
+test "a reply's time can't go back, or leap more than 72 hours from the plan" {
+  refused = "replies' time doesn't go back or leap"
+  (seen_at, expected) =
+    each((march(2) - 1, refused), (march(4, 9), "none"), (march(4, 9) + 1, refused))
+  before = State { ..planned(), seen_at: march(2) }
+  expect broken_rule(before, state => { state.seen_at = seen_at }) == expected
+}
+
 test "the planning time can't leap more than 72 hours, once there's a connection" {
   (seconds, expected) = each((259_200, "none"), (259_201, "time doesn't leap ahead"))
   expect broken_rule(planned(), state => { state.planned_at += seconds }) == expected

@@ -7,9 +7,10 @@ import ../access
 import ../budget { Month }
 import ../slot { Slot, total_metered_bytes }
 import ../state { database }
+import ../timekeeping { saved_clock }
 import ../units { timestamp }
 
-pub fn add_routes(edit router: http.Router<Text>) { router.read("GET /budget", show) }
+pub fn add_routes(edit router: http.Router<Text>) { router.write("GET /budget", show) }
 
 type Weekday = monday | tuesday | wednesday | thursday | friday | saturday | sunday
 data WeekdayView { weekday: Weekday, household_bytes: Int, days_seen: Int }
@@ -32,7 +33,7 @@ data BudgetView is Json {
 }
 
 fn show(_: access.Owner, request: Request) -> BudgetView {
-  clock = Clock.now()
+  clock = saved_clock(request)
   database.read(request, state => {
     now = state.time(clock)
     budget = state.budget(state.required_connection(), now)

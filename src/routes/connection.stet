@@ -6,6 +6,7 @@ import server/verbs { Verbs }
 import ../access
 import ../connection { Connection }
 import ../state { database }
+import ../timekeeping { save_time }
 
 pub fn add_routes(edit router: http.Router<Text>) {
   router.read("GET /connection", show)
@@ -20,6 +21,7 @@ fn show(_: access.Owner, request: Request) -> Connection {
 
 fn set(by: access.Owner, request: Request, connection: Connection) -> Response {
   _ = error.check_field("time_zone", tzdata.load(connection.time_zone), "isn't an IANA time zone")
+  clock = Clock.now()
   database.write(request, by.caller, (state, tx) => {
     now = state.time(tx.now)
     if not state.set_connection(connection, now) {
@@ -31,5 +33,8 @@ fn set(by: access.Owner, request: Request, connection: Connection) -> Response {
 
     state.replan(now)
     http.json_of(200, connection)
-  })
+  }) catch e {
+    if e.code == "slot_running" { save_time(request, clock) }  // It says that a slot has begun.
+    fail e
+  }
 }

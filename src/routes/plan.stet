@@ -7,11 +7,12 @@ import server/verbs { Verbs }
 import ../access
 import ../calendar { Calendar }
 import ../state { State, database }
+import ../timekeeping { saved_clock }
 import ../transfer { Order }
 import ../units { Second, timestamp }
 import ../views { SlotView, TransferView, slot_view, transfer_view }
 
-pub fn add_routes(edit router: http.Router<Text>) { router.read("GET /plan", show) }
+pub fn add_routes(edit router: http.Router<Text>) { router.write("GET /plan", show) }
 
 data PlannedSlot { id: Text, name: Text, slot: format.Flat<SlotView> }
 data Deferred { id: Text, name: Text, bytes: Int, deferred_bytes: Int, ends: Timestamp }
@@ -26,7 +27,7 @@ data PlanView is Json {
 }
 
 fn show(_: access.Owner, request: Request) -> PlanView {
-  clock = Clock.now()
+  clock = saved_clock(request)
   database.read(request, state => plan_view(state, state.time(clock)))
 }
 

@@ -7,6 +7,7 @@ import ../access
 import ../calendar { Calendar }
 import ../retries { KeyUse, key_hash }
 import ../state { State, can_be_planned, database }
+import ../timekeeping { save_time, saved_clock }
 import ../transfer { Name, Order, Priority, Transfer }
 import ../units { ByteCount, Second, Speed, TransferSize }
 import ../views { TransferView, transfer_view }
@@ -17,8 +18,8 @@ const max_stored = 10_000
 
 pub fn add_routes(edit router: http.Router<Text>) {
   router.write("POST /transfers", add)
-  router.read("GET /transfers", list)
-  router.read("GET /transfers/:id", show)
+  router.write("GET /transfers", list)
+  router.write("GET /transfers/:id", show)
   router.write("POST /transfers/:id/cancel", cancel)
   router.write("POST /transfers/:id/progress", count)
 }
@@ -37,7 +38,8 @@ fn add(by: access.Script, request: Request, new: NewTransfer) -> Response {
   // `database.write` refuses a key that can't be read, with the same error as on other routes.
   header = request.header("idempotency-key") catch error.Error { status: 400, .. } { none }
   key = header.map(sent => key_hash(by.caller.id, sent))
-  database.write(request, by.caller, (state, tx) => {
+  clock = Clock.now()
+  response = database.write(request, by.caller, (state, tx) => {
     now = state.time(tx.now)
     deadline = error.check_field("deadline", Second.of(new.deadline.seconds()), "is out of range")
     NewTransfer { name, bytes, priority, can_pause, reports_progress, bytes_per_second, .. } = new
@@ -46,7 +48,7 @@ fn add(by: access.Script, request: Request, new: NewTransfer) -> Response {
         and state.used_keys.get(hash) is some(used)
         and not used.has_expired(tx.now) {
       tx.rollback()  // so that the library doesn't keep the key for another day from now
-      return answer_retry(state, used.transfer_id, order, now)
+      return answer_retry(state, used.transfer_id, order, state.time(clock))
     }
 
     if deadline <= now {
@@ -66,6 +68,9 @@ fn add(by: access.Script, request: Request, new: NewTransfer) -> Response {
     state.replan(now)
     Created(view_of(state, id, now)).respond()
   })
+
+  save_time(request, clock)  // A retry shows slots too, but its write saves nothing.
+  response
 }
 
 fn answer_retry(state: State, id: Str, order: Order, now: Second) -> Response {
@@ -91,7 +96,7 @@ data Wanted is http.Query { cursor: Text = "", limit: PageSize = 50 }
 data Page is Json { transfers: List<TransferView>, next: Text? }
 
 fn list(_: access.Script, request: Request, wanted: Wanted) -> Page {
-  clock = Clock.now()
+  clock = saved_clock(request)
   database.read(request, state => {
     now = state.time(clock)
     calendar = Calendar(state.required_connection())
@@ -104,7 +109,7 @@ fn list(_: access.Script, request: Request, wanted: Wanted) -> Page {
 }
 
 fn show(_: access.Script, request: Request, id: Str) -> TransferView {
-  clock = Clock.now()
+  clock = saved_clock(request)
   database.read(request, state => view_of(state, id, state.time(clock)))
 }
 
