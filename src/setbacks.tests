@@ -1,9 +1,9 @@
 // What the server does when the machine's clock goes back.
 import tasks
-import server/scenarios { Reply, kill, move_clock, power_loss, set_disk_fault, start }
+import server/scenarios { Reply, kill, move_clock, power_loss, set_disk_fault, start, wait }
 import ./scenes {
   budget_at, call_off, client, declare, gb, has_reason, is_conflict, latest, move_to, nights_only,
-  order, set_connection, set_terms, with_server,
+  order, set_connection, set_terms, with_nights_only, with_server,
 }
 
 with scenarios
@@ -119,5 +119,28 @@ test "whatever fails while several scripts read, a transfer that one has seen do
     expect shown.all(
       reply => reply.text_at("status") == "done" and reply.body == latest(backup).body
     )
+  })
+}
+
+// Returns the id that a request with the key "nightly" gets.
+fn declare_nightly(deadline: Str = "05T06:00") -> Text {
+  script = client("script").with_header("idempotency-key", "nightly")
+  reply = script.post("/transfers", order(18 * gb, deadline))
+  expect reply.status() == 201
+  reply.text_at("id")
+}
+
+test "a key lasts a day, though the clock was two days behind when it was first used" {
+  with_nights_only(() => {
+    restart_behind(48h)
+    first = declare_nightly()
+    move_clock(48h)
+    wait(5s)
+    expect declare_nightly() == first
+    wait(23h, jumps: 10)
+    expect declare_nightly() == first
+    expect client("script").get("/transfers").int_at("transfers.size") == 1
+    wait(2h, jumps: 10)
+    expect declare_nightly() != first
   })
 }
