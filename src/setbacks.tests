@@ -144,3 +144,26 @@ test "a key lasts a day, though the clock was two days behind when it was first 
     expect declare_nightly() != first
   })
 }
+
+// The clock is set this many hours from planning time, which is never enough to be doubted.
+type Offset = Int where -100 <= it <= 30
+data Setting { hours: Offset, restarts: Bool }
+
+test "whatever the clock does, a key lasts a day of planning time" (settings: [Setting; 5]) {
+  set_time_limit(120s)
+  with_nights_only(() => {
+    var planning_hour = 9, expiry_hour = 0, id = ""
+    for setting in settings {
+      if setting.restarts { kill() }
+      move_to(1, planning_hour + setting.hours)
+      if setting.restarts { start([]) }
+      wait(5s)  // for the job, which forgets keys
+      planning_hour += max(setting.hours, 0)
+
+      retried = declare_nightly("31T06:00")
+      expect (retried == id) == (planning_hour < expiry_hour)
+      if retried != id { expiry_hour = planning_hour + 24 }
+      id = retried
+    }
+  })
+}
