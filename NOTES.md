@@ -86,8 +86,9 @@ None.
   until the clock comes back or the owner confirms it.
 - A leap before the connection is set is believed, and the first `PUT /connection` doesn't take
   planning time back. The cure is an empty `DATA`, which loses only reports.
-- An `idempotency-key` lasts a day. After the clock has been in doubt, a repeat of `POST /transfers`
-  may get the transfer as it is now, and not the first reply. Any other repeat may be done again.
+- An `idempotency-key` lasts a day of planning time. After the clock has been wrong, a repeat of
+  `POST /transfers` may get the transfer as it is now, and not the first reply. Any other repeat may
+  then be done again.
 - If the machine's clock goes back, planning stays at the latest time seen until it catches up, even
   across a restart. So a read, a retry of `POST /transfers` and a 409 `slot_running` each save the
   time before they reply, though they plan nothing. That 409 may then have `x-partly-done`.

@@ -13,7 +13,7 @@ pub fn add_job(edit router: http.Router<Text>) {
       now = state.time(tx.now)
       forget_reports(edit state.reports, now - kept_seconds)
       forget_transfers(edit state.transfers, now - kept_seconds)
-      forget_keys(edit state.used_keys, tx.now)
+      forget_keys(edit state.used_keys, now)
       state.replan(now)
     })
   })
@@ -42,8 +42,8 @@ fn forget_transfers(edit transfers: Transfers, cutoff: Second) {
   }
 }
 
-fn forget_keys(edit keys: UsedKeys, clock: Moment) {
+fn forget_keys(edit keys: UsedKeys, now: Second) {
   for (hash, used) in keys.all().to_list() {
-    if used.has_expired(clock) { keys.remove(hash) }
+    if used.has_expired(now) { keys.remove(hash) }
   }
 }

@@ -44,9 +44,7 @@ fn add(by: access.Script, request: Request, new: NewTransfer) -> Response {
     deadline = error.check_field("deadline", Second.of(new.deadline.seconds()), "is out of range")
     NewTransfer { name, bytes, priority, can_pause, reports_progress, bytes_per_second, .. } = new
     order = Order { name, bytes, deadline, priority, can_pause, reports_progress, bytes_per_second }
-    if key is some(hash)
-        and state.used_keys.get(hash) is some(used)
-        and not used.has_expired(tx.now) {
+    if key is some(hash) and state.used_keys.get(hash) is some(used) and not used.has_expired(now) {
       tx.rollback()  // so that the library doesn't keep the key for another day from now
       return answer_retry(state, used.transfer_id, order, state.time(clock))
     }
@@ -58,9 +56,7 @@ fn add(by: access.Script, request: Request, new: NewTransfer) -> Response {
     check_room(state, now)
 
     id = tx.new_id()
-    if key is some(hash) {
-      state.used_keys.put(hash, KeyUse { transfer_id: id, at: tx.now })
-    }
+    if key is some(hash) { state.used_keys.put(hash, KeyUse(id, now)) }
 
     spec was_valid = state.is_valid()
     state.add_transfer(id, order)
