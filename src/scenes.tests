@@ -130,6 +130,10 @@ pub fn is_doubted(reply: Reply) -> Bool {
   reply.status() == 409 and reply.text_at("error") == "clock_jumped"
 }
 
+pub fn of_slots(transfer: Reply, field: Str) -> List<Int> {
+  List.filled_by(transfer.int_at("slots.size"), index => transfer.int_at("slots.{index}.{field}"))
+}
+
 pub fn second_at(reply: Reply, path: Str) -> Int {
   (time.parse(reply.text_at(path)) else panic("replies show times in RFC 3339")).seconds()
 }

@@ -3,14 +3,10 @@ import tasks
 import server/scenarios { Reply, power_loss, start, stored_rows }
 import ./scenes {
   call_off, client, declare, gb, has_reason, is_conflict, latest, move_to, nights_only, order,
-  paced, send_count, set_connection, times, tracked, with_nights_only,
+  of_slots, paced, send_count, set_connection, times, tracked, with_nights_only,
 }
 
 with scenarios
-
-fn of_slots(transfer: Reply, field: Str) -> List<Int> {
-  List.filled_by(transfer.int_at("slots.size"), index => transfer.int_at("slots.{index}.{field}"))
-}
 
 fn set_cap(bytes: Int) {
   expect set_connection(nights_only.replace(`"cap_bytes":0`, "\"cap_bytes\":{bytes}")).status()

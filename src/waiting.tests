@@ -1,0 +1,64 @@
+// Transfers that are due so late that they can wait for free hours.
+import server/scenarios { Reply }
+import ./scenes {
+  budget_at, client, declare, gb, has_reason, latest, move_to, of_slots, order, paced, set_terms,
+  skip_days, with_server,
+}
+
+with scenarios
+
+// Returns a transfer as JSON. Its deadline is in 2027, written as in "05-02T06:00".
+fn late_order(bytes: Int, deadline: Str = "12-31T00:00", can_pause: Bool = true) -> Text {
+  order(bytes, deadline, 5, can_pause).replace("2027-03-", "2027-")
+}
+
+fn on_the_25th(scene: fn()) {
+  with_server(() => {
+    move_to(25, 9)
+    set_terms(cap: 100 * gb)
+    scene()
+  })
+}
+
+fn metered_bytes(transfer: Reply) -> Int { of_slots(transfer, "metered_bytes").sum() }
+
+test "a transfer that's due in months leaves the cap for an urgent one, and gets later nights" {
+  on_the_25th(() => {
+    archive = declare(paced(late_order(488_800_000_000)))
+    expect has_reason(archive, "waiting", "free_hours_later")
+    expect client("owner").get("/plan").text_at("waiting.0.reason") == "free_hours_later"
+    expect budget_at("this_month.left_bytes") == 100 * gb
+    skip_days(4)
+    expect declare(order(gb, "29T18:00", priority: 9)).text_at("status") == "accepted"
+
+    skip_days(3)
+    in_april = latest(archive)
+    expect in_april.text_at("status") == "accepted" and metered_bytes(in_april) == 0
+    expect client("owner").get("/plan").text_at("next_month.0.ends").starts_with("2027-05-")
+  })
+}
+
+test "a transfer can't wait if too few nights come before its deadline, or none is long enough" {
+  (body, metered) = each(
+    (paced(late_order(488_800_000_000, "05-02T06:00")), 100 * gb),
+    (late_order(63 * gb, can_pause: false), 9 * gb),
+  )
+  on_the_25th(() => {
+    archive = declare(body)
+    expect archive.text_at("status") == "accepted" and metered_bytes(archive) == metered
+  })
+}
+
+test "a transfer that can wait doesn't push another out of the nights" {
+  can_pause = each(true, false)
+  on_the_25th(() => {
+    archive = declare(paced(late_order(388_800_000_000, "04-30T06:00")))
+    expect archive.int_at("slots.size") == 36 * 6 and metered_bytes(archive) == 0
+    photos = declare(late_order(9 * gb, can_pause: can_pause))
+    expect has_reason(photos, "waiting", "free_hours_later")
+    skip_days(7)
+    expect latest(photos).text_at("slots.0.from") == "2027-05-01T00:00:00Z"
+    expect latest(photos).text_at("slots.0.to") == "2027-05-01T01:00:00Z"
+    expect latest(archive).body == archive.body
+  })
+}
