@@ -10,7 +10,9 @@ None.
    replanned it, its slots since the last such count add up to exactly what was left then.
 4. A transfer that can't pause gets one unbroken slot for each attempt, and any part outside free
    hours is counted.
-5. A transfer isn't given daytime bytes when idle free hours would do.
+5. A transfer isn't given daytime bytes when idle free hours would do. Planning reaches only to the
+   end of next month, so one that can't wait (rule 15) may still get daytime bytes that later nights
+   could have saved.
 6. A slot that has begun, or is about to, isn't taken away unless I cancel the transfer or a full
    count finishes it.
 7. No stretch of usage is counted twice, and a stretch that the router missed isn't taken as zero.
@@ -24,6 +26,7 @@ None.
 13. Leaving out `server_bytes` never holds back less for the household than marking the slots'
     traffic would.
 14. A slot that any reply has shown as begun is never taken away because the clock went back.
+15. A transfer that can wait is never granted daytime bytes.
 
 ## Other rules
 - One transfer runs at a time, at the speed that it named, or else at all the speed that transfers
@@ -45,6 +48,13 @@ None.
 - Next month's free hours come before this month's daytime bytes, if the deadline allows it.
 - Planning reaches to the end of the next billing month. A transfer that can't be finished by then
   waits, however late its deadline, so a script has to split one that large.
+- A transfer *can wait* if it's due after next month ends, and the free hours of next month and the
+  one after, up to its deadline, could carry all that's left to plan, at its speed, with the line to
+  itself. One that can't pause needs them in one stretch. This is worked out afresh for each plan.
+- The slots of such a transfer that aren't fixed are all in free hours. Without room there, it waits
+  with `free_hours_later`, even if it was accepted before it could wait.
+- Nobody is moved into daytime to admit a transfer that can wait, unless it comes first. Once it's
+  accepted, it keeps its place like any other, though a later transfer then needs daytime bytes.
 - The planner tries four layouts for transfers that can't pause, and fits the others around them. So
   a transfer may wait for data, or get daytime bytes, where moving one of those would have helped.
 - Priority decides who gets room, and not who runs first. Speed decides neither.

@@ -1,5 +1,6 @@
 // The plan that's being drawn up. The planner's searches only propose slots, and a Board takes them
 // only if they keep its claims, so no search can make a plan that breaks one.
+import ./outlook { Outlook }
 import ./slot { Slot, running_at, total_metered_bytes }
 import ./span { Span, Spans }
 import ./units { Second, Speed, TransferSize, max_speed }
@@ -14,6 +15,7 @@ pub type Terms {
   pub readonly speed: Speed,
   pub readonly allowances: [Allowance; 2],
   pub readonly free: Spans,  // the open seconds that neither month meters
+  pub readonly outlook: Outlook,
 }
 
 pub fn Terms.new(
@@ -21,13 +23,14 @@ pub fn Terms.new(
   month_end: Second,
   speed: Speed,
   take allowances: [Allowance; 2],
+  take outlook: Outlook,
 ) -> Terms {
   var free = Spans.of(open)
   for allowance in allowances {
     for span in allowance.metered.items { free.remove(span) }
   }
 
-  Terms { open, month_end, speed, allowances, free }
+  Terms { open, month_end, speed, allowances, free, outlook }
 }
 
 // The part of a transfer that needs slots. `id` tells the jobs of one plan apart, and a higher
@@ -45,11 +48,26 @@ pub fn Terms.speed_for(self, job: Job) -> Speed { min(job.top_speed, @speed) }
 
 pub fn Terms.seconds_for(self, job: Job) -> Int { job.bytes.ceil_div(@speed_for(job)) }
 
+pub fn Terms.can_wait(self, job: Job) -> Bool {
+  @outlook.lets_wait(@seconds_for(job), job.deadline, job.can_pause)
+}
+
 pub spec fn Job.is_met_by(self, slots: [Slot]) -> Bool {
   slots.sum(slot => slot.bytes) == @bytes
     and slots.all(slot => slot.span.end <= @deadline)
     and slots.all(slot => slot.speed <= @top_speed)
     and (@can_pause or slots.size == 1)
+}
+
+// The slots are what the job needs, and have no metered bytes if it can wait.
+pub spec fn Job.is_served_by(self, slots: [Slot], terms: Terms) -> Bool {
+  @is_met_by(slots) and (not terms.can_wait(self) or are_free(slots, terms))
+}
+
+pub spec fn are_free(slots: [Slot], terms: Terms) -> Bool {
+  every month in 0..2 {
+    slots.sum(slot => slot.cost(terms.allowances[month].metered)) == 0
+  }
 }
 
 pub type Grant { pub readonly job: Job, pub readonly slots: List<Slot> }
@@ -91,6 +109,11 @@ pub type Board {
   // No slot is too fast.
   claim every grant in @grants {
     every slot in grant.slots { slot.speed <= @terms.speed }
+  }
+
+  // A job that can wait has no metered bytes.
+  claim every grant in @grants {
+    if @terms.can_wait(grant.job) { are_free(grant.slots, @terms) }
   }
 
   // Neither month's allowance is overspent, since what's left of it is never negative.
@@ -146,7 +169,7 @@ pub spec fn Board.has_room_for(self, slots: [Slot]) -> Bool {
 
 // Gives the job these slots, or returns false if they'd break a claim.
 pub fn Board.grant(edit self, job: Job, slots: [Slot]) -> Bool {
-  claim result == (job.is_met_by(slots) and (old self).has_room_for(slots))
+  claim result == (job.is_served_by(slots, @terms) and (old self).has_room_for(slots))
   claim if not result { identical(self, old self) }
   claim identical(@terms, old @terms)
   claim if result { @has(job) }
@@ -160,6 +183,7 @@ pub fn Board.grant(edit self, job: Job, slots: [Slot]) -> Bool {
     Size.of(@left[0] - total_metered_bytes(slots, @terms.allowances[0].metered)) else return false
   next_month =
     Size.of(@left[1] - total_metered_bytes(slots, @terms.allowances[1].metered)) else return false
+  if [this_month, next_month] != @left and @terms.can_wait(job) { return false }
   idle = without(@idle, slots) else return false
   @grants.push(grant)
   @idle = idle

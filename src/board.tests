@@ -1,4 +1,4 @@
-import ./samples { small_terms }
+import ./samples { small_outlook, small_terms }
 
 const job = Job { id: 0, bytes: 50, deadline: 30, can_pause: true }
 
@@ -31,4 +31,13 @@ test "slots that break a rule are refused" {
   expect not board.grant(Job { ..job, deadline: 8 }, [Slot(4, 50, 10)])
   expect not board.grant(Job { ..job, can_pause: false }, [Slot(4, 30, 10), Slot(7, 20, 10)])
   expect board.grant(Job { ..job, deadline: 9 }, [Slot(4, 30, 10), Slot(7, 20, 10)])
+}
+
+test "a job that can wait is refused even one metered second, in either month" {
+  var board = Board(small_terms(60, 20, outlook: small_outlook()))
+  patient = Job { ..job, deadline: 41 }
+  expect not board.grant(patient, [Slot(5, 50, 10)])
+  expect not board.grant(patient, [Slot(23, 50, 10)])
+  expect board.grant(patient, [Slot(4, 50, 10)])
+  expect board.grant(Job { ..job, deadline: 40 }, [Slot(23, 50, 10)])
 }

@@ -4,6 +4,7 @@ import zone { Zone }
 import ./calendar { Calendar, Dates }
 import ./connection { Connection }
 import ./household { Estimate }
+import ./outlook { Outlook }
 import ./report { Report, are_in_order, reports_during }
 import ./slot { Slot, total_metered_bytes }
 import ./span { Span, Spans }
@@ -110,7 +111,7 @@ pub fn Month.bytes_left_after(self, slots: [Slot]) -> Int {
   @spare_bytes() - total_metered_bytes(slots, @unreported)
 }
 
-pub data Budget { weekdays: List<Estimate>, months: [Month; 2] }
+pub data Budget { weekdays: List<Estimate>, months: [Month; 2], outlook: Outlook }
 
 // The reports have to be in order, and not overlap. No report reaches a slot that isn't fixed.
 pub fn Budget.new(connection: Connection, reports: [Report], fixed: [Slot], now: Second) -> Budget {
@@ -142,5 +143,7 @@ pub fn Budget.new(connection: Connection, reports: [Report], fixed: [Slot], now:
     Month(next_month, connection, calendar, reports, slots, weekdays, now),
   ]
 
-  Budget { weekdays, months }
+  later = Dates { first: next_month.first, end: calendar.month_of(next_month.end).end }
+  outlook = Outlook { next_month: months[1].span, free: calendar.free(later) }
+  Budget { weekdays, months, outlook }
 }

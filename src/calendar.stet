@@ -105,6 +105,14 @@ pub fn Calendar.metered(self, dates: Dates) -> Spans {
   metered
 }
 
+// Returns all the other seconds of these dates.
+pub fn Calendar.free(self, dates: Dates) -> Spans {
+  var free = Spans.of(@span_of(dates))
+  for span in @metered(dates).items { free.remove(span) }
+
+  free
+}
+
 // Returns the first and the last instant that a local time may mean. They differ when the clocks go
 // back, and we don't know which the provider takes, so free hours get the shorter reading.
 fn Calendar.instants(self, date: Date, time: TimeOfDay) -> (Moment, Moment) {

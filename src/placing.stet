@@ -40,10 +40,12 @@ pub fn place_soonest(edit board: Board, job: Job) -> Bool {
   board.grant(job, slots)
 }
 
-// Returns the idle time before the job's deadline.
+// Returns the idle time before the job's deadline, and only its free hours if the job can wait.
 fn gaps_for(board: Board, job: Job) -> List<Span> {
   start = board.terms.open.start
-  if job.deadline <= start { [] } else { board.idle.within(Span { start, end: job.deadline }) }
+  if job.deadline <= start { return [] }
+  gaps = board.idle.within(Span { start, end: job.deadline })
+  if board.terms.can_wait(job) { gaps.flat_map(gap => board.terms.free.within(gap)) } else { gaps }
 }
 
 // Fills the earliest free hours, and then the earliest metered ones.

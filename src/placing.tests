@@ -1,5 +1,5 @@
 import ./board { Terms }
-import ./samples { is_free, small_terms }
+import ./samples { bleak_outlook, is_free, small_terms }
 
 type Tick = Int where 0 <= it < 40
 type Bytes = Int where 1 <= it <= 300
@@ -80,7 +80,8 @@ test "a job that can pause fits if there's room, and uses all the free time befo
 test "only a job that can pause is cut into hours" {
   can_pause = each(true, false)
   allowance = small_terms(0, 0).allowances[0]
-  var board = Board(Terms(Span { start: 100, end: 9000 }, 9000, 1, [allowance, allowance]))
+  var board =
+    Board(Terms(Span { start: 100, end: 9000 }, 9000, 1, [allowance, allowance], bleak_outlook()))
   expect place(edit board, Job { id: 0, bytes: 7300, deadline: 9000, can_pause })
   lengths = board.grants[0].slots.map(slot => slot.span.seconds())
   if can_pause { expect lengths == [3600, 3600, 100] } else { expect lengths == [7300] }
@@ -89,7 +90,8 @@ test "only a job that can pause is cut into hours" {
 test "a job that takes the soonest time is cut into hours too, if it can pause" {
   can_pause = each(true, false)
   allowance = small_terms(0, 0).allowances[0]
-  var board = Board(Terms(Span { start: 100, end: 9000 }, 9000, 1, [allowance, allowance]))
+  var board =
+    Board(Terms(Span { start: 100, end: 9000 }, 9000, 1, [allowance, allowance], bleak_outlook()))
   expect place_soonest(edit board, Job { id: 0, bytes: 7300, deadline: 9000, can_pause })
   starts = board.grants[0].slots.map(slot => Int(slot.span.start))
   if can_pause { expect starts == [100, 3700, 7300] } else { expect starts == [100] }

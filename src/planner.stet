@@ -17,7 +17,7 @@ pub fn plan(terms: Terms, requests: [Request]) -> Board {
   // While the slots of a job's rank and above still fit, it loses its place only if a job of a
   // higher rank, which was waiting, is accepted.
   claim every request in requests {
-    if request.job.is_met_by(request.held)
+    if request.job.is_served_by(request.held, terms)
         and still_fit(terms, requests.filter(other => other.job.rank >= request.job.rank)) {
       result.has(request.job) or is_outranked(request.job, requests, result)
     }
@@ -29,7 +29,7 @@ pub fn plan(terms: Terms, requests: [Request]) -> Board {
   prove every rank: Int {
     if still_fit(terms, requests.filter(other => other.job.rank >= rank)) {
       every request in ranked {
-        if request.job.rank >= rank and request.job.is_met_by(request.held) {
+        if request.job.rank >= rank and request.job.is_served_by(request.held, terms) {
           board.has(request.job)
         }
       }
@@ -66,7 +66,9 @@ spec fn held_cost(requests: [Request], metered: Spans) -> Int {
 // The board has a job of a higher rank that didn't hold the slots that it needs.
 pub spec fn is_outranked(job: Job, requests: [Request], board: Board) -> Bool {
   any other in requests {
-    other.job.rank > job.rank and not other.job.is_met_by(other.held) and board.has(other.job)
+    other.job.rank > job.rank
+      and not other.job.is_served_by(other.held, board.terms)
+      and board.has(other.job)
   }
 }
 
@@ -74,7 +76,7 @@ pub spec fn is_outranked(job: Job, requests: [Request], board: Board) -> Bool {
 fn with_held_slots(terms: Terms, ranked: [Request]) -> Board {
   claim identical(result.terms, terms)
   claim every i, request in ranked {
-    if request.job.is_met_by(request.held) and still_fit(terms, ranked[..i + 1]) {
+    if request.job.is_served_by(request.held, terms) and still_fit(terms, ranked[..i + 1]) {
       result.has(request.job)
     }
   }
@@ -85,7 +87,7 @@ fn with_held_slots(terms: Terms, ranked: [Request]) -> Board {
     invariant every time: Int { board.slots_at(time) <= held_at(ranked[..done], time) }
     invariant every metered: Spans { board.cost(metered) <= held_cost(ranked[..done], metered) }
     invariant every i in 0..done {
-      if ranked[i].job.is_met_by(ranked[i].held) and still_fit(terms, ranked[..i + 1]) {
+      if ranked[i].job.is_served_by(ranked[i].held, terms) and still_fit(terms, ranked[..i + 1]) {
         board.has(ranked[i].job)
       }
     }
@@ -162,7 +164,8 @@ fn admit(edit board: Board, job: Job) {
   board = cleared
 }
 
-// Gives the job slots if that leaves every other job with some too, though it may move them.
+// Gives the job slots if that leaves every other job with some too, though it may move them. It
+// doesn't move them into metered hours for a job that can wait.
 fn fit(edit board: Board, job: Job) -> Bool {
   claim identical(board.terms, old board.terms)
   claim every grant in old board.grants { board.has(grant.job) }
@@ -172,7 +175,9 @@ fn fit(edit board: Board, job: Job) -> Bool {
   jobs = board.jobs() + [job]
   if is_overbooked(board.terms, jobs) { return false }
   for layout in layouts_for(jobs) {
-    board = laid_out(board, jobs, layout) else continue
+    fresh = laid_out(board, jobs, layout) else continue
+    if fresh.spent() > board.spent() and board.terms.can_wait(job) { continue }
+    board = fresh
     return true
   }
 
@@ -298,11 +303,12 @@ fn bytes_where(board: Board, is_counted: fn(Job, Slot) -> Bool) -> Int {
 }
 
 // Why a job has no slots: the line hasn't the time for it and the jobs that it can't displace, or
-// it has, and a larger cap would get the job in.
-pub type Obstacle = not_enough_time | not_enough_data
+// it has, and a larger cap would get the job in, or the job can wait and the free hours are full.
+pub type Obstacle = not_enough_time | not_enough_data | free_hours_later
 
 // If there's time for the jobs at all, there's time for them back to back, the most urgent first.
 pub fn obstacle(board: Board, job: Job) -> Obstacle {
+  if board.terms.can_wait(job) { return :free_hours_later }
   jobs = board.jobs().filter(other => other.rank >= job.rank) + [job]
   var end: Int = board.terms.open.start
   for next in jobs.sorted_by(other => other.deadline) {

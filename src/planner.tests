@@ -285,6 +285,7 @@ test "a job lacks time just if no plan has any, and lacks data just if more woul
       match obstacle(board, waiting) {
         :not_enough_time => expect seconds_short(wanted, (40, 40)) > 0
         :not_enough_data => expect plan_again(small_terms(400, 400), board, wanted).has(waiting)
+        :free_hours_later => panic("none of these jobs can wait")
       }
     }
   })
@@ -340,6 +341,7 @@ test "where speeds differ, a job lacks data just if more would get it in" (seed:
       match obstacle(board, waiting) {
         :not_enough_time => expect seconds_short(wanted.map(at_full_speed), (40, 40)) > 0
         :not_enough_data => expect plan_again(small_terms(400, 400), board, wanted).has(waiting)
+        :free_hours_later => panic("none of these jobs can wait")
       }
     }
   })

@@ -2,6 +2,7 @@
 import time { TimeOfDay }
 import ./board { Allowance, Terms }
 import ./connection { Connection, FreeHours }
+import ./outlook { Outlook }
 import ./report { Report }
 import ./span { Span, Spans }
 import ./units { Second, Speed, day, hour }
@@ -35,14 +36,37 @@ pub fn hourly(date: Int, from: Int, to: Int, bytes: Int, server_bytes: Int = 0) 
   })
 }
 
+// With no free hours ahead, no job can wait.
+pub fn bleak_outlook() -> Outlook {
+  Outlook { next_month: Span { start: 20, end: 40 }, free: Spans.of(Span { start: 0, end: 0 }) }
+}
+
+// Adds a third month to `small_terms`, in which seconds 42 to 47 are free.
+pub fn small_outlook() -> Outlook {
+  var free = Spans.of(Span { start: 24, end: 48 })
+  free.remove(Span { start: 30, end: 42 })
+  Outlook { ..bleak_outlook(), free }
+}
+
 // Two tiny months of 20 seconds each. Seconds 0 to 8 and 24 to 29 are free.
-pub fn small_terms(this_month: Size, next_month: Size, speed: Speed = 10) -> Terms {
+pub fn small_terms(
+  this_month: Size,
+  next_month: Size,
+  speed: Speed = 10,
+  take outlook: Outlook = bleak_outlook(),
+) -> Terms {
   var later = Spans.of(Span { start: 20, end: 40 })
   later.remove(Span { start: 24, end: 30 })
-  Terms(Span { start: 0, end: 40 }, 20, speed, [
-    Allowance { metered: Spans.of(Span { start: 9, end: 20 }), bytes: this_month },
-    Allowance { metered: later, bytes: next_month },
-  ])
+  Terms(
+    Span { start: 0, end: 40 },
+    20,
+    speed,
+    [
+      Allowance { metered: Spans.of(Span { start: 9, end: 20 }), bytes: this_month },
+      Allowance { metered: later, bytes: next_month },
+    ],
+    outlook,
+  )
 }
 
 pub fn is_free(second: Int) -> Bool { second <= 8 or 24 <= second <= 29 }

@@ -172,7 +172,8 @@ fn draw_up(
   start = max(changeable_from(now), fixed.map(slot => slot.span.end).max() else now)
   open = Span { start, end: max(start, budget.months[1].span.end) }
   allowances = [allowance(budget.months[0], fixed), allowance(budget.months[1], fixed)]
-  terms = Terms(open, budget.months[0].span.end, connection.transfer_speed(), allowances)
+  terms =
+    Terms(open, budget.months[0].span.end, connection.transfer_speed(), allowances, budget.outlook)
   board = planner.plan(terms, requests)
   proof grants_start_in_open_time(board)
   board

@@ -1,4 +1,5 @@
 import ./board { Allowance, Board, Terms }
+import ./samples { bleak_outlook }
 import ./span { Span, Spans }
 
 const order = Order { name: "backup", bytes: 900, deadline: 1000, priority: 3, can_pause: true }
@@ -7,7 +8,8 @@ const order = Order { name: "backup", bytes: 900, deadline: 1000, priority: 3, c
 fn in_two_slots() -> Transfer {
   var transfer = Transfer(order)
   unmetered = Allowance { metered: Spans.of(Span { start: 0, end: 0 }), bytes: 0 }
-  var board = Board(Terms(Span { start: 120, end: 1000 }, 1000, 10, [unmetered, unmetered]))
+  var board =
+    Board(Terms(Span { start: 120, end: 1000 }, 1000, 10, [unmetered, unmetered], bleak_outlook()))
   request = transfer.request(0, 0) else panic("a new transfer needs slots")
   expect board.grant(request.job, [Slot(120, 300, 10), Slot(300, 600, 10)])
   transfer.accept(board.grants[0], 0)

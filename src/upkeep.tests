@@ -8,8 +8,8 @@ with scenarios
 
 test "a waiting transfer is accepted, with no call, once a new month comes into view" {
   with_connection(() => {
-    // The first archive takes all of March's and April's nights and daytime bytes.
-    first = declare(order(60 * 21_600_000 + 17_000_000, "31T00:00").replace("2027-03", "2027-12"))
+    // The first archive can't wait, and takes all of March's and April's nights and daytime bytes.
+    first = declare(order(60 * 21_600_000 + 17_000_000, "01T00:00").replace("2027-03", "2027-05"))
     second = declare(order(1000, "31T00:00").replace("2027-03", "2027-12"))
     expect first.text_at("status") == "accepted" and second.text_at("status") == "waiting"
     skip_days(30)

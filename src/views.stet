@@ -24,11 +24,12 @@ pub fn slot_view(slot: Slot, calendar: Calendar) -> SlotView {
   }
 }
 
-pub type Reason = not_enough_time | not_enough_data | too_many_retries
+pub type Reason = not_enough_time | not_enough_data | free_hours_later | too_many_retries
 
 table reason_for(standing: Standing) -> Reason? {
   :waiting(:not_enough_time)                 => :not_enough_time
   :waiting(:not_enough_data)                 => :not_enough_data
+  :waiting(:free_hours_later)                => :free_hours_later
   :given_up(_)                               => :too_many_retries
   :accepted or :canceled(_) or :confirmed(_) => none
 }

@@ -1,4 +1,4 @@
-// Plays out random weeks of large transfers, and works out which can wait from the ticket's words,
+// Plays out random weeks of large transfers, and works out which can wait from NOTES.md's words,
 // a night at a time. It has to share no code with the calendar or the planner.
 import random
 import ./connection { Connection }
@@ -33,7 +33,7 @@ fn check(transfer: Transfer, line_speed: Int, now: Int) {
   }
 
   if transfer.status(now) is :waiting and transfer.standing is :waiting(reason) {
-    expect (reason.name == "free_hours_later") == should_wait
+    expect (reason is :free_hours_later) == should_wait
   }
 }
 
