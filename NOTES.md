@@ -55,7 +55,10 @@ None.
   with `free_hours_later`, even if it was accepted before it could wait.
 - Nobody is moved into daytime to admit a transfer that can wait, unless it comes first. Once it's
   accepted, it keeps its place like any other, though a later transfer then needs daytime bytes.
-- The planner tries four layouts for transfers that can't pause, and fits the others around them. So
+  It moves to later free hours to make room, and one that still doesn't fit has `not_enough_time`
+  unless a larger cap would get it in. Where some can't pause, that `reason` goes by where the slots
+  are now, so it can be wrong if a larger cap would move them.
+- The planner tries a few layouts for transfers that can't pause, and fits the others around them. So
   a transfer may wait for data, or get daytime bytes, where moving one of those would have helped.
 - Priority decides who gets room, and not who runs first. Speed decides neither.
 - Slots move when that makes room, saves metered bytes, brings them into this month or speeds them

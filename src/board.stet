@@ -3,7 +3,7 @@
 import ./outlook { Outlook }
 import ./slot { Slot, running_at, total_metered_bytes }
 import ./span { Span, Spans }
-import ./units { Second, Speed, TransferSize, max_speed }
+import ./units { Second, Speed, TransferSize, day, max_speed }
 
 // How many bytes transfers may send during one month's metered seconds.
 pub data Allowance { metered: Spans, bytes: Size }
@@ -31,6 +31,14 @@ pub fn Terms.new(
   }
 
   Terms { open, month_end, speed, allowances, free, outlook }
+}
+
+// Returns the same terms, with more bytes than any line could send.
+pub fn Terms.without_cap(self) -> Terms {
+  var terms = copy self
+  for edit allowance in terms.allowances { allowance.bytes = max_speed * 32 * day }
+
+  terms
 }
 
 // The part of a transfer that needs slots. `id` tells the jobs of one plan apart, and a higher

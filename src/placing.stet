@@ -23,7 +23,7 @@ pub fn place(edit board: Board, job: Job) -> Bool {
   true
 }
 
-// Grants the job the first idle time, and returns false if that's too short or costs too much.
+// Grants the job the first idle time that's long enough, and returns false if it costs too much.
 pub fn place_soonest(edit board: Board, job: Job) -> Bool {
   claim identical(board.terms, old board.terms)
   claim if result { board.has(job) }
@@ -31,13 +31,46 @@ pub fn place_soonest(edit board: Board, job: Job) -> Bool {
     if (old board).has(other) { board.has(other) }
   }
 
-  speed = board.terms.speed_for(job)
-  gap = gaps_for(board, job).first() else return false
-  if gap.seconds() < job.bytes.ceil_div(speed) { return false }
-  if not job.can_pause { return board.grant(job, [Slot(gap.start, job.bytes, speed)]) }
-  var slots = List<Slot>()
-  _ = fill(edit slots, [gap], board.idle, job.bytes, speed)
+  slots = soonest(board, job, gaps_for(board, job)) else return false
   board.grant(job, slots)
+}
+
+// Grants the job the last idle time that's long enough, and returns false if it costs too much.
+pub fn place_latest(edit board: Board, job: Job) -> Bool {
+  claim identical(board.terms, old board.terms)
+  claim if result { board.has(job) }
+  claim every other: Job {
+    if (old board).has(other) { board.has(other) }
+  }
+
+  slots = latest(board, job) else return false
+  board.grant(job, slots)
+}
+
+fn soonest(board: Board, job: Job, gaps: [Span]) -> List<Slot>? {
+  speed = board.terms.speed_for(job)
+  if not job.can_pause {
+    first = try gaps.first_where(gap => gap.seconds() >= board.terms.seconds_for(job))
+    return [Slot(first.start, job.bytes, speed)]
+  }
+
+  var slots = List<Slot>()
+  if fill(edit slots, gaps, board.idle, job.bytes, speed) < job.bytes { return none }
+  slots
+}
+
+fn latest(board: Board, job: Job) -> List<Slot>? {
+  gaps = gaps_for(board, job)
+  var needed = board.terms.seconds_for(job)
+  for index, gap in reverse gaps {
+    if gap.seconds() >= needed {
+      return soonest(board, job, [Span { ..gap, start: gap.end - needed }] + gaps[index + 1..])
+    }
+
+    if job.can_pause { needed -= gap.seconds() }
+  }
+
+  none
 }
 
 // Returns the idle time before the job's deadline, and only its free hours if the job can wait.

@@ -1,6 +1,6 @@
 // Decides which jobs get slots. A job keeps the slots that it has unless there's a reason to move.
 import ./board { Board, Grant, Job, Terms }
-import ./placing { place, place_soonest }
+import ./placing { place, place_latest, place_soonest }
 import ./slot { Slot, running_at }
 import ./span { Span, Spans }
 
@@ -174,7 +174,7 @@ fn fit(edit board: Board, job: Job) -> Bool {
   if place(edit board, job) { return true }
   jobs = board.jobs() + [job]
   if is_overbooked(board.terms, jobs) { return false }
-  for layout in layouts_for(jobs) {
+  for layout in layouts_for(board.terms, jobs) {
     fresh = laid_out(board, jobs, layout) else continue
     if fresh.spent() > board.spent() and board.terms.can_wait(job) { continue }
     board = fresh
@@ -206,11 +206,21 @@ type Layout =
   | by_deadline     // each job in turn takes the cheapest time that's left
   | unbroken_stay   // the same, but those that can't pause keep their slots
   | unbroken_first  // the same, but those that can't pause choose first
-  | back_to_back    // each job in turn takes the soonest time, whatever it costs
+  | patient_last    // the same, but those that can wait choose first, and take the last free hours
+  | back_to_back    // as in patient_last, but the others take the soonest time, whatever it costs
 
-fn layouts_for(jobs: [Job]) -> List<Layout> {
-  if jobs.all(job => job.can_pause) { return [:by_deadline] }  // At one speed, it's the best.
-  if jobs.any(job => job.can_pause) { Layout.all } else { [:by_deadline, :back_to_back] }
+fn layouts_for(terms: Terms, jobs: [Job]) -> List<Layout> {
+  pausing = jobs.count(job => job.can_pause)
+  Layout.all.filter(layout => match layout {
+    :by_deadline => true  // It's the best if all can pause, none can wait, and they share a speed.
+    :unbroken_stay | :unbroken_first => 0 < pausing < jobs.size
+    :patient_last => jobs.any(job => terms.can_wait(job))
+    :back_to_back => pausing < jobs.size
+  })
+}
+
+fn is_set_aside(terms: Terms, job: Job, layout: Layout) -> Bool {
+  layout is :patient_last | :back_to_back and terms.can_wait(job)
 }
 
 // Returns a board with just these jobs, placed the most urgent first, or none if one doesn't fit.
@@ -221,15 +231,18 @@ fn laid_out(board: Board, jobs: [Job], layout: Layout) -> Board? {
 
   var fresh = board.keeping(job => layout is :unbroken_stay and not job.can_pause)
   ordered = jobs.sorted_by(job => {
-    goes_last = job.can_pause and layout is :unbroken_stay | :unbroken_first
-    (goes_last, job.deadline, job.can_pause, -job.rank, job.id)
+    goes_first = is_set_aside(board.terms, job, layout)
+    fills_in = job.can_pause and (goes_first or layout is :unbroken_stay | :unbroken_first)
+    (not goes_first, fills_in, job.deadline, job.can_pause, -job.rank, job.id)
   })
 
   for done, job in ordered {
     invariant identical(fresh.terms, board.terms) and every i in 0..done { fresh.has(ordered[i]) }
 
     if fresh.has(job) { continue }
-    is_placed = if layout is :back_to_back {
+    is_placed = if is_set_aside(board.terms, job, layout) {
+      place_latest(edit fresh, job)
+    } else if layout is :back_to_back {
       place_soonest(edit fresh, job)
     } else {
       place(edit fresh, job)
@@ -258,7 +271,7 @@ fn improve(edit board: Board) {
     }
 
     if drawback(board) != before { continue }
-    for layout in layouts_for(board.jobs()) {
+    for layout in layouts_for(board.terms, board.jobs()) {
       fresh = laid_out(board, board.jobs(), layout) else continue
       if is_better(fresh, board) { board = fresh }
     }
@@ -316,5 +329,19 @@ pub fn obstacle(board: Board, job: Job) -> Obstacle {
     if end > min(next.deadline, board.terms.open.end) { return :not_enough_time }
   }
 
+  // But no cap would let those that can wait give up their free hours.
+  if jobs.any(other => board.terms.can_wait(other)) and not fits_without_cap(board, job) {
+    return :not_enough_time
+  }
+
   :not_enough_data
+}
+
+fn fits_without_cap(board: Board, job: Job) -> Bool {
+  var uncapped = Board(board.terms.without_cap())
+  for grant in board.grants {
+    if grant.job.rank >= job.rank { _ = uncapped.grant(grant.job, grant.slots) }
+  }
+
+  fit(edit uncapped, job)
 }

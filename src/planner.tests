@@ -1,5 +1,5 @@
 import random
-import ./samples { is_free, small_terms }
+import ./samples { is_free, small_outlook, small_terms }
 
 fn job(id: Int, bytes: Int, deadline: Int, rank: Int = 0, can_pause: Bool = true) -> Job {
   Job { id, rank, bytes, deadline, can_pause }
@@ -402,4 +402,76 @@ test "on a faster line, a job stays slow just if speed would cost over a second'
     expect after.spent() <= most
     expect_settled(after, after.jobs())
   }
+}
+
+fn patient_terms(this_month: Int, next_month: Int) -> Terms {
+  small_terms(10 * this_month, 10 * next_month, outlook: small_outlook())
+}
+
+// This is like `for_crowded_plans`, but about a third of the jobs can wait.
+fn for_patient_plans(seed: u64, all_can_pause: Bool, check: fn(Board, [Job])) {
+  var rng = random.new(seed)
+  for _ in 0..200 {
+    jobs = List.filled_by(2 + rng.below(4), id => {
+      deadline = if rng.below(2) == 0 { 41 + rng.below(9) } else { 5 + rng.below(36) }
+      job(id, 10 + 10 * rng.below(14), deadline, rng.below(2), all_can_pause or rng.below(2) == 0)
+    })
+
+    before = declare_all(patient_terms(rng.below(13), rng.below(13)), jobs)
+    check(plan_again(patient_terms(rng.below(13), rng.below(13)), before, jobs), jobs)
+  }
+}
+
+// Returns the last free seconds, which are the least use to others, for the jobs that can wait.
+fn set_aside(terms: Terms, jobs: [Job]) -> List<Int> {
+  needed = jobs.filter(job => terms.can_wait(job)).sum(job => job.bytes / 10)
+  List.filled_by(40, at => at).filter(at => is_free(at)).last_items(needed)
+}
+
+test "beside jobs that can wait, those that can pause get in if they can, and at the least cost" (
+  seed: u64,
+) {
+  set_time_limit(120s)
+  for_patient_plans(seed, all_can_pause: true, (board, jobs) => {
+    terms = board.terms
+    pressed = board.jobs().filter(job => not terms.can_wait(job))
+    expect board.spent() == 10 * seconds_short(pressed, (0, 0), set_aside(terms, board.jobs()))
+
+    allowed = (terms.allowances[0].bytes / 10, terms.allowances[1].bytes / 10)
+    for waiting in jobs.filter(job => not board.has(job) and not terms.can_wait(job)) {
+      taken = set_aside(terms, board.jobs().filter(job => job.rank >= waiting.rank))
+      ahead = pressed.filter(job => job.rank >= waiting.rank)
+      expect seconds_short(ahead + [waiting], allowed, taken) > 0
+    }
+  })
+}
+
+test "jobs that can wait have only free time, and nobody is kept from idle room" (seed: u64) {
+  set_time_limit(120s)
+  for_patient_plans(seed, all_can_pause: false, (board, jobs) => {
+    patient = jobs.filter(job => board.terms.can_wait(job))
+    expect seconds_in(patient.flat_map(job => slots_of(board, job))).all(at => is_free(at))
+    expect_free_time_first(board)
+    expect_settled(board, jobs)
+  })
+}
+
+test "beside jobs that can wait, a job lacks data just if more would get it in" (
+  seed: u64,
+  all_can_pause: Bool,
+) {
+  set_time_limit(120s)
+  uncapped = patient_terms(40, 40)
+  for_patient_plans(seed, all_can_pause, (board, jobs) => {
+    for waiting in jobs.filter(job => not board.has(job) and not board.terms.can_wait(job)) {
+      ahead = board.jobs().filter(job => job.rank >= waiting.rank)
+      gets_in = plan_again(uncapped, board, ahead + [waiting]).has(waiting)
+      expected: Obstacle = if gets_in { :not_enough_data } else { :not_enough_time }
+      if obstacle(board, waiting) == expected { continue }
+
+      // Where some can't pause, what fits depends on where the others are, and more may move them.
+      moved = plan_again(uncapped, board, ahead)
+      expect not all_can_pause and ahead.any(job => slots_of(moved, job) != slots_of(board, job))
+    }
+  })
 }

@@ -62,3 +62,21 @@ test "a transfer that can wait doesn't push another out of the nights" {
     expect latest(archive).body == archive.body
   })
 }
+
+test "a transfer that can wait moves to the last free hours, but never out of them, to make room" {
+  can_pause = each(true, false)
+  on_the_25th(() => {
+    // The archive needs all but two hours of the 36 nights, and the backup needs those two tonight.
+    archive = declare(paced(late_order(385_200_000_000)))
+    too_large = declare(order(153 * gb, "26T06:00", 5, can_pause))
+    backup = declare(order(150 * gb, "26T06:00", 5, can_pause))
+    expect has_reason(too_large, "waiting", "not_enough_time")
+    expect has_reason(backup, "waiting", "not_enough_data")
+
+    set_terms(cap: 1000 * gb)
+    expect latest(too_large).body == too_large.body
+    expect latest(backup).text_at("status") == "accepted"
+    expect latest(archive).text_at("slots.0.from") == "2027-03-26T02:00:00Z"
+    expect metered_bytes(latest(archive)) == 0
+  })
+}
