@@ -167,6 +167,8 @@ pub fn Board.spent(self) -> Int {
   @terms.allowances[0].bytes - @left[0] + @terms.allowances[1].bytes - @left[1]
 }
 
+pub fn Board.idle_free_seconds(self) -> Int { @idle.items.sum(gap => @terms.free.overlap(gap)) }
+
 pub spec fn Board.has_room_for(self, slots: [Slot]) -> Bool {
   (every time: Int { running_at(slots, time) <= one_if(@idle.has(time)) })
     and slots.all(slot => slot.speed <= @terms.speed)

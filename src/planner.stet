@@ -172,11 +172,13 @@ fn fit(edit board: Board, job: Job) -> Bool {
   claim if result { board.has(job) } else { identical(board, old board) }
 
   if place(edit board, job) { return true }
+  can_wait = board.terms.can_wait(job)
+  if can_wait and board.idle_free_seconds() < board.terms.seconds_for(job) { return false }
   jobs = board.jobs() + [job]
-  if is_overbooked(board.terms, jobs) { return false }
-  for layout in layouts_for(board.terms, jobs) {
+  if is_overbooked(board.terms, jobs) or lacks_time(board.terms, jobs) { return false }
+  for layout in layouts_for(jobs) {
     fresh = laid_out(board, jobs, layout) else continue
-    if fresh.spent() > board.spent() and board.terms.can_wait(job) { continue }
+    if can_wait and fresh.spent() > board.spent() { continue }
     board = fresh
     return true
   }
@@ -200,38 +202,43 @@ fn is_overbooked(terms: Terms, jobs: [Job]) -> Bool {
   false
 }
 
+// If there's time for the jobs at all, there's time for them back to back, the most urgent first.
+fn lacks_time(terms: Terms, jobs: [Job]) -> Bool {
+  var end: Int = terms.open.start
+  for job in jobs.sorted_by(job => job.deadline) {
+    end += terms.seconds_for(job)
+    if end > min(job.deadline, terms.open.end) { return true }
+  }
+
+  false
+}
+
 // The ways to place jobs afresh. If some jobs can't pause, or their speeds differ, all of them may
 // miss a plan that fits.
 type Layout =
   | by_deadline     // each job in turn takes the cheapest time that's left
   | unbroken_stay   // the same, but those that can't pause keep their slots
   | unbroken_first  // the same, but those that can't pause choose first
-  | patient_last    // the same, but those that can wait choose first, and take the last free hours
-  | back_to_back    // as in patient_last, but the others take the soonest time, whatever it costs
+  | back_to_back    // each job in turn takes the soonest time, whatever it costs
 
-fn layouts_for(terms: Terms, jobs: [Job]) -> List<Layout> {
-  pausing = jobs.count(job => job.can_pause)
-  Layout.all.filter(layout => match layout {
-    :by_deadline => true  // It's the best if all can pause, none can wait, and they share a speed.
-    :unbroken_stay | :unbroken_first => 0 < pausing < jobs.size
-    :patient_last => jobs.any(job => terms.can_wait(job))
-    :back_to_back => pausing < jobs.size
-  })
-}
-
-fn is_set_aside(terms: Terms, job: Job, layout: Layout) -> Bool {
-  layout is :patient_last | :back_to_back and terms.can_wait(job)
+fn layouts_for(jobs: [Job]) -> List<Layout> {
+  if jobs.all(job => job.can_pause) { return [:by_deadline] }  // At one speed, it's the best.
+  if jobs.any(job => job.can_pause) { Layout.all } else { [:by_deadline, :back_to_back] }
 }
 
 // Returns a board with just these jobs, placed the most urgent first, or none if one doesn't fit.
+// If the free hours can't hold them all, then those that can wait go before the layout, and take
+// the last free hours, which are the least use to the others.
 fn laid_out(board: Board, jobs: [Job], layout: Layout) -> Board? {
   claim if result is some(fresh) {
     identical(fresh.terms, board.terms) and every job in jobs { fresh.has(job) }
   }
 
   var fresh = board.keeping(job => layout is :unbroken_stay and not job.can_pause)
+  is_crowded =
+    jobs.sum(job => board.terms.seconds_for(job)) > board.terms.free.overlap(board.terms.open)
   ordered = jobs.sorted_by(job => {
-    goes_first = is_set_aside(board.terms, job, layout)
+    goes_first = is_crowded and board.terms.can_wait(job)
     fills_in = job.can_pause and (goes_first or layout is :unbroken_stay | :unbroken_first)
     (not goes_first, fills_in, job.deadline, job.can_pause, -job.rank, job.id)
   })
@@ -240,7 +247,7 @@ fn laid_out(board: Board, jobs: [Job], layout: Layout) -> Board? {
     invariant identical(fresh.terms, board.terms) and every i in 0..done { fresh.has(ordered[i]) }
 
     if fresh.has(job) { continue }
-    is_placed = if is_set_aside(board.terms, job, layout) {
+    is_placed = if is_crowded and board.terms.can_wait(job) {
       place_latest(edit fresh, job)
     } else if layout is :back_to_back {
       place_soonest(edit fresh, job)
@@ -271,7 +278,7 @@ fn improve(edit board: Board) {
     }
 
     if drawback(board) != before { continue }
-    for layout in layouts_for(board.terms, board.jobs()) {
+    for layout in layouts_for(board.jobs()) {
       fresh = laid_out(board, board.jobs(), layout) else continue
       if is_better(fresh, board) { board = fresh }
     }
@@ -319,17 +326,12 @@ fn bytes_where(board: Board, is_counted: fn(Job, Slot) -> Bool) -> Int {
 // it has, and a larger cap would get the job in, or the job can wait and the free hours are full.
 pub type Obstacle = not_enough_time | not_enough_data | free_hours_later
 
-// If there's time for the jobs at all, there's time for them back to back, the most urgent first.
 pub fn obstacle(board: Board, job: Job) -> Obstacle {
   if board.terms.can_wait(job) { return :free_hours_later }
   jobs = board.jobs().filter(other => other.rank >= job.rank) + [job]
-  var end: Int = board.terms.open.start
-  for next in jobs.sorted_by(other => other.deadline) {
-    end += board.terms.seconds_for(next)
-    if end > min(next.deadline, board.terms.open.end) { return :not_enough_time }
-  }
+  if lacks_time(board.terms, jobs) { return :not_enough_time }
 
-  // But no cap would let those that can wait give up their free hours.
+  // No cap would let those that can wait give up their free hours.
   if jobs.any(other => board.terms.can_wait(other)) and not fits_without_cap(board, job) {
     return :not_enough_time
   }

@@ -43,6 +43,10 @@ fn Spans.reaching(self, span: Span) -> (Int, Int) {
   claim every i in 0..@items.size { (i < result.0) == (@items[i].end <= span.start) }
   claim every i in 0..@items.size { (i < result.1) == (@items[i].start < span.end) }
 
+  // The planner asks both months about each slot, so half of its calls end here.
+  if @items.is_empty() or span.end <= @items[0].start { return (0, 0) }
+  if @items[@items.size - 1].end <= span.start { return (@items.size, @items.size) }
+
   first = @items.partition_point(item => item.end <= span.start)
   (first, @items.partition_point(item => item.start < span.end))
 }

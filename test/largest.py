@@ -1,7 +1,8 @@
 #!/usr/bin/env python3
 """Runs the built server at its limits: 35 days of reports by the minute, and 200 open transfers
-that compete for the line. An argument says how many closed transfers to store as well, and
-`own-speeds` after it has each open one name a different speed."""
+that compete for the line. An argument says how many closed transfers to store as well. After it,
+`own-speeds` has each open one name a different speed, and `late` has half of them due so late that
+they may wait for free hours."""
 import http.client, json, os, random, secrets, subprocess, sys, time
 from datetime import datetime, timezone
 
@@ -95,7 +96,7 @@ def count_progress():
                 assert sum(slot["bytes"] for slot in slots) == left
 
 
-def run(closed, names_speeds):
+def run(closed, names_speeds, latest_day):
     wait_until_up()
     for _ in range(closed):
         call("POST", f"/transfers/{declare(GB, 1, 5, True)['id']}/cancel")
@@ -106,7 +107,7 @@ def run(closed, names_speeds):
     for index in range(200):
         speed = rng.randint(1, SPEED) if names_speeds else None
         size = rng.randint(20, 400) * GB * (speed or SPEED) // SPEED
-        ids.append(declare(size, rng.uniform(2, 62), index // 20, index % 2 == 0,
+        ids.append(declare(size, rng.uniform(2, latest_day), index // 20, index % 2 == 0,
                            reports_progress=index % 3 > 0, speed=speed)["id"])
     assert declare(GB, 1, 5, True, status=409)["error"] == "too_many_open"
     check_plan()
@@ -135,7 +136,8 @@ tokens = {"OWNER_TOKEN": TOKEN, "ROUTER_TOKEN": TOKEN + "r", "SCRIPT_TOKEN": TOK
 with open("server.log", "w") as log:
     server = subprocess.Popen([os.environ["PROGRAM"]], env=os.environ | tokens, stderr=log)
     try:
-        run(int(sys.argv[1]) if sys.argv[1:] else 0, sys.argv[2:] == ["own-speeds"])
+        closed, *options = sys.argv[1:] or ["0"]
+        run(int(closed), "own-speeds" in options, 124 if "late" in options else 62)
     finally:
         server.terminate()
         server.wait()
