@@ -16,6 +16,7 @@ part proofs/schedule
 pub fn reschedule(edit transfers: [Transfer], connection: Connection, budget: Budget, now: Second) {
   claim transfers.size == old transfers.size
   claim every id, transfer in transfers { is_replanned((old transfers)[id], transfer, now) }
+  claim fixed_of(transfers, now) == fixed_of(old transfers, now)
 
   // Rules 1 and 2 hold of the slots that the transfers end up with, unless fixed ones break rule 1.
   spec none_lingers = every transfer in old transfers { transfer.is_possible_at(now) }
@@ -33,6 +34,7 @@ pub fn reschedule(edit transfers: [Transfer], connection: Connection, budget: Bu
   requests = requests_of(transfers, now)
   board = draw_up(connection, budget, fixed, requests, now)
   hand_out(edit transfers, requests, board, now)
+  proof same_ones_are_fixed(old transfers, transfers, now)
 
   prove if none_lingers and are_apart(kept) { are_apart(slots_of(transfers)) } by {
     stay_apart(transfers, board, now)

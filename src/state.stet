@@ -87,13 +87,14 @@ pub fn State.saved_time(self) -> Second { max(@planned_at, @seen_at) }
 //
 // It fails while the clock is in doubt, since a wrong clock looks just like a long stop.
 pub fn State.time(self, clock: Moment) -> Second {
-  claim fails == (@connection is not none and clock.seconds() > @planned_at + 72 * hour)
+  claim fails
+    == (@connection is not none and max(clock.seconds(), @seen_at) > @planned_at + 72 * hour)
   claim if succeeds { result == max(clock.seconds(), max(@planned_at, @seen_at)) }
   claim if succeeds and @is_valid() { is_sound(@transfers, @connection, result) }
 
   now = max(clock.seconds(), @saved_time())
   proof stays_sound(@transfers, @connection, @planned_at, now)
-  if @connection is not none and clock.seconds() - @planned_at > longest_step {
+  if @connection is not none and now - @planned_at > longest_step {
     last_planned = Moment.from_seconds(@planned_at)
     fail error.conflict(
       "the clock went from {last_planned} to {clock}; if that's right, call POST /clock/confirm",
@@ -208,8 +209,8 @@ pub fn State.replan(edit self, now: Second) {
   spec is_ready = can_be_planned(old @transfers, old @connection, now)
   claim if is_ready { is_sound(@transfers, @connection, now) }
   claim if is_ready and @connection is some(connection) {
-    every month in @budget(connection, now).months {
-      leave_reserve(slots_of(listed(@transfers)), month, now)
+    if @budget(connection, now) returns budget {
+      every month in budget.months { leave_reserve(slots_of(listed(@transfers)), month, now) }
     }
   }
 
@@ -220,6 +221,9 @@ pub fn State.replan(edit self, now: Second) {
   var after = copy before
   schedule.reschedule(edit after, connection, @budget(connection, now), now)
   put_changed(edit @transfers, before, after)
+
+  // So the budget is the same as it was.
+  prove fixed_slots_of(@transfers.all().values(), now) == fixed_slots_of(before, now)
   proof sound_as_a_list(@transfers, connection, now)
 }
 

@@ -93,3 +93,13 @@ proof fn stay_slow_enough(transfers: [Transfer], board: Board, connection: Conne
   require every grant in board.grants { leave_speed(grant.slots, connection, now) }
   claim leave_speed(slots_of(transfers), connection, now)
 }
+
+proof fn same_ones_are_fixed(before: [Transfer], after: [Transfer], now: Int) {
+  require before.size == after.size
+  require every id, transfer in after { transfer.fixed(now) == before[id].fixed(now) }
+  claim fixed_of(after, now) == fixed_of(before, now)
+
+  if after.size > 0 {
+    same_ones_are_fixed(before[..after.size - 1], after[..after.size - 1], now)
+  }
+}
