@@ -56,7 +56,13 @@ pub fn Terms.speed_for(self, job: Job) -> Speed { min(job.top_speed, @speed) }
 
 pub fn Terms.seconds_for(self, job: Job) -> Int { job.bytes.ceil_div(@speed_for(job)) }
 
+pub spec fn Terms.has_room_later(self, job: Job) -> Bool {
+  @outlook.has_room_later(@seconds_for(job), job.deadline, job.can_pause)
+}
+
 pub fn Terms.can_wait(self, job: Job) -> Bool {
+  claim result == @has_room_later(job)
+
   @outlook.lets_wait(@seconds_for(job), job.deadline, job.can_pause)
 }
 
@@ -69,7 +75,7 @@ pub spec fn Job.is_met_by(self, slots: [Slot]) -> Bool {
 
 // The slots are what the job needs, and have no metered bytes if it can wait.
 pub spec fn Job.is_served_by(self, slots: [Slot], terms: Terms) -> Bool {
-  @is_met_by(slots) and (not terms.can_wait(self) or are_free(slots, terms))
+  @is_met_by(slots) and (not terms.has_room_later(self) or are_free(slots, terms))
 }
 
 pub spec fn are_free(slots: [Slot], terms: Terms) -> Bool {
@@ -121,7 +127,7 @@ pub type Board {
 
   // A job that can wait has no metered bytes.
   claim every grant in @grants {
-    if @terms.can_wait(grant.job) { are_free(grant.slots, @terms) }
+    if @terms.has_room_later(grant.job) { are_free(grant.slots, @terms) }
   }
 
   // Neither month's allowance is overspent, since what's left of it is never negative.

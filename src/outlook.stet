@@ -5,8 +5,23 @@ import ./units { Second }
 // `free` is the free hours of next month and the one after.
 pub data Outlook { next_month: Span, free: Spans }
 
-// Returns whether a transfer that needs the line for this many seconds can wait.
+// A transfer that needs the line for this many seconds can wait if it's due after next month, and
+// the free hours before its deadline have that many, in one stretch unless it can pause.
+pub spec fn Outlook.has_room_later(self, seconds: Int, deadline: Second, can_pause: Bool) -> Bool {
+  deadline > @next_month.end
+    and if can_pause {
+      @free.seconds_in(Span { start: @next_month.start, end: deadline }) >= seconds
+    } else {
+      any stretch in @free.items {
+        max(stretch.start, @next_month.start) + seconds <= min(stretch.end, deadline)
+      }
+    }
+}
+
 pub fn Outlook.lets_wait(self, seconds: Int, deadline: Second, can_pause: Bool) -> Bool {
+  require seconds > 0
+  claim result == @has_room_later(seconds, deadline, can_pause)
+
   if deadline <= @next_month.end { return false }
   in_time = Span { start: @next_month.start, end: deadline }
   if can_pause { return @free.overlap(in_time) >= seconds }

@@ -1,9 +1,10 @@
-// Rules 1, 2 and 6 of NOTES.md, as claims state them. audit.stet tests the same before each save.
-import ./budget { Month }
+// Rules 1, 2, 6 and 15 of NOTES.md, as claims state them. audit.stet tests the first three before
+// each save.
+import ./budget { Budget, Month }
 import ./connection { Connection }
 import ./slot { Slot, running_at }
 import ./transfer { Transfer }
-import ./units { Second, day }
+import ./units { Second, day, max_speed }
 
 pub spec fn are_apart(slots: [Slot]) -> Bool {
   every time: Int { running_at(slots, time) <= 1 }
@@ -23,6 +24,25 @@ pub spec fn leave_reserve(slots: [Slot], month: Month, now: Int) -> Bool {
   changeable = slots.filter(slot => not slot.is_fixed(now)).sum(slot => slot.cost(month.metered))
   committed = month.used_bytes + slots.sum(slot => slot.cost(month.unreported))
   changeable == 0 or committed + month.household_bytes + month.margin_bytes <= month.cap_bytes
+}
+
+pub spec fn can_wait(transfer: Transfer, connection: Connection, budget: Budget, now: Int) -> Bool {
+  order = transfer.order
+  speed = min(order.bytes_per_second else max_speed, connection.transfer_speed())
+  seconds = transfer.left_to_plan(now).ceil_div(speed)
+  budget.outlook.has_room_later(seconds, order.deadline, order.can_pause)
+}
+
+// If the transfer can wait, then its slots that aren't fixed have no metered bytes in either month.
+pub spec fn waits_if_it_can(
+  transfer: Transfer,
+  line: Connection,
+  budget: Budget,
+  now: Int,
+) -> Bool {
+  not can_wait(transfer, line, budget, now) or every month in budget.months {
+    transfer.changeable(now).sum(slot => slot.cost(month.metered)) == 0
+  }
 }
 
 // How one change may alter a stored transfer. It gains no slot at short notice, and loses no fixed

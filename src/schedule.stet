@@ -1,9 +1,9 @@
 // Brings the budget, the transfers and the planner together.
-import ./board { Allowance, Board, Grant, Terms }
+import ./board { Allowance, Board, Grant, Terms, are_free }
 import ./budget { Budget, Month }
 import ./connection { Connection }
 import ./planner { Request }
-import ./rules { are_apart, leave_reserve, leave_speed }
+import ./rules { are_apart, can_wait, leave_reserve, leave_speed, waits_if_it_can }
 import ./slot { Slot, running_at }
 import ./span { Span }
 import ./transfer { Transfer, changeable_from, slots_of }
@@ -30,6 +30,11 @@ pub fn reschedule(edit transfers: [Transfer], connection: Connection, budget: Bu
     every month in budget.months { leave_reserve(slots_of(transfers), month, now) }
   }
 
+  // So does rule 15.
+  claim if none_lingers {
+    every transfer in transfers { waits_if_it_can(transfer, connection, budget, now) }
+  }
+
   fixed = fixed_slots_of(transfers, now)
   requests = requests_of(transfers, now)
   board = draw_up(connection, budget, fixed, requests, now)
@@ -50,6 +55,12 @@ pub fn reschedule(edit transfers: [Transfer], connection: Connection, budget: Bu
     if none_lingers { leave_reserve(slots_of(transfers), month, now) }
   } by {
     stay_out_of_reserve(transfers, board, month, now)
+  }
+
+  prove every id, transfer in transfers {
+    if none_lingers { waits_if_it_can(transfer, connection, budget, now) }
+  } by {
+    stay_in_free_hours(transfer, id, board, connection, budget, now)
   }
 }
 
@@ -75,7 +86,9 @@ pub spec fn is_replanned(before: Transfer, after: Transfer, now: Int) -> Bool {
 // Any slots that the transfer has beyond its fixed ones are those that the board grants it.
 spec fn follows(transfer: Transfer, id: Int, board: Board, now: Int) -> Bool {
   transfer.changeable(now).is_empty() or any grant in board.grants {
-    grant.job.id == id and grant.slots == transfer.changeable(now)
+    grant.job.id == id
+      and transfer.needs(grant.job, now)
+      and grant.slots == transfer.changeable(now)
   }
 }
 
@@ -171,6 +184,8 @@ fn draw_up(
   // If a month grants any metered bytes, all that it's committed to still fits under the cap.
   claim every index in 0..2 { keeps_reserve(budget.months[index], fixed, result) }
 
+  claim are_drawn_from(result.terms, connection, budget)
+
   start = max(changeable_from(now), fixed.map(slot => slot.span.end).max() else now)
   open = Span { start, end: max(start, budget.months[1].span.end) }
   allowances = [allowance(budget.months[0], fixed), allowance(budget.months[1], fixed)]
@@ -183,6 +198,14 @@ fn draw_up(
 
 fn allowance(month: Month, fixed: [Slot]) -> Allowance {
   Allowance { metered: month.metered, bytes: max(month.bytes_left_after(fixed), 0) }
+}
+
+spec fn are_drawn_from(terms: Terms, connection: Connection, budget: Budget) -> Bool {
+  terms.speed == connection.transfer_speed()
+    and identical(terms.outlook, budget.outlook)
+    and every index in 0..2 {
+      identical(terms.allowances[index].metered, budget.months[index].metered)
+    }
 }
 
 spec fn keeps_reserve(month: Month, fixed: [Slot], board: Board) -> Bool {

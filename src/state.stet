@@ -7,7 +7,7 @@ import ./budget { Budget }
 import ./connection { Connection }
 import ./report { Report, are_in_order }
 import ./retries { UsedKeys }
-import ./rules { are_apart, keeps_promises, leave_reserve, leave_speed }
+import ./rules { are_apart, keeps_promises, leave_reserve, leave_speed, waits_if_it_can }
 import ./schedule { fixed_of, fixed_slots_of, is_replanned }
 import ./slot { Slot, running_at }
 import ./span { Span }
@@ -214,6 +214,12 @@ pub fn State.replan(edit self, now: Second) {
     }
   }
 
+  claim if is_ready and @connection is some(connection) {
+    if @budget(connection, now) returns budget {
+      every transfer in listed(@transfers) { waits_if_it_can(transfer, connection, budget, now) }
+    }
+  }
+
   @planned_at = now
   connection = @connection else return
   before = @transfers.all().values()
@@ -323,6 +329,10 @@ pub State is saved_state.Stored {
     if not tx.skips_proof {
       proved require if before.is_valid() and not identical(before, after) {
         every month in budget.months { leave_reserve(slots, month, planned_at) }
+      }
+
+      proved require if before.is_valid() and not identical(before, after) {
+        every transfer in listed(transfers) { waits_if_it_can(transfer, line, budget, planned_at) }
       }
     }
   }

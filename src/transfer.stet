@@ -160,6 +160,14 @@ pub spec fn Transfer.left_to_plan(self, now: Int) -> Int {
   @order.bytes + @progress.shortfall - @fixed(now).sum(slot => slot.bytes)
 }
 
+// The job is what's left of this transfer, on the terms that its script gave.
+pub spec fn Transfer.needs(self, job: Job, now: Int) -> Bool {
+  job.bytes == @left_to_plan(now)
+    and job.deadline == @order.deadline
+    and job.can_pause == @order.can_pause
+    and job.top_speed == (@order.bytes_per_second else max_speed)
+}
+
 pub spec fn slots_of(transfers: [Transfer]) -> [Slot] {
   transfers.flat_map(transfer => transfer.slots)
 }
@@ -203,6 +211,7 @@ pub fn Transfer.request(self, id: Size, now: Second) -> Request? {
     not @is_possible_at(now) or @changeable(now).is_empty()
   }
 
+  claim if result is some(request) { @needs(request.job, now) }
   claim if result is some(request) and @standing is :accepted {
     request.job.is_met_by(request.held)
   }

@@ -94,6 +94,31 @@ proof fn stay_slow_enough(transfers: [Transfer], board: Board, connection: Conne
   claim leave_speed(slots_of(transfers), connection, now)
 }
 
+proof fn stay_in_free_hours(
+  transfer: Transfer,
+  id: Int,
+  board: Board,
+  connection: Connection,
+  budget: Budget,
+  now: Int,
+) {
+  require follows(transfer, id, board, now), are_drawn_from(board.terms, connection, budget)
+  claim waits_if_it_can(transfer, connection, budget, now)
+
+  prove every grant in board.grants {
+    if transfer.needs(grant.job, now) and grant.slots == transfer.changeable(now) {
+      waits_if_it_can(transfer, connection, budget, now)
+    }
+  } by {
+    prove can_wait(transfer, connection, budget, now) == board.terms.has_room_later(grant.job)
+    prove every index in 0..2 {
+      if are_free(grant.slots, board.terms) {
+        grant.slots.sum(slot => slot.cost(budget.months[index].metered)) == 0
+      }
+    }
+  }
+}
+
 proof fn same_ones_are_fixed(before: [Transfer], after: [Transfer], now: Int) {
   require before.size == after.size
   require every id, transfer in after { transfer.fixed(now) == before[id].fixed(now) }
