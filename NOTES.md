@@ -58,7 +58,7 @@ None.
   It moves to later free hours to make room, and one that still doesn't fit has `not_enough_time`
   unless a larger cap would get it in. Where some can't pause, that `reason` goes by where the slots
   are now, so it can be wrong if a larger cap would move them.
-- The planner tries a few layouts for transfers that can't pause, and fits the others around them. So
+- The planner tries four layouts for transfers that can't pause, and fits the others around them. So
   a transfer may wait for data, or get daytime bytes, where moving one of those would have helped.
 - Priority decides who gets room, and not who runs first. Speed decides neither.
 - Slots move when that makes room, saves metered bytes, brings them into this month or speeds them
@@ -84,7 +84,7 @@ None.
   marked all that slots could carry in its time, up to its `bytes`. The weekday estimates still take
   that traffic for the household's.
 - A report that gives `server_bytes`, even as 0, is believed, as is one that an older build stored.
-  Nothing is held back for marked traffic that no script declared, so `margin_bytes` has to cover it.
+  Nothing is held back for marked traffic that no script declared, so `margin_bytes` must cover it.
 - A report that's partly in free hours is charged all that its metered part could have carried,
   the server's bytes included. The estimates count the household's bytes in it the same way.
 - A report across the month's end is charged that way in each month, so the two charges may add up
@@ -101,10 +101,12 @@ None.
   planning time back. The cure is an empty `DATA`, which loses only reports.
 - An `idempotency-key` lasts a day of planning time. After the clock has been wrong, a repeat of
   `POST /transfers` may get the transfer as it is now, and not the first reply. Any other repeat may
-  then be done again.
+  then be done again. A key that has only just expired may last longer if the clock goes back.
 - If the machine's clock goes back, planning stays at the latest time seen until it catches up, even
   across a restart. So a read, a retry of `POST /transfers` and a 409 `slot_running` each save the
-  time before they reply, though they plan nothing. That 409 may then have `x-partly-done`.
+  time before they reply, though they plan nothing.
+- The server's library takes those reads for writes. It logs an audit line for each, refuses `HEAD`
+  (405), and may put `x-partly-done` on their 404 or on that 409. Only the time was saved.
 - If the time can't be saved, as on a full disk, those get the store's 5xx, because of rule 14. They
   go on working so long as every fixed slot had ended by the time that was last saved.
 - Reports, and transfers that are over, are forgotten after 35 days. A report that's older when it
