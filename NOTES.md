@@ -5,16 +5,17 @@ None.
 
 ## Rules that must always hold
 1. My transfers together never go faster than the line, less the speed kept for the household.
-2. My transfers are never granted bytes that the household is expected to need this month.
+2. My transfers are never granted bytes that the household is expected to need this month. Leaving
+   out `server_bytes` never holds back less for it than marking the slots' traffic would.
 3. An accepted transfer's slots add up to its full size, and end by its deadline. Once a count has
    replanned it, its slots since the last such count add up to exactly what was left then.
 4. A transfer that can't pause gets one unbroken slot for each attempt, and any part outside free
    hours is counted.
-5. A transfer isn't given daytime bytes when idle free hours would do. Planning reaches only to the
-   end of next month, so one that can't wait (rule 15) may still get daytime bytes that later nights
-   could have saved.
+5. A transfer isn't given daytime bytes when idle free hours would do, and one that can wait is
+   never granted any. Planning reaches only to the end of next month, so one that can't wait may
+   still get daytime bytes that later nights could have saved.
 6. A slot that has begun, or is about to, isn't taken away unless I cancel the transfer or a full
-   count finishes it.
+   count finishes it. Once any reply has shown it as begun, that holds even if the clock goes back.
 7. No stretch of usage is counted twice, and a stretch that the router missed isn't taken as zero.
 8. Once the connection is set, planning time never moves more than 72 hours in one step, unless I
    confirm the clock.
@@ -23,10 +24,6 @@ None.
 11. Whatever a script counts, its transfer's slots never add up to more than three times its size.
 12. A script that keeps up the speed that it named has time to send each slot's bytes within that
     slot.
-13. Leaving out `server_bytes` never holds back less for the household than marking the slots'
-    traffic would.
-14. A slot that any reply has shown as begun is never taken away because the clock went back.
-15. A transfer that can wait is never granted daytime bytes.
 
 ## Other rules
 - One transfer runs at a time, at the speed that it named, or else at all the speed that transfers
@@ -107,7 +104,7 @@ None.
   time before they reply, though they plan nothing.
 - The server's library takes those reads for writes. It logs an audit line for each, refuses `HEAD`
   (405), and may put `x-partly-done` on their 404 or on that 409. Only the time was saved.
-- If the time can't be saved, as on a full disk, those get the store's 5xx, because of rule 14. They
+- If the time can't be saved, as on a full disk, those get the store's 5xx, because of rule 6. They
   go on working so long as every fixed slot had ended by the time that was last saved.
 - Reports, and transfers that are over, are forgotten after 35 days. A report that's older when it
   arrives is skipped, and isn't counted in the reply's `stored`.

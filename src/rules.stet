@@ -1,4 +1,4 @@
-// Rules 1, 2, 6 and 15 of NOTES.md, as claims state them. audit.stet tests the first three before
+// Rules 1, 2, 5 and 6 of NOTES.md, as claims state them. audit.stet tests all but rule 5 before
 // each save.
 import ./budget { Budget, Month }
 import ./connection { Connection }

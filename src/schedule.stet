@@ -30,7 +30,7 @@ pub fn reschedule(edit transfers: [Transfer], connection: Connection, budget: Bu
     every month in budget.months { leave_reserve(slots_of(transfers), month, now) }
   }
 
-  // So does rule 15.
+  // So does rule 5, for the transfers that can wait.
   claim if none_lingers {
     every transfer in transfers { waits_if_it_can(transfer, connection, budget, now) }
   }
