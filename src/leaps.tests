@@ -1,8 +1,8 @@
 // What the server does when the machine's clock leaps ahead, or seems to after a long stop.
 import server/scenarios { Reply, anonymous, kill, move_clock, start, stored_rows, wait }
 import ./scenes {
-  call_off, client, declare, gb, is_doubted, latest, nights_only, order, report, send_usage,
-  set_connection, with_nights_only, with_server,
+  SentHours, SentTerms, budget_at, call_off, client, declare, gb, is_doubted, latest, nights_only,
+  order, report, send_terms, send_usage, set_terms, with_server, with_terms,
 }
 
 with scenarios
@@ -22,7 +22,7 @@ fn during_a_leap(restarts: Bool, meanwhile: fn()) {
 
 test "all is as it was left after five seconds of a wrong clock, and the job carries on" {
   restarts = each(false, true)
-  with_nights_only(() => {
+  with_terms(nights_only, () => {
     _ = send_usage([report("01T08:00", "01T09:00", gb)])
     backup = declare(order(18 * gb, "02T06:00"))
     expect backup.text_at("slots.0.from") == "2027-03-02T00:00:00Z"
@@ -35,7 +35,7 @@ test "all is as it was left after five seconds of a wrong clock, and the job car
       expect client("owner").get("/healthz").status() == 200
     })
 
-    expect client("owner").get("/budget").int_at("this_month.used_bytes") == gb
+    expect budget_at("this_month.used_bytes") == gb
     expect latest(backup).body == backup.body
     expect declare(order(18 * gb, "03T06:00")).text_at("status") == "accepted"
 
@@ -45,7 +45,7 @@ test "all is as it was left after five seconds of a wrong clock, and the job car
 }
 
 test "while the clock is in doubt, whatever needs the time is refused, and no row changes" {
-  with_nights_only(() => {
+  with_terms(nights_only, () => {
     _ = send_usage([report("01T08:00", "01T09:00", gb)])
     backup = declare(order(18 * gb, "02T06:00"))
     rows = stored_rows("reports") + stored_rows("transfers")
@@ -58,7 +58,8 @@ test "while the clock is in doubt, whatever needs the time is refused, and no ro
     }
 
     expect is_doubted(call_off(backup))
-    expect is_doubted(set_connection(nights_only.replace("06:00", "07:00")))
+    longer_nights = SentHours { from: "00:00", to: "07:00" }
+    expect is_doubted(send_terms(SentTerms { ..nights_only, free_hours: longer_nights }))
     expect client("owner").get("/connection").body == connection.body
     expect anonymous().get("/plan").status() == 401
     expect client("script").get("/plan").status() == 403
@@ -76,14 +77,14 @@ test "the job keeps the plan up to date, even if the server first started with i
     start([])
     wait(5s)
     move_clock(-24h * 400)
-    expect set_connection(nights_only).status() == 200
+    set_terms(nights_only)
     wait(24h * 5)
     expect client("owner").get("/plan").text_at("month_ends") == "2027-04-01T00:00:00Z"
   }, autostart: false)
 }
 
 test "a retry after three minutes of a wrong clock doesn't declare the transfer twice" {
-  with_nights_only(() => {
+  with_terms(nights_only, () => {
     script = client("script").with_header("idempotency-key", "nightly")
     first = script.post("/transfers", order(18 * gb, "02T06:00"))
     during_a_leap(restarts: false, () => {
@@ -98,7 +99,7 @@ test "a retry after three minutes of a wrong clock doesn't declare the transfer 
 test "a key names one caller's one transfer for a day, whether or not the clock has leaped" {
   (leaps, restarts) = each((false, false), (true, false), (true, true))
   key = each("k", "k".repeat(9000))
-  with_nights_only(() => {
+  with_terms(nights_only, () => {
     script = client("script").with_header("idempotency-key", key)
     backup = order(gb, "09T06:00")
     first = script.post("/transfers", backup)

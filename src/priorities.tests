@@ -4,8 +4,7 @@ import server/scenarios { Reply, move_clock }
 import ./connection { Connection }
 import ./samples { march, sample_connection }
 import ./scenes {
-  call_off, client, declare, gb, latest, nights_only, order, set_connection, with_nights_only,
-  with_server,
+  budget_at, call_off, days_only, declare, gb, latest, nights_only, order, with_terms,
 }
 import ./state { sample_state }
 import ./transfer { Order, Transfer }
@@ -15,7 +14,7 @@ fn total_bytes(reply: Reply) -> Int {
 }
 
 test "a download that has begun gives way to a backup, and comes back for the rest" with scenarios {
-  with_nights_only(() => {
+  with_terms(nights_only, () => {
     isos = declare(order(54 * gb, "02T06:00", priority: 0))
     move_clock(15h + 30m)
     backup = declare(order(18 * gb, "02T06:00", priority: 9))
@@ -41,7 +40,7 @@ test "a download that has begun gives way to a backup, and comes back for the re
 test "a download that has begun keeps its place against an equal, or if it can't pause"
     with scenarios {
   (priority, can_pause, backup_priority) = each((5, true, 5), (0, false, 9))
-  with_nights_only(() => {
+  with_terms(nights_only, () => {
     isos = declare(order(54 * gb, "02T06:00", priority, can_pause))
     move_clock(15h + 30m)
     expect declare(order(18 * gb, "02T06:00", backup_priority)).text_at("status") == "waiting"
@@ -51,7 +50,7 @@ test "a download that has begun keeps its place against an equal, or if it can't
 
 test "of two equal priorities, the one that hasn't begun gives way, though it's older"
     with scenarios {
-  with_nights_only(() => {
+  with_terms(nights_only, () => {
     older = declare(order(27 * gb, "02T06:00"))
     newer = declare(order(27 * gb, "02T03:00"))
     expect newer.text_at("slots.0.from") == "2027-03-02T00:00:00Z"
@@ -63,11 +62,7 @@ test "of two equal priorities, the one that hasn't begun gives way, though it's 
 }
 
 test "the daytime bytes of a download that gave way stay counted" with scenarios {
-  with_server(() => {
-    days_only = nights_only
-      .replace(`"cap_bytes":0`, `"cap_bytes":54000000000`)
-      .replace(`"free_hours":{"from":"00:00","to":"06:00"},`, "")
-    expect set_connection(days_only).status() == 200
+  with_terms(days_only(54 * gb), () => {
     isos = declare(order(54 * gb, "05T00:00", priority: 0))
     expect isos.text_at("slots.0.from") == "2027-03-01T09:02:00Z"
     move_clock(30m)
@@ -75,7 +70,7 @@ test "the daytime bytes of a download that gave way stay counted" with scenarios
     waiting = latest(isos)
     expect waiting.text_at("status") == "waiting" and waiting.text_at("reason") == "not_enough_data"
     expect waiting.int_at("slots.size") == 1 and total_bytes(waiting) == 9 * gb
-    expect client("owner").get("/budget").int_at("this_month.planned_bytes") == 27 * gb
+    expect budget_at("this_month.planned_bytes") == 27 * gb
   })
 }
 

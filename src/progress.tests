@@ -2,15 +2,15 @@
 import tasks
 import server/scenarios { Reply, move_clock, power_loss, start, stored_rows }
 import ./scenes {
-  call_off, client, declare, gb, has_reason, is_conflict, is_doubted, latest, move_to, nights_only,
-  order, report, send_count, send_usage, set_connection, skip_days, times, tracked,
-  with_nights_only, with_server,
+  SentTerms, budget_at, call_off, capped, client, days_only, declare, gb, has_reason, is_conflict,
+  is_doubted, latest, move_to, nights_only, order, report, send_count, send_usage, skip_days, times,
+  tracked, with_terms,
 }
 
 with scenarios
 
 test "once its slots are past, a transfer that reports progress is unconfirmed, and not done" {
-  with_nights_only(() => {
+  with_terms(nights_only, () => {
     backup = declare(tracked(order(18 * gb, "05T06:00")))
     plain = declare(order(9 * gb, "05T06:00"))
     move_to(2, 1, 59)
@@ -27,7 +27,7 @@ test "once its slots are past, a transfer that reports progress is unconfirmed, 
 }
 
 test "an unconfirmed transfer can be canceled until its deadline, and is forgotten 35 days later" {
-  with_nights_only(() => {
+  with_terms(nights_only, () => {
     first = declare(tracked(order(9 * gb, "05T06:00")))
     second = declare(tracked(order(9 * gb, "05T06:00")))
     skip_days(2)
@@ -44,7 +44,7 @@ test "an unconfirmed transfer can be canceled until its deadline, and is forgott
 
 test "an unconfirmed transfer counts toward the 200 until its deadline" {
   set_time_limit(120s)
-  with_nights_only(() => {
+  with_terms(nights_only, () => {
     _ = declare(tracked(order(gb, "02T06:00")))
     for _ in 0..199 { _ = declare(order(1000 * gb, "03T06:00")) }
     move_to(2, 5, 59)
@@ -55,7 +55,7 @@ test "an unconfirmed transfer counts toward the 200 until its deadline" {
 }
 
 test "a transfer isn't listed for next month just because it's due then" {
-  with_nights_only(() => {
+  with_terms(nights_only, () => {
     backup = declare(tracked(order(gb, "05T06:00").replace("2027-03", "2027-04")))
     expect backup.text_at("status") == "accepted"
     expect client("owner").get("/plan").int_at("next_month.size") == 0
@@ -63,7 +63,7 @@ test "a transfer isn't listed for next month just because it's due then" {
 }
 
 test "a short count leaves a running transfer alone, and a full one frees the line" {
-  with_nights_only(() => {
+  with_terms(nights_only, () => {
     photos = declare(tracked(order(54 * gb, "02T06:00", priority: 7)))
     isos = declare(tracked(order(18 * gb, "02T06:00")))
     expect photos.int_at("sent_bytes") == 0 and isos.text_at("status") == "waiting"
@@ -81,7 +81,7 @@ test "a short count leaves a running transfer alone, and a full one frees the li
 
 test "a full count finishes a transfer that's waiting or missed, and only it can be repeated" {
   (date, status) = each((2, "waiting"), (3, "missed"))
-  with_nights_only(() => {
+  with_terms(nights_only, () => {
     backup = declare(tracked(order(90 * gb, "02T06:00")))
     move_to(date, 0)
     expect latest(backup).text_at("status") == status
@@ -93,7 +93,7 @@ test "a full count finishes a transfer that's waiting or missed, and only it can
 }
 
 test "a done transfer is forgotten 35 days after its full count, or its deadline if that's sooner" {
-  with_nights_only(() => {
+  with_terms(nights_only, () => {
     early = declare(tracked(order(gb, "30T06:00")))
     late = declare(tracked(order(gb, "01T10:00")))
     _ = send_count(early, gb)
@@ -105,7 +105,7 @@ test "a done transfer is forgotten 35 days after its full count, or its deadline
 }
 
 test "a transfer that doesn't report progress shows none, and takes no count" {
-  with_nights_only(() => {
+  with_terms(nights_only, () => {
     backup = declare(order(18 * gb, "02T06:00"))
     expect backup.body.contains(`"can_pause":true,"status":"accepted","slots":`)
     expect is_conflict(send_count(backup, 0), "not_tracked")
@@ -116,7 +116,7 @@ test "a transfer that doesn't report progress shows none, and takes no count" {
 }
 
 test "a count that's refused changes nothing" {
-  with_nights_only(() => {
+  with_terms(nights_only, () => {
     first = declare(tracked(order(9 * gb, "02T06:00")))
     second = declare(tracked(order(9 * gb, "02T06:00")))
     move_to(2, 3)
@@ -139,7 +139,7 @@ test "a count that's refused changes nothing" {
 }
 
 test "a slow script gets a slot for the rest, and is done only when it says so" {
-  with_nights_only(() => {
+  with_terms(nights_only, () => {
     backup = declare(tracked(order(18 * gb, "02T06:00")))
     expect times(backup) == ["02T00:00-01:00", "02T01:00-02:00"] and backup.int_at("retries") == 0
     move_to(2, 2, 10)
@@ -162,7 +162,7 @@ test "a slow script gets a slot for the rest, and is done only when it says so" 
 }
 
 test "counts between two nights shorten and lengthen the second" {
-  with_nights_only(() => {
+  with_terms(nights_only, () => {
     backup = declare(tracked(order(81 * gb, "03T06:00")))
     expect backup.text_at("slots.8.to") == "2027-03-03T03:00:00Z"
     move_to(2, 12)
@@ -184,7 +184,7 @@ test "counts between two nights shorten and lengthen the second" {
 
 test "what's left displaces a lower priority, and waits for a higher one" {
   priority = each(9, 0)
-  with_nights_only(() => {
+  with_terms(nights_only, () => {
     backup = declare(tracked(order(18 * gb, "02T04:00", priority)))
     isos = declare(tracked(order(36 * gb, "02T06:00")))
     move_to(2, 2, 10)
@@ -201,7 +201,7 @@ test "what's left displaces a lower priority, and waits for a higher one" {
 
 test "a count doesn't cost an accepted transfer its place to an older one that waits" {
   (sent_bytes, last) = each((18 * gb, "03T01:00-02:00"), (0, "03T03:00-04:00"))
-  with_nights_only(() => {
+  with_terms(nights_only, () => {
     older = declare(tracked(order(45 * gb, "03T06:00")))
     newer = declare(tracked(order(36 * gb, "03T06:00")))
     move_to(2, 12)
@@ -212,16 +212,12 @@ test "a count doesn't cost an accepted transfer its place to an older one that w
 }
 
 test "past slots stay charged until the router reports them, whatever the script counts" {
-  with_server(() => {
-    days_only = nights_only
-      .replace(`"cap_bytes":0`, `"cap_bytes":30000000000`)
-      .replace(`"free_hours":{"from":"00:00","to":"06:00"},`, "")
-    expect set_connection(days_only).status() == 200
+  with_terms(days_only(30 * gb), () => {
     backup = declare(tracked(order(18 * gb, "05T06:00")))
     expect times(backup) == ["01T09:02-10:02", "01T10:02-11:02"]
     move_to(1, 12)
     expect has_reason(send_count(backup, 0), "waiting", "not_enough_data")
-    expect client("owner").get("/budget").int_at("this_month.planned_bytes") == 18 * gb
+    expect budget_at("this_month.planned_bytes") == 18 * gb
 
     hours = [("01T09:00", "01T10:00"), ("01T10:00", "01T11:00"), ("01T11:00", "01T12:00")]
     _ = send_usage(hours.map(((from, to)) => report(from, to, gb, server_bytes: gb)))
@@ -233,8 +229,7 @@ test "past slots stay charged until the router reports them, whatever the script
 }
 
 test "what's deferred is what the slots carry after the month's end" {
-  with_server(() => {
-    _ = set_connection(nights_only.replace(`"cap_bytes"`, `"reset_day":3,"cap_bytes"`))
+  with_terms(SentTerms { ..nights_only, reset_day: 3 }, () => {
     backup = declare(tracked(order(18 * gb, "05T06:00")))
     move_to(2, 12)
     expect times(send_count(backup, 4_500_000_000))[2..] == ["03T00:00-01:00", "03T01:00-01:30"]
@@ -246,7 +241,7 @@ test "what's deferred is what the slots carry after the month's end" {
 
 test "from the deadline on, a short count makes a transfer missed, and more are only recorded" {
   hours = each(6, 7)
-  with_nights_only(() => {
+  with_terms(nights_only, () => {
     backup = declare(tracked(order(9 * gb, "02T06:00")))
     move_to(2, hours)
     expect call_off(backup).text_at("status") == "unconfirmed"
@@ -259,7 +254,7 @@ test "from the deadline on, a short count makes a transfer missed, and more are 
 }
 
 test "a transfer that can't pause gets three whole attempts, and no more" {
-  with_nights_only(() => {
+  with_terms(nights_only, () => {
     image = declare(tracked(order(9 * gb, "05T06:00", can_pause: false)))
     expect send_count(image, gb).json_at("slots") == image.json_at("slots")
     move_to(2, 1, 10)
@@ -282,7 +277,7 @@ test "a transfer that can't pause gets three whole attempts, and no more" {
 }
 
 test "a transfer's slots may add up to three times its size, and not a byte more" {
-  with_nights_only(() => {
+  with_terms(nights_only, () => {
     backup = declare(tracked(order(gb, "09T06:00")))
     for hours in 1..=2 {
       move_to(2, hours)
@@ -296,7 +291,7 @@ test "a transfer's slots may add up to three times its size, and not a byte more
 
 test "retry 101 ends a transfer, which no short count revives, and it's forgotten 35 days later" {
   set_time_limit(120s)
-  with_nights_only(() => {
+  with_terms(nights_only, () => {
     backup = declare(tracked(order(gb, "30T06:00")))
     for retries in 1..=100 {
       _ = send_count(backup, 1)
@@ -318,8 +313,7 @@ test "retry 101 ends a transfer, which no short count revives, and it's forgotte
 }
 
 test "a script that's ahead gives back its daytime bytes before its free hours" {
-  with_server(() => {
-    _ = set_connection(nights_only.replace(`"cap_bytes":0`, `"cap_bytes":9000000000`))
+  with_terms(capped(9 * gb), () => {
     backup = declare(tracked(order(63 * gb, "02T06:00")))
     expect times(backup)[0] == "01T09:02-10:02"
     expect times(send_count(backup, 9 * gb)) == times(backup)[1..]
@@ -327,7 +321,7 @@ test "a script that's ahead gives back its daytime bytes before its free hours" 
 }
 
 test "when two scripts count at once, each twice, each has one retry and only one gets the room" {
-  with_nights_only(() => {
+  with_terms(nights_only, () => {
     backups = List.filled_by(2, _ => declare(tracked(order(9 * gb, "02T04:00"))))
     move_to(2, 2, 10)
     replies = simulate(only: [], () => tasks.map_index(4, call => send_count(backups[call % 2], 0)))
@@ -337,7 +331,7 @@ test "when two scripts count at once, each twice, each has one retry and only on
 }
 
 test "of a cancel and a full count that race, one wins and the other is told so" {
-  with_nights_only(() => {
+  with_terms(nights_only, () => {
     backup = declare(tracked(order(9 * gb, "02T06:00")))
     move_to(2, 0, 30)
     replies = simulate(only: [], () => tasks.map_index(2, caller => {
@@ -350,7 +344,7 @@ test "of a cancel and a full count that race, one wins and the other is told so"
 }
 
 test "whatever fails, a count that's sent again is one retry" {
-  with_nights_only(() => {
+  with_terms(nights_only, () => {
     backup = declare(tracked(order(9 * gb, "09T06:00")))
     move_to(2, 7)
     _ = simulate(() => send_count(backup, 0))

@@ -1,6 +1,6 @@
 // Helpers for the tests that run the real server on a simulated network, disk and clock. Each scene
 // begins on Monday 2027-03-01, just after 09:00 UTC.
-import json
+import json { Json }
 import time
 import server/scenarios { Reply, TestClient, as_user, move_clock, wait }
 import ./main
@@ -54,40 +54,58 @@ pub fn send_usage(reports: [Text]) -> Reply {
   client("router").post("/usage", "\{\"reports\":[{reports.join(",")}]}")
 }
 
-// A night carries 21.6 MB, and the household is expected to use 93 MB of the cap in March.
-pub const usual_connection: Text = `{"cap_bytes":100000000,"line_bytes_per_second":1000,`
-  + `"time_zone":"UTC","free_hours":{"from":"00:00","to":"06:00"},`
-  + `"household_daily_bytes":3000000}`
-
-pub fn set_connection(body: Str) -> Reply { client("owner").put("/connection", body) }
-
-pub fn with_connection(scene: fn()) {
-  with_server(() => {
-    expect set_connection(usual_connection).status() == 200
-    scene()
-  })
-}
-
 pub const gb = 1_000_000_000
 
-// The line carries 9 GB an hour, and there are no daytime bytes.
-pub const nights_only: Text = `{"cap_bytes":0,"line_bytes_per_second":2500000,"time_zone":"UTC",`
-  + `"free_hours":{"from":"00:00","to":"06:00"},"household_daily_bytes":0}`
+pub data SentHours { from: Text, to: Text }
 
-pub fn with_nights_only(scene: fn()) {
-  with_server(() => {
-    expect set_connection(nights_only).status() == 200
-    scene()
-  })
+// The body of PUT /connection, which leaves out a field that's none. It isn't a `Connection`, so
+// that scenes also check that type's names and defaults, and can send what it refuses.
+pub data SentTerms is Json {
+  cap_bytes: Int,
+  line_bytes_per_second: Int,
+  time_zone: Text,
+  reset_day: Int? = none,
+  free_hours: SentHours? = none,
+  household_daily_bytes: Int,
+  household_bytes_per_second: Int? = none,
+  margin_bytes: Int? = none,
 }
 
-// Changes the terms of `nights_only`.
-pub fn set_terms(cap: Int, guess: Int = 0, speed: Int = 2_500_000) {
-  terms = nights_only
-    .replace("2500000", "{speed}")
-    .replace(`"cap_bytes":0`, "\"cap_bytes\":{cap}")
-    .replace(`"household_daily_bytes":0`, "\"household_daily_bytes\":{guess}")
-  expect set_connection(terms).status() == 200
+// The line carries 9 GB an hour, and there are no daytime bytes.
+pub const nights_only = SentTerms {
+  cap_bytes: 0,
+  line_bytes_per_second: 2_500_000,
+  time_zone: "UTC",
+  free_hours: SentHours { from: "00:00", to: "06:00" },
+  household_daily_bytes: 0,
+}
+
+// Returns the same line and nights, with a cap and a guess of the household's daily bytes.
+pub fn capped(cap_bytes: Int, guess: Int = 0) -> SentTerms {
+  SentTerms { ..nights_only, cap_bytes, household_daily_bytes: guess }
+}
+
+pub fn days_only(cap_bytes: Int) -> SentTerms {
+  SentTerms { ..capped(cap_bytes), free_hours: none }
+}
+
+// A night carries 21.6 MB, and the household is expected to use 93 MB of the cap in March.
+pub const usual_terms = SentTerms {
+  ..capped(100_000_000, guess: 3_000_000),
+  line_bytes_per_second: 1000,
+}
+
+pub fn send_terms(terms: SentTerms) -> Reply {
+  client("owner").put("/connection", json.encode(terms))
+}
+
+pub fn set_terms(terms: SentTerms) { expect send_terms(terms).status() == 200 }
+
+pub fn with_terms(terms: SentTerms, scene: fn()) {
+  with_server(() => {
+    set_terms(terms)
+    scene()
+  })
 }
 
 pub fn budget_at(path: Str) -> Int { client("owner").get("/budget").int_at(path) }

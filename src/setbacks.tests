@@ -2,8 +2,8 @@
 import tasks
 import server/scenarios { Reply, kill, move_clock, power_loss, set_disk_fault, start, wait }
 import ./scenes {
-  budget_at, call_off, client, declare, gb, has_reason, is_conflict, latest, move_to, nights_only,
-  order, set_connection, set_terms, with_nights_only, with_server,
+  SentTerms, budget_at, call_off, capped, client, declare, gb, has_reason, is_conflict, latest,
+  move_to, nights_only, order, send_terms, with_terms,
 }
 
 with scenarios
@@ -16,8 +16,7 @@ fn restart_behind(time: Duration) {
 
 test "a transfer that has read done stays done, though only reads came since it was declared" {
   restarts = each(false, true)
-  with_server(() => {
-    set_terms(cap: 10 * gb)
+  with_terms(capped(10 * gb), () => {
     backup = declare(order(gb, "01T12:00", can_pause: false))
     expect backup.text_at("slots.0.from") == "2027-03-01T09:02:00Z"
     expect backup.text_at("slots.0.to") == "2027-03-01T09:08:40Z"
@@ -47,8 +46,10 @@ fn take_a_look(look: Look, backup: Reply) {
     :transfer => expect latest(backup).status() == 200
     :transfers | :plan | :budget => expect client("owner").get("/{look.name}").status() == 200
     :retry => expect declare_backup().body == backup.body
-    :slower_line =>
-      expect is_conflict(set_connection(nights_only.replace("2500000", "1")), "slot_running")
+    :slower_line => {
+      refused = send_terms(SentTerms { ..nights_only, line_bytes_per_second: 1 })
+      expect is_conflict(refused, "slot_running")
+    }
   }
 }
 
@@ -63,8 +64,7 @@ test "whichever reply has shown a slot, no clock takes away what had begun of it
   loses_power: Bool,
 ) {
   set_time_limit(120s)
-  with_server(() => {
-    set_terms(cap: 10 * gb)
+  with_terms(capped(10 * gb), () => {
     backup = declare_backup()
     move_clock(Duration.from_seconds(seconds))
     take_a_look(look, backup)
@@ -84,8 +84,7 @@ test "whichever reply has shown a slot, no clock takes away what had begun of it
 }
 
 test "while the time can't be saved, reads go on until they'd show a slot that's fixed" {
-  with_server(() => {
-    set_terms(cap: 10 * gb)
+  with_terms(capped(10 * gb), () => {
     backup = declare_backup()
     set_disk_fault(:full)
     move_clock(30s)
@@ -98,8 +97,7 @@ test "while the time can't be saved, reads go on until they'd show a slot that's
 }
 
 test "a transfer that's refused isn't said to be partly done, though the time has moved on" {
-  with_server(() => {
-    set_terms(cap: 10 * gb)
+  with_terms(capped(10 * gb), () => {
     _ = declare_backup()
     move_clock(5m)
     late =
@@ -109,8 +107,7 @@ test "a transfer that's refused isn't said to be partly done, though the time ha
 }
 
 test "whatever fails while several scripts read, a transfer that one has seen done stays done" {
-  with_server(() => {
-    set_terms(cap: 10 * gb)
+  with_terms(capped(10 * gb), () => {
     backup = declare(order(gb, "01T12:00", can_pause: false))
     move_to(1, 9, 12)
     replies = simulate(() => tasks.map_index(3, _ => latest(backup)))
@@ -131,7 +128,7 @@ fn declare_nightly(deadline: Str = "05T06:00") -> Text {
 }
 
 test "a key lasts a day, though the clock was two days behind when it was first used" {
-  with_nights_only(() => {
+  with_terms(nights_only, () => {
     restart_behind(48h)
     first = declare_nightly()
     move_clock(48h)
@@ -151,7 +148,7 @@ data Setting { hours: Offset, restarts: Bool }
 
 test "whatever the clock does, a key lasts a day of planning time" (settings: [Setting; 5]) {
   set_time_limit(120s)
-  with_nights_only(() => {
+  with_terms(nights_only, () => {
     var planning_hour = 9, expiry_hour = 0, id = ""
     for setting in settings {
       if setting.restarts { kill() }

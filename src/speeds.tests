@@ -2,25 +2,15 @@
 import tasks
 import server/scenarios { Reply, power_loss, start, stored_rows }
 import ./scenes {
-  call_off, client, declare, gb, has_reason, is_conflict, latest, move_to, nights_only, order,
-  of_slots, paced, send_count, set_connection, times, tracked, with_nights_only,
+  SentTerms, budget_at, call_off, capped, client, declare, gb, has_reason, is_conflict, latest,
+  move_to, nights_only, of_slots, order, paced, send_count, send_terms, set_terms, times, tracked,
+  with_terms,
 }
 
 with scenarios
 
-fn set_cap(bytes: Int) {
-  expect set_connection(nights_only.replace(`"cap_bytes":0`, "\"cap_bytes\":{bytes}")).status()
-    == 200
-}
-
-fn set_line_speed(speed: Int) -> Reply { set_connection(nights_only.replace("2500000", "{speed}")) }
-
-fn left_in_march() -> Int {
-  client("owner").get("/budget").int_at("this_month.left_bytes")
-}
-
 test "a slow backup gets the five hours that it needs, and keeps them" {
-  with_nights_only(() => {
+  with_terms(nights_only, () => {
     backup = declare(paced(order(9 * gb, "02T06:00")))
     expect times(backup) == List.filled_by(5, hour => "02T0{hour}:00-0{hour + 1}:00")
     expect of_slots(backup, "bytes") == List.filled(5, 1_800_000_000)
@@ -31,13 +21,13 @@ test "a slow backup gets the five hours that it needs, and keeps them" {
     start([])
     expect latest(backup).body == backup.body
     move_to(1, 12)
-    set_cap(0)  // which plans again
+    set_terms(nights_only)  // which plans again
     expect latest(backup).body == backup.body
   })
 }
 
 test "a transfer that names no speed fills the line in the hour that a slow one leaves" {
-  with_nights_only(() => {
+  with_terms(nights_only, () => {
     _ = declare(paced(order(9 * gb, "02T06:00")))
     plain = declare(order(9 * gb, "02T06:00"))
     expect times(plain) == ["02T05:00-06:00"] and of_slots(plain, "bytes_per_second") == [2_500_000]
@@ -47,17 +37,18 @@ test "a transfer that names no speed fills the line in the hour that a slow one 
 }
 
 test "time outside free hours is charged at the slot's own speed" {
-  with_nights_only(() => {
+  with_terms(nights_only, () => {
     image = declare(paced(order(12_600_000_000, "02T06:00", can_pause: false)))
     expect has_reason(image, "waiting", "not_enough_data")
-    set_cap(1_800_000_000)
+    set_terms(capped(1_800_000_000))
     expect times(latest(image)) == ["01T23:00-06:00"]
-    expect of_slots(latest(image), "metered_bytes") == [1_800_000_000] and left_in_march() == 0
+    expect of_slots(latest(image), "metered_bytes") == [1_800_000_000]
+    expect budget_at("this_month.left_bytes") == 0
   })
 }
 
 test "a transfer that's too slow for its deadline lacks time, though the line could carry it" {
-  with_nights_only(() => {
+  with_terms(nights_only, () => {
     expect has_reason(declare(paced(order(45 * gb, "02T06:00"))), "waiting", "not_enough_time")
     expect times(declare(order(45 * gb, "02T06:00")))
       == List.filled_by(5, hour => "02T0{hour}:00-0{hour + 1}:00")
@@ -65,7 +56,7 @@ test "a transfer that's too slow for its deadline lacks time, though the line co
 }
 
 test "what's left after a short count is planned at the named speed" {
-  with_nights_only(() => {
+  with_terms(nights_only, () => {
     backup = declare(tracked(paced(order(9 * gb, "02T06:00"))))
     move_to(2, 5, 10)
     expect latest(backup).text_at("status") == "unconfirmed"
@@ -77,7 +68,7 @@ test "what's left after a short count is planned at the named speed" {
 
 test "a cancel or a full count cuts a slot off at the named speed" {
   cancels = each(true, false)
-  with_nights_only(() => {
+  with_terms(nights_only, () => {
     body = paced(order(9 * gb, "02T06:00"))
     backup = declare(if cancels { body } else { tracked(body) })
     move_to(2, 0, 30)
@@ -87,7 +78,7 @@ test "a cancel or a full count cuts a slot off at the named speed" {
 }
 
 test "a slot's length is rounded up to a second" {
-  with_nights_only(() => {
+  with_terms(nights_only, () => {
     small = declare(paced(order(1_000_001, "02T06:00")))
     expect of_slots(small, "bytes") == [1_000_001]
     expect small.text_at("slots.0.from") == "2027-03-02T00:00:00Z"
@@ -96,7 +87,7 @@ test "a slot's length is rounded up to a second" {
 }
 
 test "a speed has to be one that a line could have" {
-  with_nights_only(() => {
+  with_terms(nights_only, () => {
     for speed in ["0", "-1", "1.5", "12500000001", `"500000"`] {
       refused = declare(paced(order(9 * gb, "02T06:00"), speed))
       expect refused.status() == 400 and refused.text_at("field") == "bytes_per_second"
@@ -114,14 +105,14 @@ test "a speed has to be one that a line could have" {
 }
 
 test "a speed of null names none" {
-  with_nights_only(() => {
+  with_terms(nights_only, () => {
     plain = declare(paced(order(9 * gb, "02T06:00"), "null"))
     expect times(plain) == ["02T00:00-01:00"] and plain.body.count("bytes_per_second") == 1
   })
 }
 
 test "the speed is part of what an idempotency key stands for" {
-  with_nights_only(() => {
+  with_terms(nights_only, () => {
     script = client("script").with_header("idempotency-key", "nightly")
     body = order(9 * gb, "02T06:00")
     first = script.post("/transfers", paced(body))
@@ -133,8 +124,8 @@ test "the speed is part of what an idempotency key stands for" {
 }
 
 test "a transfer that names more than the line can spare leaves the household its speed" {
-  with_nights_only(() => {
-    _ = set_connection(nights_only.replace(`"cap`, `"household_bytes_per_second":500000,"cap`))
+  with_terms(nights_only, () => {
+    set_terms(SentTerms { ..nights_only, household_bytes_per_second: 500_000 })
     eager = declare(paced(order(7_200_000_000, "02T06:00"), "2400000"))
     expect eager.int_at("bytes_per_second") == 2_400_000
     expect times(eager) == ["02T00:00-01:00"] and of_slots(eager, "bytes_per_second") == [2_000_000]
@@ -143,22 +134,23 @@ test "a transfer that names more than the line can spare leaves the household it
 
 test "slots slow down with the line, and speed up again only as far as the named speed" {
   can_pause = each(true, false)
-  with_nights_only(() => {
+  with_terms(nights_only, () => {
     backup = declare(paced(order(900_000_000, "02T06:00", 5, can_pause)))
-    _ = set_line_speed(250_000)
+    set_terms(SentTerms { ..nights_only, line_bytes_per_second: 250_000 })
     expect times(latest(backup)) == ["02T00:00-01:00"]
-    _ = set_line_speed(2_500_000)
+    set_terms(SentTerms { ..nights_only, line_bytes_per_second: 2_500_000 })
     expect times(backup) == ["02T00:00-00:30"] and latest(backup).body == backup.body
 
     move_to(2, 0, 10)
-    expect is_conflict(set_line_speed(499_999), "slot_running")
-    expect set_line_speed(500_000).status() == 200
+    refused = send_terms(SentTerms { ..nights_only, line_bytes_per_second: 499_999 })
+    expect is_conflict(refused, "slot_running")
+    set_terms(SentTerms { ..nights_only, line_bytes_per_second: 500_000 })
   })
 }
 
 test "when a slow script and a fast one want the night at once, priority decides" {
   (priority, slow, fast) = each((4, "waiting", "accepted"), (6, "accepted", "waiting"))
-  with_nights_only(() => {
+  with_terms(nights_only, () => {
     bodies = [paced(order(9 * gb, "02T06:00", priority)), order(18 * gb, "02T06:00")]
     replies = simulate(only: [], () => tasks.map_index(2, index => declare(bodies[index])))
     expect replies.map(reply => latest(reply).text_at("status")) == [slow, fast]

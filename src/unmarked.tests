@@ -3,8 +3,8 @@ import random
 import server/scenarios { Reply, kill, start }
 import ./samples { march }
 import ./scenes {
-  budget_at, declare, gb, has_reason, hour_report, latest, move_to, order, paced, second_at,
-  send_usage, set_terms, times, with_server,
+  budget_at, capped, declare, gb, has_reason, hour_report, latest, move_to, order, paced, second_at,
+  send_usage, set_terms, times, with_server, with_terms,
 }
 
 with scenarios
@@ -19,7 +19,7 @@ fn report_hours(first: Int, amounts: [Int], server_bytes: Int? = none) {
 
 // March has 18 GB to spare, and a backup takes it all after a quiet morning.
 fn start_backup(server_bytes: Int? = none) {
-  set_terms(cap: 576 * gb, guess: 18 * gb)
+  set_terms(capped(576 * gb, guess: 18 * gb))
   report_hours(6, [0, 0, 0], server_bytes)
   expect times(declare(order(18 * gb, "01T23:00"))) == ["01T09:02-10:02", "01T10:02-11:02"]
 }
@@ -94,8 +94,7 @@ test "leaving out server_bytes never holds back less than marking the slots' tra
   seed: u64,
 ) {
   set_time_limit(120s)
-  with_server(() => {
-    set_terms(cap: 9000 * gb, guess: 90 * gb)
+  with_terms(capped(9000 * gb, guess: 90 * gb), () => {
     declared = backups.map(backup => {
       deadline = if backup.is_due_today { "01T23:00" } else { "02T12:00" }
       declare(

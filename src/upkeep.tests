@@ -1,13 +1,13 @@
 import server/scenarios { stored_rows, wait }
 import ./scenes {
-  call_off, client, declare, latest, order, report, send_usage, set_connection, skip_days,
-  usual_connection, with_connection, with_server,
+  SentTerms, call_off, client, declare, latest, order, report, send_usage, skip_days, usual_terms,
+  with_terms,
 }
 
 with scenarios
 
 test "a waiting transfer is accepted, with no call, once a new month comes into view" {
-  with_connection(() => {
+  with_terms(usual_terms, () => {
     // The first archive can't wait, and takes all of March's and April's nights and daytime bytes.
     first = declare(order(60 * 21_600_000 + 17_000_000, "01T00:00").replace("2027-03", "2027-05"))
     second = declare(order(1000, "31T00:00").replace("2027-03", "2027-12"))
@@ -20,7 +20,7 @@ test "a waiting transfer is accepted, with no call, once a new month comes into 
 }
 
 test "what's over is forgotten after 35 days, and what's open is kept" {
-  with_connection(() => {
+  with_terms(usual_terms, () => {
     _ = send_usage([report("01T08:00", "01T09:00", 5)])
     done = declare(order(1000, "01T20:00"))
     missed = declare(order(900_000_000, "01T20:00"))
@@ -36,9 +36,7 @@ test "what's over is forgotten after 35 days, and what's open is kept" {
 }
 
 test "the plan is brought up to date at a midnight that's on a quarter hour" {
-  with_server(() => {
-    _ = set_connection(usual_connection.replace(`"UTC"`, `"Asia/Kathmandu","reset_day":2`))
-
+  with_terms(SentTerms { ..usual_terms, time_zone: "Asia/Kathmandu", reset_day: 2 }, () => {
     // This needs 40 nights. The next billing month comes into view at 18:15 UTC.
     archive = declare(order(40 * 21_600_000, "31T00:00").replace("2027-03", "2027-12"))
     wait(9h + 14m)
@@ -49,7 +47,7 @@ test "the plan is brought up to date at a midnight that's on a quarter hour" {
 }
 
 test "an idempotency key is forgotten after a day" {
-  with_connection(() => {
+  with_terms(usual_terms, () => {
     _ = client("script")
       .with_header("idempotency-key", "k")
       .post("/transfers", order(1, "09T00:00"))

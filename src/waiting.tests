@@ -1,8 +1,8 @@
 // Transfers that are due so late that they can wait for free hours.
 import server/scenarios { Reply }
 import ./scenes {
-  budget_at, client, declare, gb, has_reason, latest, move_to, of_slots, order, paced, set_terms,
-  skip_days, with_server,
+  budget_at, capped, client, declare, gb, has_reason, latest, move_to, of_slots, order, paced,
+  set_terms, skip_days, with_server,
 }
 
 with scenarios
@@ -15,7 +15,7 @@ fn late_order(bytes: Int, deadline: Str = "12-31T00:00", can_pause: Bool = true)
 fn on_the_25th(scene: fn()) {
   with_server(() => {
     move_to(25, 9)
-    set_terms(cap: 100 * gb)
+    set_terms(capped(100 * gb))
     scene()
   })
 }
@@ -73,7 +73,7 @@ test "a transfer that can wait moves to the last free hours, but never out of th
     expect has_reason(too_large, "waiting", "not_enough_time")
     expect has_reason(backup, "waiting", "not_enough_data")
 
-    set_terms(cap: 1000 * gb)
+    set_terms(capped(1000 * gb))
     expect latest(too_large).body == too_large.body
     expect latest(backup).text_at("status") == "accepted"
     expect latest(archive).text_at("slots.0.from") == "2027-03-26T02:00:00Z"

@@ -1,8 +1,8 @@
 import server/scenarios { move_clock }
 import ../samples { march }
 import ../scenes {
-  budget_at, client, declare, gb, hour_report, order, set_terms, skip_days, with_connection, report,
-  send_usage, set_connection, usual_connection, with_server,
+  SentTerms, budget_at, capped, client, declare, gb, hour_report, order, report, send_usage,
+  set_terms, skip_days, usual_terms, with_server, with_terms,
 }
 
 with scenarios
@@ -10,7 +10,7 @@ with scenarios
 test "the owner sees what's used, what's held back and what's left" {
   with_server(() => {
     expect client("owner").get("/budget").text_at("error") == "no_connection"
-    _ = set_connection(usual_connection)
+    set_terms(usual_terms)
     _ = send_usage([
       report("01T05:00", "01T06:00", 900_000),
       report("01T06:00", "01T07:00", 500_000, server_bytes: 400_000),
@@ -28,7 +28,7 @@ test "the owner sees what's used, what's held back and what's left" {
 }
 
 test "a slot's bytes go from planned to used as the router reports them" {
-  with_connection(() => {
+  with_terms(usual_terms, () => {
     _ = declare(order(1_200_000, "01T20:00"))  // from 09:02 to 09:22
     move_clock(10m)
     _ = send_usage([report("01T09:00", "01T09:10", 480_000, server_bytes: 480_000)])
@@ -41,8 +41,7 @@ test "a slot's bytes go from planned to used as the router reports them" {
 }
 
 test "a Monday's reports set what's held back for Mondays, beside the margin" {
-  with_server(() => {
-    _ = set_connection(usual_connection.replace(`"cap_bytes"`, `"margin_bytes":500,"cap_bytes"`))
+  with_terms(SentTerms { ..usual_terms, margin_bytes: 500 }, () => {
     move_clock(24h)
     hours = List.filled_by(24, hour => "01T{hour.zero_pad(2)}:00") + ["02T00:00"]
     _ = send_usage(List.filled_by(24, hour => report(hours[hour], hours[hour + 1], 1000)))
@@ -58,7 +57,7 @@ test "a Monday's reports set what's held back for Mondays, beside the margin" {
 
 // Sets a guess of 20 GB a day, lets some weeks pass, and reports every hour of them.
 fn report_weeks(weeks: Int, daily_bytes: Int) {
-  set_terms(cap: 620 * gb, guess: 20 * gb)
+  set_terms(capped(620 * gb, guess: 20 * gb))
   skip_days(7 * weeks)
   reports = List.filled_by(weeks * 7 * 24, hour => {
     hour_report(march(1, hour), if hour % 24 >= 12 { daily_bytes / 12 } else { 0 })

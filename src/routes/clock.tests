@@ -1,8 +1,8 @@
 import tasks
 import server/scenarios { Reply, kill, move_clock, power_loss, start, wait }
 import ../scenes {
-  client, declare, gb, is_doubted, latest, nights_only, order, report, send_usage, set_connection,
-  with_nights_only, with_server,
+  client, declare, gb, is_doubted, latest, nights_only, order, report, send_usage, set_terms,
+  with_server, with_terms,
 }
 
 with scenarios
@@ -16,7 +16,7 @@ fn stop_for(time: Duration) {
 }
 
 test "a stop of 71 hours needs no confirming" {
-  with_nights_only(() => {
+  with_terms(nights_only, () => {
     backup = declare(order(18 * gb, "02T06:00"))
     stop_for(71h)
     expect latest(backup).text_at("status") == "done"
@@ -24,7 +24,7 @@ test "a stop of 71 hours needs no confirming" {
 }
 
 test "after a stop of 73 hours, the service waits for the owner to confirm the clock" {
-  with_nights_only(() => {
+  with_terms(nights_only, () => {
     backup = declare(order(18 * gb, "02T06:00"))
     backlog = [report("02T08:00", "02T09:00", gb), report("04T09:00", "04T10:00", gb)]
     stop_for(73h)
@@ -42,7 +42,7 @@ test "after a stop of 73 hours, the service waits for the owner to confirm the c
 
 test "a clock that isn't in doubt can be confirmed, which never takes planning time back" {
   (moved, now) = each((-24h, "2027-03-01T09:00:00Z"), (5m, "2027-03-01T09:05:00Z"))
-  with_nights_only(() => {
+  with_terms(nights_only, () => {
     move_clock(moved)
     confirmed = send_confirm()
     expect confirmed.status() == 200 and confirmed.text_at("now") == now
@@ -50,7 +50,7 @@ test "a clock that isn't in doubt can be confirmed, which never takes planning t
 }
 
 test "confirming brings the plan up to date, and vouches for no later leap" {
-  with_nights_only(() => {
+  with_terms(nights_only, () => {
     // March and April have 60 nights left, and from 1 July there are 61.
     archive = declare(order(61 * 54 * gb, "31T00:00").replace("2027-03", "2027-12"))
     expect archive.text_at("status") == "waiting"
@@ -63,7 +63,7 @@ test "confirming brings the plan up to date, and vouches for no later leap" {
 }
 
 test "the job carries on once the clock is confirmed" {
-  with_nights_only(() => {
+  with_terms(nights_only, () => {
     stop_for(73h)
     wait(1h, jumps: 10)
     expect send_confirm().status() == 200
@@ -80,12 +80,12 @@ test "until the connection is set, the clock is neither doubted nor confirmed" {
     expect refused.status() == 409 and refused.text_at("error") == "no_connection"
     expect send_usage([report("11T08:00", "11T09:00", gb)]).int_at("stored") == 1
     move_clock(24h * 10)
-    expect set_connection(nights_only).status() == 200
+    set_terms(nights_only)
   })
 }
 
 test "a call that races with the owner's confirming is either done or can be sent again" {
-  with_nights_only(() => {
+  with_terms(nights_only, () => {
     script = client("script").with_header("idempotency-key", "nightly")
     backup = order(18 * gb, "05T06:00")
     move_clock(73h)

@@ -1,12 +1,12 @@
 import server/scenarios { move_clock }
 import ../scenes {
-  client, declare, order, set_connection, skip_days, usual_connection, with_connection, with_server,
+  SentHours, SentTerms, client, declare, order, skip_days, usual_terms, with_terms,
 }
 
 with scenarios
 
 test "the owner sees what runs next, what waits for next month, and what has no room" {
-  with_connection(() => {
+  with_terms(usual_terms, () => {
     skip_days(29)  // to 30 March, which leaves one night
     archive = declare(order(30_000_000, "20T00:00").replace("2027-03", "2027-04"))
     urgent = declare(order(1000, "30T12:00"))
@@ -30,12 +30,8 @@ test "the owner sees what runs next, what waits for next month, and what has no 
 }
 
 test "a slot across the billing month's end is counted in both months, and only its rest is deferred" {
-  with_server(() => {
-    terms = usual_connection
-      .replace(`"cap_bytes":100000000`, `"reset_day":2,"cap_bytes":200000000`)
-      .replace(`"00:00"`, `"01:00"`)
-    expect set_connection(terms).status() == 200
-
+  free_hours = SentHours { from: "01:00", to: "06:00" }
+  with_terms(SentTerms { ..usual_terms, cap_bytes: 200_000_000, reset_day: 2, free_hours }, () => {
     // This takes all the time from 09:02 to 07:00. The month ends at midnight, and 5 hours are
     // free.
     archive = declare(order(79_080_000, "02T07:00", can_pause: false))
@@ -54,9 +50,7 @@ test "a slot across the billing month's end is counted in both months, and only 
 }
 
 test "a transfer that ends just as the month does isn't deferred" {
-  with_server(() => {
-    terms = usual_connection.replace(`"cap_bytes":100000000`, `"reset_day":2,"cap_bytes":200000000`)
-    expect set_connection(terms).status() == 200
+  with_terms(SentTerms { ..usual_terms, cap_bytes: 200_000_000, reset_day: 2 }, () => {
     archive = declare(order(53_880_000, "02T00:00", can_pause: false))
     expect archive.text_at("slots.0.to") == "2027-03-02T00:00:00Z"
     expect client("owner").get("/plan").int_at("next_month.size") == 0

@@ -1,5 +1,7 @@
 import server/scenarios { kill, start, stored_rows }
-import ../scenes { declare, order, report, send_usage, latest, with_connection, with_server }
+import ../scenes {
+  declare, latest, order, report, send_usage, usual_terms, with_server, with_terms,
+}
 
 with scenarios
 
@@ -42,7 +44,7 @@ test "an impossible report is refused" {
 }
 
 test "a heavy report takes back daytime bytes, and its correction restores them" {
-  with_connection(() => {
+  with_terms(usual_terms, () => {
     daytime = declare(order(7_000_000, "01T20:00"))
     night = declare(order(7_000_000, "02T20:00"))
     _ = send_usage([report("01T08:00", "01T09:00", 200_000_000)])
@@ -61,7 +63,7 @@ test "the router's clock may be a minute ahead, which is too little to reach a n
 }
 
 test "a backlog's reports are stored only if they're recent enough to keep" {
-  with_connection(() => {
+  with_terms(usual_terms, () => {
     recent = report("01T07:00", "01T08:00", 5)
     dates = ["1970-01-01", "2027-01-25", "2027-01-26", "2027-03-01"]
     reply = send_usage(dates.map(date => recent.replace("2027-03-01", date)))
