@@ -1,8 +1,8 @@
 // What the server does when the machine's clock leaps ahead, or seems to after a long stop.
-import server/scenarios { Reply, anonymous, kill, move_clock, start, stored_rows, wait }
+import server/scenarios { anonymous, move_clock, start, stored_rows, wait }
 import ./scenes {
   SentHours, SentTerms, budget_at, call_off, client, declare, gb, is_doubted, latest, nights_only,
-  order, report, send_terms, send_usage, set_terms, with_server, with_terms,
+  order, report, restart, send_terms, send_usage, set_terms, with_server, with_terms,
 }
 
 with scenarios
@@ -10,10 +10,7 @@ with scenarios
 // Sets the clock 400 days ahead for five seconds and then `meanwhile`, and puts it right.
 fn during_a_leap(restarts: Bool, meanwhile: fn()) {
   move_clock(24h * 400)
-  if restarts {
-    kill()
-    start([])
-  }
+  if restarts { restart() }
 
   wait(5s)
   meanwhile()

@@ -279,16 +279,23 @@ test "a job lacks time just if no plan has any, and lacks data just if more woul
   seed: u64,
 ) {
   set_time_limit(120s)
-  for_crowded_plans(seed, (board, jobs) => {
-    for waiting in jobs.filter(job => not board.has(job)) {
-      wanted = board.jobs().filter(job => job.rank >= waiting.rank) + [waiting]
-      match obstacle(board, waiting) {
-        :not_enough_time => expect seconds_short(wanted, (40, 40)) > 0
-        :not_enough_data => expect plan_again(small_terms(400, 400), board, wanted).has(waiting)
-        :free_hours_later => panic("none of these jobs can wait")
-      }
+  for_crowded_plans(seed, (board, jobs) => expect_true_obstacles(board, jobs))
+}
+
+fn expect_true_obstacles(board: Board, jobs: [Job]) {
+  for waiting in jobs.filter(job => not board.has(job)) {
+    wanted = board.jobs().filter(job => job.rank >= waiting.rank) + [waiting]
+    match obstacle(board, waiting) {
+      :not_enough_time => expect seconds_short(wanted.map(at_full_speed), (40, 40)) > 0
+      :not_enough_data => expect plan_again(small_terms(400, 400), board, wanted).has(waiting)
+      :free_hours_later => panic("none of these jobs can wait")
     }
-  })
+  }
+}
+
+// Returns a job that fills the line for as long as this one takes.
+fn at_full_speed(slow: Job) -> Job {
+  job(slow.id, 10 * slow.bytes.ceil_div(min(slow.top_speed, 10)), slow.deadline)
 }
 
 test "jobs that can pause get room by rank, then those that had it, and then the older" (
@@ -335,21 +342,7 @@ test "where speeds differ, each job has its own, and none is kept from idle room
 
 test "where speeds differ, a job lacks data just if more would get it in" (seed: u64) {
   set_time_limit(120s)
-  for_crowded_plans(seed, speeds_differ: true, (board, jobs) => {
-    for waiting in jobs.filter(job => not board.has(job)) {
-      wanted = board.jobs().filter(job => job.rank >= waiting.rank) + [waiting]
-      match obstacle(board, waiting) {
-        :not_enough_time => expect seconds_short(wanted.map(at_full_speed), (40, 40)) > 0
-        :not_enough_data => expect plan_again(small_terms(400, 400), board, wanted).has(waiting)
-        :free_hours_later => panic("none of these jobs can wait")
-      }
-    }
-  })
-}
-
-// Returns a job that fills the line for as long as this one takes.
-fn at_full_speed(slow: Job) -> Job {
-  job(slow.id, 10 * slow.bytes.ceil_div(min(slow.top_speed, 10)), slow.deadline)
+  for_crowded_plans(seed, speeds_differ: true, (board, jobs) => expect_true_obstacles(board, jobs))
 }
 
 test "where speeds differ, jobs that some layout has room for aren't overbooked" (seed: u64) {

@@ -1,6 +1,6 @@
 // Transfers whose scripts say what they really sent.
 import tasks
-import server/scenarios { Reply, move_clock, power_loss, start, stored_rows }
+import server/scenarios { move_clock, power_loss, start, stored_rows }
 import ./scenes {
   SentTerms, budget_at, call_off, capped, client, days_only, declare, gb, has_reason, is_conflict,
   is_doubted, latest, move_to, nights_only, order, report, send_count, send_usage, skip_days, times,
@@ -56,7 +56,7 @@ test "an unconfirmed transfer counts toward the 200 until its deadline" {
 
 test "a transfer isn't listed for next month just because it's due then" {
   with_terms(nights_only, () => {
-    backup = declare(tracked(order(gb, "05T06:00").replace("2027-03", "2027-04")))
+    backup = declare(tracked(order(gb, "04-05T06:00")))
     expect backup.text_at("status") == "accepted"
     expect client("owner").get("/plan").int_at("next_month.size") == 0
   })

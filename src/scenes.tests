@@ -2,10 +2,10 @@
 // begins on Monday 2027-03-01, just after 09:00 UTC.
 import json { Json }
 import time
-import server/scenarios { Reply, TestClient, as_user, move_clock, wait }
+import server/scenarios { Reply, TestClient, as_user, kill, move_clock, start, wait }
 import ./main
 import ./samples { march }
-import ./units { Second, timestamp }
+import ./units { timestamp }
 
 pub fn token_of(name: Str) -> Text { "a-long-token-for-the-{name}" }
 
@@ -31,23 +31,30 @@ pub fn move_to(date: Int, hours: Int, minutes: Int = 0) {
   move_clock(Duration.from_seconds(march(date, hours) + 60 * minutes - Clock.now().seconds()))
 }
 
-// Returns one report as JSON. Its times are in March 2027, written as in "01T08:00".
-pub fn report(from: Str, to: Str, bytes: Int, server_bytes: Int = 0) -> Text {
-  json.object()
-    .put("from", "2027-03-{from}:00Z")
-    .put("to", "2027-03-{to}:00Z")
-    .put("bytes", bytes)
-    .put("server_bytes", server_bytes)
-    .finish()
+// Kills the server and starts it again. The clock may move either way while it's down.
+pub fn restart(moving_clock: Duration = 0s) {
+  kill()
+  move_clock(moving_clock)
+  start([])
 }
 
-// Returns a report for the hour from `start`, which may leave out `server_bytes`.
-pub fn hour_report(start: Second, bytes: Int, server_bytes: Int? = none) -> Text {
-  fields = json.object()
-    .put("from", timestamp(start))
-    .put("to", timestamp(start + 3600))
-    .put("bytes", bytes)
+// Returns a time in full. It's written as in "01T08:00" for March 2027, "05-01T08:00" for another
+// month, or "1970-01-01T08:00" for another year.
+fn in_full(short: Str) -> Text {
+  left_out = "2027-03-01T08:00"[..16 - short.size]
+  "{left_out}{short}:00Z"
+}
+
+// Returns a report as JSON, with times as `in_full` takes them. None leaves out `server_bytes`.
+pub fn report(from: Str, to: Str, bytes: Int, server_bytes: Int? = 0) -> Text {
+  fields = json.object().put("from", in_full(from)).put("to", in_full(to)).put("bytes", bytes)
   fields.put("server_bytes", server_bytes else return fields.finish()).finish()
+}
+
+// Returns the report for one hour, which is counted from the start of March.
+pub fn hour_report(hour: Int, bytes: Int, server_bytes: Int? = 0) -> Text {
+  (from, to) = ("{timestamp(march(1, hour))}", "{timestamp(march(1, hour + 1))}")
+  report(from[..16], to[..16], bytes, server_bytes)
 }
 
 pub fn send_usage(reports: [Text]) -> Reply {
@@ -115,7 +122,7 @@ pub fn order(bytes: Int, deadline: Str, priority: Int = 5, can_pause: Bool = tru
   json.object()
     .put("name", "backup")
     .put("bytes", bytes)
-    .put("deadline", "2027-03-{deadline}:00Z")
+    .put("deadline", in_full(deadline))
     .put("priority", priority)
     .put("can_pause", can_pause)
     .finish()

@@ -3,16 +3,10 @@ import tasks
 import server/scenarios { Reply, kill, move_clock, power_loss, set_disk_fault, start, wait }
 import ./scenes {
   SentTerms, budget_at, call_off, capped, client, declare, gb, has_reason, is_conflict, latest,
-  move_to, nights_only, order, send_terms, with_terms,
+  move_to, nights_only, order, restart, send_terms, with_terms,
 }
 
 with scenarios
-
-fn restart_behind(time: Duration) {
-  kill()
-  move_clock(-time)
-  start([])
-}
 
 test "a transfer that has read done stays done, though only reads came since it was declared" {
   restarts = each(false, true)
@@ -24,7 +18,7 @@ test "a transfer that has read done stays done, though only reads came since it 
     done = latest(backup)
     expect done.text_at("status") == "done" and done.json_at("slots") == backup.json_at("slots")
 
-    if restarts { restart_behind(48h) } else { move_clock(-1h) }
+    if restarts { restart(moving_clock: -48h) } else { move_clock(-1h) }
     expect latest(backup).body == done.body
     urgent = declare(order(10 * gb, "01T12:00", priority: 9, can_pause: false))
     expect has_reason(urgent, "waiting", "not_enough_data")
@@ -112,7 +106,7 @@ test "whatever fails while several scripts read, a transfer that one has seen do
     move_to(1, 9, 12)
     replies = simulate(() => tasks.map_index(3, _ => latest(backup)))
     shown = replies.filter(reply => reply.end is :status(200))
-    restart_behind(48h)
+    restart(moving_clock: -48h)
     expect shown.all(
       reply => reply.text_at("status") == "done" and reply.body == latest(backup).body
     )
@@ -129,7 +123,7 @@ fn declare_nightly(deadline: Str = "05T06:00") -> Text {
 
 test "a key lasts a day, though the clock was two days behind when it was first used" {
   with_terms(nights_only, () => {
-    restart_behind(48h)
+    restart(moving_clock: -48h)
     first = declare_nightly()
     move_clock(48h)
     wait(5s)

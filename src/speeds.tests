@@ -1,6 +1,6 @@
 // Transfers that name the speed that their scripts can keep up.
 import tasks
-import server/scenarios { Reply, power_loss, start, stored_rows }
+import server/scenarios { power_loss, start, stored_rows }
 import ./scenes {
   SentTerms, budget_at, call_off, capped, client, declare, gb, has_reason, is_conflict, latest,
   move_to, nights_only, of_slots, order, paced, send_count, send_terms, set_terms, times, tracked,

@@ -1,24 +1,24 @@
 // What's held back for the household when the router leaves out `server_bytes`.
 import random
-import server/scenarios { Reply, kill, start }
+import server/scenarios { Reply }
 import ./samples { march }
 import ./scenes {
-  budget_at, capped, declare, gb, has_reason, hour_report, latest, move_to, order, paced, second_at,
-  send_usage, set_terms, times, with_server, with_terms,
+  budget_at, capped, declare, gb, has_reason, hour_report, latest, move_to, order, paced, restart,
+  second_at, send_usage, set_terms, times, with_server, with_terms,
 }
 
 with scenarios
 
 // Reports the 1st's hours from `first` on, each as it ends.
-fn report_hours(first: Int, amounts: [Int], server_bytes: Int? = none) {
+fn report_hours(first: Int, amounts: [Int], server_bytes: Int?) {
   for index, bytes in amounts {
     move_to(1, max(first + index + 1, 9))
-    expect send_usage([hour_report(march(1, first + index), bytes, server_bytes)]).status() == 200
+    expect send_usage([hour_report(first + index, bytes, server_bytes)]).status() == 200
   }
 }
 
 // March has 18 GB to spare, and a backup takes it all after a quiet morning.
-fn start_backup(server_bytes: Int? = none) {
+fn start_backup(server_bytes: Int?) {
   set_terms(capped(576 * gb, guess: 18 * gb))
   report_hours(6, [0, 0, 0], server_bytes)
   expect times(declare(order(18 * gb, "01T23:00"))) == ["01T09:02-10:02", "01T10:02-11:02"]
@@ -36,10 +36,7 @@ test "a backup's own traffic doesn't free the household's evening" {
   restarts = each(false, true)
   with_server(() => {
     download = download_after_backup(server_bytes: none)
-    if restarts {
-      kill()
-      start([])
-    }
+    if restarts { restart() }
 
     expect has_reason(latest(download), "waiting", "not_enough_data")
     expect budget_at("this_month.used_bytes") == 18 * gb
@@ -57,11 +54,11 @@ test "a router that says that the server sent nothing is believed" {
 
 test "what the slots can't have carried is the household's, and the estimates take it all" {
   with_server(() => {
-    start_backup()
-    report_hours(9, [8_700_000_000, 9 * gb, 5_300_000_000])
+    start_backup(server_bytes: none)
+    report_hours(9, [8_700_000_000, 9 * gb, 5_300_000_000], server_bytes: none)
     expect budget_at("this_month.used_bytes") == 23 * gb
     expect budget_at("this_month.household_bytes") == 553 * gb
-    report_hours(12, List.filled(12, gb))
+    report_hours(12, List.filled(12, gb), server_bytes: none)
     expect budget_at("weekdays.0.household_bytes") == 35 * gb
   })
 }
@@ -107,11 +104,10 @@ test "leaving out server_bytes never holds back less than marking the slots' tra
     move_to(1, end)
     transfers = declared.map(reply => latest(reply))
     for hour in 6..end {
-      start = march(1, hour)
-      carried = transfers.sum(transfer => could_carry(transfer, start))
+      carried = transfers.sum(transfer => could_carry(transfer, march(1, hour)))
       bytes = carried * rng.below(3) / 2 + rng.below(3) * gb  // A script may send less, or nothing.
-      marked.push(hour_report(start, bytes, min(bytes, carried)))
-      unmarked.push(hour_report(start, bytes))
+      marked.push(hour_report(hour, bytes, min(bytes, carried)))
+      unmarked.push(hour_report(hour, bytes, server_bytes: none))
     }
 
     // The two differ only once Monday is over, and its traffic is in the estimates.

@@ -9,8 +9,8 @@ with scenarios
 test "a waiting transfer is accepted, with no call, once a new month comes into view" {
   with_terms(usual_terms, () => {
     // The first archive can't wait, and takes all of March's and April's nights and daytime bytes.
-    first = declare(order(60 * 21_600_000 + 17_000_000, "01T00:00").replace("2027-03", "2027-05"))
-    second = declare(order(1000, "31T00:00").replace("2027-03", "2027-12"))
+    first = declare(order(60 * 21_600_000 + 17_000_000, "05-01T00:00"))
+    second = declare(order(1000, "12-31T00:00"))
     expect first.text_at("status") == "accepted" and second.text_at("status") == "waiting"
     skip_days(30)
     expect latest(second).text_at("status") == "waiting"
@@ -25,7 +25,7 @@ test "what's over is forgotten after 35 days, and what's open is kept" {
     done = declare(order(1000, "01T20:00"))
     missed = declare(order(900_000_000, "01T20:00"))
     canceled = call_off(declare(order(1000, "09T00:00")))
-    waiting = declare(order(900_000_000_000, "31T00:00").replace("2027-03", "2027-12"))
+    waiting = declare(order(900_000_000_000, "12-31T00:00"))
     skip_days(34)
     statuses = [done, missed, canceled].map(reply => latest(reply).text_at("status"))
     expect statuses == ["done", "missed", "canceled"] and stored_rows("reports").size == 1
@@ -38,7 +38,7 @@ test "what's over is forgotten after 35 days, and what's open is kept" {
 test "the plan is brought up to date at a midnight that's on a quarter hour" {
   with_terms(SentTerms { ..usual_terms, time_zone: "Asia/Kathmandu", reset_day: 2 }, () => {
     // This needs 40 nights. The next billing month comes into view at 18:15 UTC.
-    archive = declare(order(40 * 21_600_000, "31T00:00").replace("2027-03", "2027-12"))
+    archive = declare(order(40 * 21_600_000, "12-31T00:00"))
     wait(9h + 14m)
     expect latest(archive).text_at("status") == "waiting"
     wait(2m)

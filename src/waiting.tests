@@ -7,11 +7,6 @@ import ./scenes {
 
 with scenarios
 
-// Returns a transfer as JSON. Its deadline is in 2027, written as in "05-02T06:00".
-fn late_order(bytes: Int, deadline: Str = "12-31T00:00", can_pause: Bool = true) -> Text {
-  order(bytes, deadline, 5, can_pause).replace("2027-03-", "2027-")
-}
-
 fn on_the_25th(scene: fn()) {
   with_server(() => {
     move_to(25, 9)
@@ -24,7 +19,7 @@ fn metered_bytes(transfer: Reply) -> Int { of_slots(transfer, "metered_bytes").s
 
 test "a transfer that's due in months leaves the cap for an urgent one, and gets later nights" {
   on_the_25th(() => {
-    archive = declare(paced(late_order(488_800_000_000)))
+    archive = declare(paced(order(488_800_000_000, "12-31T00:00")))
     expect has_reason(archive, "waiting", "free_hours_later")
     expect client("owner").get("/plan").text_at("waiting.0.reason") == "free_hours_later"
     expect budget_at("this_month.left_bytes") == 100 * gb
@@ -40,8 +35,8 @@ test "a transfer that's due in months leaves the cap for an urgent one, and gets
 
 test "a transfer can't wait if too few nights come before its deadline, or none is long enough" {
   (body, metered) = each(
-    (paced(late_order(488_800_000_000, "05-02T06:00")), 100 * gb),
-    (late_order(63 * gb, can_pause: false), 9 * gb),
+    (paced(order(488_800_000_000, "05-02T06:00")), 100 * gb),
+    (order(63 * gb, "12-31T00:00", can_pause: false), 9 * gb),
   )
   on_the_25th(() => {
     archive = declare(body)
@@ -52,9 +47,9 @@ test "a transfer can't wait if too few nights come before its deadline, or none 
 test "a transfer that can wait doesn't push another out of the nights" {
   can_pause = each(true, false)
   on_the_25th(() => {
-    archive = declare(paced(late_order(388_800_000_000, "04-30T06:00")))
+    archive = declare(paced(order(388_800_000_000, "04-30T06:00")))
     expect archive.int_at("slots.size") == 36 * 6 and metered_bytes(archive) == 0
-    photos = declare(late_order(9 * gb, can_pause: can_pause))
+    photos = declare(order(9 * gb, "12-31T00:00", can_pause: can_pause))
     expect has_reason(photos, "waiting", "free_hours_later")
     skip_days(7)
     expect latest(photos).text_at("slots.0.from") == "2027-05-01T00:00:00Z"
@@ -67,7 +62,7 @@ test "a transfer that can wait moves to the last free hours, but never out of th
   can_pause = each(true, false)
   on_the_25th(() => {
     // The archive needs all but two hours of the 36 nights, and the backup needs those two tonight.
-    archive = declare(paced(late_order(385_200_000_000)))
+    archive = declare(paced(order(385_200_000_000, "12-31T00:00")))
     too_large = declare(order(153 * gb, "26T06:00", 5, can_pause))
     backup = declare(order(150 * gb, "26T06:00", 5, can_pause))
     expect has_reason(too_large, "waiting", "not_enough_time")

@@ -3,7 +3,7 @@
 import random
 import ./connection { Connection }
 import ./samples { march, sample_connection }
-import ./state { State, sample_state }
+import ./state { sample_state }
 import ./transfer { Order, Transfer }
 
 const night = 6 * 3600

@@ -1,5 +1,4 @@
 import server/scenarios { move_clock }
-import ../samples { march }
 import ../scenes {
   SentTerms, budget_at, capped, client, declare, gb, hour_report, order, report, send_usage,
   set_terms, skip_days, usual_terms, with_server, with_terms,
@@ -43,8 +42,7 @@ test "a slot's bytes go from planned to used as the router reports them" {
 test "a Monday's reports set what's held back for Mondays, beside the margin" {
   with_terms(SentTerms { ..usual_terms, margin_bytes: 500 }, () => {
     move_clock(24h)
-    hours = List.filled_by(24, hour => "01T{hour.zero_pad(2)}:00") + ["02T00:00"]
-    _ = send_usage(List.filled_by(24, hour => report(hours[hour], hours[hour + 1], 1000)))
+    _ = send_usage(List.filled_by(24, hour => hour_report(hour, 1000)))
     budget = client("owner").get("/budget")
     expect budget.json_at("weekdays.0")
       == `{"weekday":"monday","household_bytes":2254500,"days_seen":1}`
@@ -60,7 +58,7 @@ fn report_weeks(weeks: Int, daily_bytes: Int) {
   set_terms(capped(620 * gb, guess: 20 * gb))
   skip_days(7 * weeks)
   reports = List.filled_by(weeks * 7 * 24, hour => {
-    hour_report(march(1, hour), if hour % 24 >= 12 { daily_bytes / 12 } else { 0 })
+    hour_report(hour, if hour % 24 >= 12 { daily_bytes / 12 } else { 0 }, server_bytes: none)
   })
 
   expect send_usage(reports).status() == 200

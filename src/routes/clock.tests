@@ -1,24 +1,18 @@
 import tasks
-import server/scenarios { Reply, kill, move_clock, power_loss, start, wait }
+import server/scenarios { Reply, move_clock, power_loss, start, wait }
 import ../scenes {
-  client, declare, gb, is_doubted, latest, nights_only, order, report, send_usage, set_terms,
-  with_server, with_terms,
+  client, declare, gb, is_doubted, latest, nights_only, order, report, restart, send_usage,
+  set_terms, with_server, with_terms,
 }
 
 with scenarios
 
 fn send_confirm(name: Str = "owner") -> Reply { client(name).post("/clock/confirm", "") }
 
-fn stop_for(time: Duration) {
-  kill()
-  move_clock(time)
-  start([])
-}
-
 test "a stop of 71 hours needs no confirming" {
   with_terms(nights_only, () => {
     backup = declare(order(18 * gb, "02T06:00"))
-    stop_for(71h)
+    restart(moving_clock: 71h)
     expect latest(backup).text_at("status") == "done"
   })
 }
@@ -27,7 +21,7 @@ test "after a stop of 73 hours, the service waits for the owner to confirm the c
   with_terms(nights_only, () => {
     backup = declare(order(18 * gb, "02T06:00"))
     backlog = [report("02T08:00", "02T09:00", gb), report("04T09:00", "04T10:00", gb)]
-    stop_for(73h)
+    restart(moving_clock: 73h)
     expect send_confirm("script").status() == 403 and send_confirm("router").status() == 403
     expect is_doubted(latest(backup)) and is_doubted(send_usage(backlog))
 
@@ -52,9 +46,9 @@ test "a clock that isn't in doubt can be confirmed, which never takes planning t
 test "confirming brings the plan up to date, and vouches for no later leap" {
   with_terms(nights_only, () => {
     // March and April have 60 nights left, and from 1 July there are 61.
-    archive = declare(order(61 * 54 * gb, "31T00:00").replace("2027-03", "2027-12"))
+    archive = declare(order(61 * 54 * gb, "12-31T00:00"))
     expect archive.text_at("status") == "waiting"
-    stop_for(24h * 122)
+    restart(moving_clock: 24h * 122)
     expect send_confirm().status() == 200
     expect latest(archive).text_at("slots.0.from") == "2027-07-02T00:00:00Z"
     move_clock(73h)
@@ -64,7 +58,7 @@ test "confirming brings the plan up to date, and vouches for no later leap" {
 
 test "the job carries on once the clock is confirmed" {
   with_terms(nights_only, () => {
-    stop_for(73h)
+    restart(moving_clock: 73h)
     wait(1h, jumps: 10)
     expect send_confirm().status() == 200
     wait(24h * 5)
@@ -75,7 +69,7 @@ test "the job carries on once the clock is confirmed" {
 test "until the connection is set, the clock is neither doubted nor confirmed" {
   with_server(() => {
     expect send_usage([report("01T08:00", "01T09:00", gb)]).status() == 200
-    stop_for(24h * 10)
+    restart(moving_clock: 24h * 10)
     refused = send_confirm()
     expect refused.status() == 409 and refused.text_at("error") == "no_connection"
     expect send_usage([report("11T08:00", "11T09:00", gb)]).int_at("stored") == 1

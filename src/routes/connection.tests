@@ -1,6 +1,6 @@
-import server/scenarios { Reply, kill, move_clock, start }
+import server/scenarios { Reply, move_clock }
 import ../scenes {
-  SentHours, SentTerms, capped, client, declare, gb, latest, order, second_at, send_terms,
+  SentHours, SentTerms, capped, client, declare, gb, latest, order, restart, second_at, send_terms,
   set_terms, usual_terms, with_server, with_terms,
 }
 
@@ -10,8 +10,7 @@ test "the connection survives a crash" {
   with_server(() => {
     expect client("owner").get("/connection").status() == 404
     set_terms(usual_terms)
-    kill()
-    start([])
+    restart()
     shown = client("owner").get("/connection")
     expect shown.int_at("cap_bytes") == 100_000_000 and shown.int_at("reset_day") == 1
     expect client("owner").put("/connection", shown.body).body == shown.body

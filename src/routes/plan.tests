@@ -8,7 +8,7 @@ with scenarios
 test "the owner sees what runs next, what waits for next month, and what has no room" {
   with_terms(usual_terms, () => {
     skip_days(29)  // to 30 March, which leaves one night
-    archive = declare(order(30_000_000, "20T00:00").replace("2027-03", "2027-04"))
+    archive = declare(order(30_000_000, "04-20T00:00"))
     urgent = declare(order(1000, "30T12:00"))
     too_large = declare(order(8_000_000, "30T13:00"))
     plan = client("owner").get("/plan")

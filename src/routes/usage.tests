@@ -1,6 +1,6 @@
-import server/scenarios { kill, start, stored_rows }
+import server/scenarios { stored_rows }
 import ../scenes {
-  declare, latest, order, report, send_usage, usual_terms, with_server, with_terms,
+  declare, latest, order, report, restart, send_usage, usual_terms, with_server, with_terms,
 }
 
 with scenarios
@@ -9,8 +9,7 @@ test "reports survive a crash, and one that's sent again replaces the first" {
   with_server(() => {
     reply = send_usage([report("01T07:00", "01T08:00", 5), report("01T08:00", "01T08:30", 6)])
     expect reply.int_at("stored") == 2
-    kill()
-    start([])
+    restart()
     expect send_usage([report("01T08:00", "01T09:00", 7)]).status() == 200
     expect stored_rows("reports").size == 2
   })
@@ -64,9 +63,8 @@ test "the router's clock may be a minute ahead, which is too little to reach a n
 
 test "a backlog's reports are stored only if they're recent enough to keep" {
   with_terms(usual_terms, () => {
-    recent = report("01T07:00", "01T08:00", 5)
     dates = ["1970-01-01", "2027-01-25", "2027-01-26", "2027-03-01"]
-    reply = send_usage(dates.map(date => recent.replace("2027-03-01", date)))
+    reply = send_usage(dates.map(date => report("{date}T07:00", "{date}T08:00", 5)))
     expect stored_rows("reports").size == 2 and reply.int_at("stored") == 2
   })
 }
