@@ -100,7 +100,7 @@ None.
   `POST /transfers` may get the transfer as it is now, and not the first reply. Any other repeat may
   then be done again. A key that has only just expired may last longer if the clock goes back.
 - If the machine's clock goes back, planning stays at the latest time seen until it catches up, even
-  across a restart. So a read, a retry of `POST /transfers` and a 409 `slot_running` each save the
+  across a restart. So a read, a repeat of `POST /transfers` and a 409 `slot_running` each save the
   time before they reply, though they plan nothing.
 - The server's library takes those reads for writes. It logs an audit line for each, refuses `HEAD`
   (405), and may put `x-partly-done` on their 404 or on that 409. Only the time was saved.

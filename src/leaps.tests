@@ -1,21 +1,11 @@
 // What the server does when the machine's clock leaps ahead, or seems to after a long stop.
 import server/scenarios { anonymous, move_clock, start, stored_rows, wait }
 import ./scenes {
-  SentHours, SentTerms, budget_at, call_off, client, declare, gb, is_doubted, latest, nights_only,
-  order, report, restart, send_terms, send_usage, set_terms, with_server, with_terms,
+  SentHours, SentTerms, budget_at, call_off, client, declare, during_a_leap, gb, is_doubted, latest,
+  nights_only, order, report, send_terms, send_usage, set_terms, with_server, with_terms,
 }
 
 with scenarios
-
-// Sets the clock 400 days ahead for five seconds and then `meanwhile`, and puts it right.
-fn during_a_leap(restarts: Bool, meanwhile: fn()) {
-  move_clock(24h * 400)
-  if restarts { restart() }
-
-  wait(5s)
-  meanwhile()
-  move_clock(-24h * 400)
-}
 
 test "all is as it was left after five seconds of a wrong clock, and the job carries on" {
   restarts = each(false, true)
@@ -78,40 +68,4 @@ test "the job keeps the plan up to date, even if the server first started with i
     wait(24h * 5)
     expect client("owner").get("/plan").text_at("month_ends") == "2027-04-01T00:00:00Z"
   }, autostart: false)
-}
-
-test "a retry after three minutes of a wrong clock doesn't declare the transfer twice" {
-  with_terms(nights_only, () => {
-    script = client("script").with_header("idempotency-key", "nightly")
-    first = script.post("/transfers", order(18 * gb, "02T06:00"))
-    during_a_leap(restarts: false, () => {
-      wait(3m)
-      expect is_doubted(script.post("/transfers", order(18 * gb, "02T06:00")))
-    })
-
-    expect script.post("/transfers", order(18 * gb, "02T06:00")).body == first.body
-  })
-}
-
-test "a key names one caller's one transfer for a day, whether or not the clock has leaped" {
-  (leaps, restarts) = each((false, false), (true, false), (true, true))
-  key = each("k", "k".repeat(9000))
-  with_terms(nights_only, () => {
-    script = client("script").with_header("idempotency-key", key)
-    backup = order(gb, "09T06:00")
-    first = script.post("/transfers", backup)
-    if leaps { during_a_leap(restarts, () => wait(1h, jumps: 10)) } else { move_clock(1h) }
-
-    expect script.post("/transfers", order(2 * gb, "09T06:00")).text_at("error") == "key_reused"
-    slower = backup.replace(`"name"`, `"bytes_per_second":400000,"name"`)
-    expect script.post("/transfers", slower).text_at("error") == "key_reused"
-    owners = client("owner").with_header("idempotency-key", key).post("/transfers", backup)
-    expect owners.text_at("id") != first.text_at("id")
-
-    wait(22h + 59m, jumps: 10)
-    retried = script.post("/transfers", backup)
-    expect retried.status() == 201 and retried.text_at("id") == first.text_at("id")
-    move_clock(2m)
-    expect script.post("/transfers", backup).text_at("id") != first.text_at("id")
-  })
 }

@@ -38,6 +38,16 @@ pub fn restart(moving_clock: Duration = 0s) {
   start([])
 }
 
+// Sets the clock 400 days ahead for five seconds and then `meanwhile`, and puts it right.
+pub fn during_a_leap(restarts: Bool, meanwhile: fn()) {
+  move_clock(24h * 400)
+  if restarts { restart() }
+
+  wait(5s)
+  meanwhile()
+  move_clock(-24h * 400)
+}
+
 // Returns a time in full. It's written as in "01T08:00" for March 2027, "05-01T08:00" for another
 // month, or "1970-01-01T08:00" for another year.
 fn in_full(short: Str) -> Text {
@@ -128,7 +138,11 @@ pub fn order(bytes: Int, deadline: Str, priority: Int = 5, can_pause: Bool = tru
     .finish()
 }
 
-pub fn declare(body: Str) -> Reply { client("script").post("/transfers", body) }
+pub fn declare(body: Str, key: Str? = none, name: Str = "script") -> Reply {
+  var caller = client(name)
+  if key is some(sent) { caller = caller.with_header("idempotency-key", sent) }
+  caller.post("/transfers", body)
+}
 
 pub fn tracked(body: Str) -> Text { body.replace(`"name"`, `"reports_progress":true,"name"`) }
 
@@ -150,6 +164,8 @@ pub fn send_count(declared: Reply, sent_bytes: Int, name: Str = "script") -> Rep
   body = json.object().put("sent_bytes", sent_bytes).finish()
   client(name).post("/transfers/{declared.text_at("id")}/progress", body)
 }
+
+pub fn send_confirm(name: Str = "owner") -> Reply { client(name).post("/clock/confirm", "") }
 
 pub fn is_doubted(reply: Reply) -> Bool {
   reply.status() == 409 and reply.text_at("error") == "clock_jumped"

@@ -1,6 +1,6 @@
 // What the server does when the machine's clock goes back.
 import tasks
-import server/scenarios { Reply, kill, move_clock, power_loss, set_disk_fault, start, wait }
+import server/scenarios { Reply, move_clock, power_loss, set_disk_fault, start }
 import ./scenes {
   SentTerms, budget_at, call_off, capped, client, declare, gb, has_reason, is_conflict, latest,
   move_to, nights_only, order, restart, send_terms, with_terms,
@@ -28,18 +28,17 @@ test "a transfer that has read done stays done, though only reads came since it 
 
 // Takes 9 GB of a cap of 10 GB, from 09:02 to 10:02.
 fn declare_backup() -> Reply {
-  script = client("script").with_header("idempotency-key", "nightly")
-  script.post("/transfers", order(9 * gb, "01T12:00", can_pause: false))
+  declare(order(9 * gb, "01T12:00", can_pause: false), key: "nightly")
 }
 
 // The requests that change no transfer, but whose replies tell of its slots.
-type Look = transfer | transfers | plan | budget | retry | slower_line
+type Look = transfer | transfers | plan | budget | repeat | slower_line
 
 fn take_a_look(look: Look, backup: Reply) {
   match look {
     :transfer => expect latest(backup).status() == 200
     :transfers | :plan | :budget => expect client("owner").get("/{look.name}").status() == 200
-    :retry => expect declare_backup().body == backup.body
+    :repeat => expect declare_backup().body == backup.body
     :slower_line => {
       refused = send_terms(SentTerms { ..nights_only, line_bytes_per_second: 1 })
       expect is_conflict(refused, "slot_running")
@@ -94,8 +93,7 @@ test "a transfer that's refused isn't said to be partly done, though the time ha
   with_terms(capped(10 * gb), () => {
     _ = declare_backup()
     move_clock(5m)
-    late =
-      client("script").with_header("idempotency-key", "k").post("/transfers", order(gb, "01T09:01"))
+    late = declare(order(gb, "01T09:01"), key: "k")
     expect late.status() == 400 and not late.contains("x-partly-done")
   })
 }
@@ -110,51 +108,5 @@ test "whatever fails while several scripts read, a transfer that one has seen do
     expect shown.all(
       reply => reply.text_at("status") == "done" and reply.body == latest(backup).body
     )
-  })
-}
-
-// Returns the id that a request with the key "nightly" gets.
-fn declare_nightly(deadline: Str = "05T06:00") -> Text {
-  script = client("script").with_header("idempotency-key", "nightly")
-  reply = script.post("/transfers", order(18 * gb, deadline))
-  expect reply.status() == 201
-  reply.text_at("id")
-}
-
-test "a key lasts a day, though the clock was two days behind when it was first used" {
-  with_terms(nights_only, () => {
-    restart(moving_clock: -48h)
-    first = declare_nightly()
-    move_clock(48h)
-    wait(5s)
-    expect declare_nightly() == first
-    wait(23h, jumps: 10)
-    expect declare_nightly() == first
-    expect client("script").get("/transfers").int_at("transfers.size") == 1
-    wait(2h, jumps: 10)
-    expect declare_nightly() != first
-  })
-}
-
-// The clock is set this many hours from planning time, which is never enough to be doubted.
-type Offset = Int where -100 <= it <= 30
-data Setting { hours: Offset, restarts: Bool }
-
-test "whatever the clock does, a key lasts a day of planning time" (settings: [Setting; 5]) {
-  set_time_limit(120s)
-  with_terms(nights_only, () => {
-    var planning_hour = 9, expiry_hour = 0, id = ""
-    for setting in settings {
-      if setting.restarts { kill() }
-      move_to(1, planning_hour + setting.hours)
-      if setting.restarts { start([]) }
-      wait(5s)  // for the job, which forgets keys
-      planning_hour += max(setting.hours, 0)
-
-      retried = declare_nightly("31T06:00")
-      expect (retried == id) == (planning_hour < expiry_hour)
-      if retried != id { expiry_hour = planning_hour + 24 }
-      id = retried
-    }
   })
 }

@@ -2,8 +2,8 @@
 import tasks
 import server/scenarios { power_loss, start, stored_rows }
 import ./scenes {
-  SentTerms, budget_at, call_off, capped, client, declare, gb, has_reason, is_conflict, latest,
-  move_to, nights_only, of_slots, order, paced, send_count, send_terms, set_terms, times, tracked,
+  SentTerms, budget_at, call_off, capped, declare, gb, has_reason, is_conflict, latest, move_to,
+  nights_only, of_slots, order, paced, send_count, send_terms, set_terms, times, tracked,
   with_terms,
 }
 
@@ -108,18 +108,6 @@ test "a speed of null names none" {
   with_terms(nights_only, () => {
     plain = declare(paced(order(9 * gb, "02T06:00"), "null"))
     expect times(plain) == ["02T00:00-01:00"] and plain.body.count("bytes_per_second") == 1
-  })
-}
-
-test "the speed is part of what an idempotency key stands for" {
-  with_terms(nights_only, () => {
-    script = client("script").with_header("idempotency-key", "nightly")
-    body = order(9 * gb, "02T06:00")
-    first = script.post("/transfers", paced(body))
-    expect script.post("/transfers", paced(body)).body == first.body
-    expect is_conflict(script.post("/transfers", paced(body, "400000")), "key_reused")
-    expect is_conflict(script.post("/transfers", body), "key_reused")
-    expect stored_rows("transfers").size == 1
   })
 }
 

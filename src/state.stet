@@ -6,7 +6,7 @@ import ./audit
 import ./budget { Budget }
 import ./connection { Connection }
 import ./report { Report, are_in_order }
-import ./retries { UsedKeys }
+import ./idempotency { UsedKeys }
 import ./rules { are_apart, keeps_promises, leave_reserve, leave_speed, waits_if_it_can }
 import ./schedule { fixed_of, fixed_slots_of, is_replanned }
 import ./slot { Slot, running_at }

@@ -1,7 +1,7 @@
 // Keeps the plan up to date while nobody calls, and forgets what no budget needs any more.
 import server/http
 import server/jobs
-import ./retries { UsedKeys }
+import ./idempotency { UsedKeys }
 import ./state { Reports, Transfers, database, kept_seconds }
 import ./units { Second }
 

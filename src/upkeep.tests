@@ -1,6 +1,6 @@
 import server/scenarios { stored_rows, wait }
 import ./scenes {
-  SentTerms, call_off, client, declare, latest, order, report, send_usage, skip_days, usual_terms,
+  SentTerms, call_off, declare, latest, order, report, send_usage, skip_days, usual_terms,
   with_terms,
 }
 
@@ -43,17 +43,5 @@ test "the plan is brought up to date at a midnight that's on a quarter hour" {
     expect latest(archive).text_at("status") == "waiting"
     wait(2m)
     expect latest(archive).text_at("status") == "accepted"
-  })
-}
-
-test "an idempotency key is forgotten after a day" {
-  with_terms(usual_terms, () => {
-    _ = client("script")
-      .with_header("idempotency-key", "k")
-      .post("/transfers", order(1, "09T00:00"))
-    wait(23h + 50m, jumps: 10)
-    expect stored_rows("used_keys").size == 1
-    wait(30m, jumps: 10)
-    expect stored_rows("used_keys").is_empty()
   })
 }

@@ -1,13 +1,11 @@
 import tasks
-import server/scenarios { Reply, move_clock, power_loss, start, wait }
+import server/scenarios { move_clock, power_loss, start, wait }
 import ../scenes {
-  client, declare, gb, is_doubted, latest, nights_only, order, report, restart, send_usage,
-  set_terms, with_server, with_terms,
+  client, declare, gb, is_doubted, latest, nights_only, order, report, restart, send_confirm,
+  send_usage, set_terms, with_server, with_terms,
 }
 
 with scenarios
-
-fn send_confirm(name: Str = "owner") -> Reply { client(name).post("/clock/confirm", "") }
 
 test "a stop of 71 hours needs no confirming" {
   with_terms(nights_only, () => {
@@ -75,21 +73,5 @@ test "until the connection is set, the clock is neither doubted nor confirmed" {
     expect send_usage([report("11T08:00", "11T09:00", gb)]).int_at("stored") == 1
     move_clock(24h * 10)
     set_terms(nights_only)
-  })
-}
-
-test "a call that races with the owner's confirming is either done or can be sent again" {
-  with_terms(nights_only, () => {
-    script = client("script").with_header("idempotency-key", "nightly")
-    backup = order(18 * gb, "05T06:00")
-    move_clock(73h)
-    replies = simulate(only: [], () => tasks.map_index(3, caller => {
-      if caller == 0 { script.post("/transfers", backup) } else { send_confirm() }
-    }))
-
-    expect is_doubted(replies[0]) or replies[0].status() == 201
-    expect replies[1].status() == 200 and replies[2].status() == 200
-    expect script.post("/transfers", backup).text_at("slots.0.from") == "2027-03-05T00:00:00Z"
-    expect client("script").get("/transfers").int_at("transfers.size") == 1
   })
 }

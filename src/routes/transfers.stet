@@ -5,7 +5,7 @@ import server/http { Created, Reply, Request, Response }
 import server/verbs { Verbs }
 import ../access
 import ../calendar { Calendar }
-import ../retries { KeyUse, key_hash }
+import ../idempotency { KeyUse, key_hash }
 import ../state { State, can_be_planned, database }
 import ../timekeeping { save_time, saved_clock }
 import ../transfer { Name, Order, Priority, Transfer }
@@ -46,7 +46,7 @@ fn add(by: access.Script, request: Request, new: NewTransfer) -> Response {
     order = Order { name, bytes, deadline, priority, can_pause, reports_progress, bytes_per_second }
     if key is some(hash) and state.used_keys.get(hash) is some(used) and not used.has_expired(now) {
       tx.rollback()  // so that the library doesn't keep the key for another day from now
-      return answer_retry(state, used.transfer_id, order, state.time(clock))
+      return answer_repeat(state, used.transfer_id, order, state.time(clock))
     }
 
     if deadline <= now {
@@ -65,11 +65,11 @@ fn add(by: access.Script, request: Request, new: NewTransfer) -> Response {
     Created(view_of(state, id, now)).respond()
   })
 
-  save_time(request, clock)  // A retry shows slots too, but its write saves nothing.
+  save_time(request, clock)  // A repeat shows slots too, but its write saves nothing.
   response
 }
 
-fn answer_retry(state: State, id: Str, order: Order, now: Second) -> Response {
+fn answer_repeat(state: State, id: Str, order: Order, now: Second) -> Response {
   if state.transfers.get(id)?.order != order {
     fail error.conflict("this key was already used for a different request", code: "key_reused")
   }

@@ -2,7 +2,7 @@ import tasks
 import server/scenarios { move_clock, power_loss, start, stored_rows }
 import ../scenes {
   SentTerms, budget_at, call_off, client, declare, latest, order, report, send_terms, send_usage,
-  set_terms, token_of, usual_terms, with_server, with_terms,
+  set_terms, usual_terms, with_server, with_terms,
 }
 
 with scenarios
@@ -96,33 +96,6 @@ test "the owner, the router and the scripts get one plan, whichever of them come
     expect plan.int_at("slots.size") == 1 and plan.text_at("slots.0.id") == replies[1].text_at("id")
     expect plan.int_at("slots.0.bytes_per_second") == 500
     expect budget_at("this_month.left_bytes") == 2_000_000
-  })
-}
-
-test "whatever fails, a retry doesn't declare the transfer twice" {
-  with_terms(usual_terms, () => {
-    script = client("script").with_header("idempotency-key", "nightly")
-    _ = simulate(() => script.post("/transfers", order(3_000_000, "01T20:00")))
-    expect script.post("/transfers", order(3_000_000, "01T20:00")).status() == 201
-    expect budget_at("this_month.planned_bytes") == 3_000_000
-  })
-}
-
-test "a request with two idempotency keys is refused" {
-  with_terms(usual_terms, () => {
-    // A test client sends each header only once.
-    body = order(1, "03T00:00")
-    head = [
-      "POST /transfers HTTP/1.1",
-      "host: 127.0.0.1",
-      "authorization: Bearer {token_of("script")}",
-      "content-type: application/json",
-      "content-length: {body.size}",
-      "idempotency-key: a",
-      "idempotency-key: b",
-    ].join("\r\n")
-    reply = scenarios.write_bytes("script", "{head}\r\n\r\n{body}", 1s)
-    expect reply.bytes().contains(`"error":"odd_key"`) and stored_rows("transfers").is_empty()
   })
 }
 

@@ -1,4 +1,4 @@
-// Remembers which transfer each idempotency key declared. The store's library answers most retries
+// Remembers which transfer each idempotency key declared. The store's library answers most repeats
 // itself, but it drops its keys by the machine's clock, even while that's wrong.
 import sha256
 import server/store
