@@ -2,8 +2,8 @@
 import tasks
 import server/scenarios { kill, move_clock, start, stored_rows, wait }
 import ./scenes {
-  budget_at, client, declare, during_a_leap, gb, is_conflict, is_doubted, move_to, nights_only,
-  order, paced, restart, send_confirm, token_of, usual_terms, with_terms,
+  budget_at, capped, client, declare, during_a_leap, gb, is_conflict, is_doubted, move_to,
+  nights_only, order, paced, restart, send_confirm, token_of, usual_terms, with_terms,
 }
 
 with scenarios
@@ -42,6 +42,37 @@ test "the speed is part of what an idempotency key stands for" {
     expect is_conflict(declare(paced(body, "400000"), key: "nightly"), "key_reused")
     expect is_conflict(declare(body, key: "nightly"), "key_reused")
     expect stored_rows("transfers").size == 1
+  })
+}
+
+// Makes the library drop its keys, so that the route has to answer a repeat itself.
+fn lose_stored_replies() { during_a_leap(restarts: false, () => wait(3m)) }
+
+test "a repeat is answered though its deadline has passed" {
+  leaps = each(false, true)
+  with_terms(capped(10 * gb), () => {
+    body = order(gb, "01T09:30")
+    first = declare(body, key: "nightly")
+    move_to(1, 10)
+    if leaps { lose_stored_replies() }
+    repeated = declare(body, key: "nightly")
+    expect repeated.status() == 201 and repeated.text_at("id") == first.text_at("id")
+    refused = declare(body)
+    expect refused.status() == 400 and refused.text_at("field") == "deadline"
+  })
+}
+
+test "a repeat is answered though 200 transfers are open" {
+  set_time_limit(120s)
+  leaps = each(false, true)
+  with_terms(nights_only, () => {
+    body = order(gb, "05T06:00")
+    first = declare(body, key: "nightly")
+    for _ in 0..199 { expect declare(body).status() == 201 }
+    if leaps { lose_stored_replies() }
+    expect is_conflict(declare(body), "too_many_open")
+    repeated = declare(body, key: "nightly")
+    expect repeated.status() == 201 and repeated.text_at("id") == first.text_at("id")
   })
 }
 

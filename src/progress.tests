@@ -115,6 +115,15 @@ test "a transfer that doesn't report progress shows none, and takes no count" {
   })
 }
 
+test "a count that's out of range gets 400, even if its transfer takes no counts" {
+  with_terms(nights_only, () => {
+    backup = declare(order(gb, "05T06:00"))
+    refused = send_count(backup, gb + 1)
+    expect refused.status() == 400 and refused.text_at("field") == "sent_bytes"
+    expect is_conflict(send_count(backup, gb), "not_tracked")
+  })
+}
+
 test "a count that's refused changes nothing" {
   with_terms(nights_only, () => {
     first = declare(tracked(order(9 * gb, "02T06:00")))

@@ -63,6 +63,20 @@ test "what the slots can't have carried is the household's, and the estimates ta
   })
 }
 
+test "a server_bytes of null is as if it were left out, and isn't taken for 0" {
+  (server_bytes, held_back) = each(("null", 558 * gb), ("0", 557 * gb))
+  with_terms(capped(576 * gb, guess: 18 * gb), () => {
+    backup = declare(order(gb, "01T12:00"))
+    expect backup.text_at("slots.0.from") == "2027-03-01T09:02:00Z"
+    expect backup.text_at("slots.0.to") == "2027-03-01T09:08:40Z"
+    move_to(1, 10)
+    sent = hour_report(9, gb).replace(`"server_bytes":0`, `"server_bytes":` + server_bytes)
+    expect send_usage([sent]).status() == 200
+    expect budget_at("this_month.used_bytes") == gb
+    expect budget_at("this_month.household_bytes") == held_back
+  })
+}
+
 type Gigabytes = Int where 1 <= it <= 30
 type Pace = Int where 1 <= it <= 5  // in fifths of the line's speed
 data Backup { size: Gigabytes, pace: Pace, can_pause: Bool, is_due_today: Bool }

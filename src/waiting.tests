@@ -1,16 +1,16 @@
 // Transfers that are due so late that they can wait for free hours.
-import server/scenarios { Reply }
+import server/scenarios { Reply, wait }
 import ./scenes {
-  budget_at, capped, client, declare, gb, has_reason, latest, move_to, of_slots, order, paced,
-  set_terms, skip_days, with_server,
+  SentTerms, budget_at, capped, client, declare, gb, has_reason, latest, move_to, of_slots, order,
+  paced, set_terms, skip_days, times, with_server,
 }
 
 with scenarios
 
-fn on_the_25th(scene: fn()) {
+fn on_the_25th(scene: fn(), cap_bytes: Int = 100 * gb) {
   with_server(() => {
     move_to(25, 9)
-    set_terms(capped(100 * gb))
+    set_terms(capped(cap_bytes))
     scene()
   })
 }
@@ -73,5 +73,28 @@ test "a transfer that can wait moves to the last free hours, but never out of th
     expect latest(backup).text_at("status") == "accepted"
     expect latest(archive).text_at("slots.0.from") == "2027-03-26T02:00:00Z"
     expect metered_bytes(latest(archive)) == 0
+  })
+}
+
+test "a transfer gives back its daytime bytes once more speed lets it wait" {
+  on_the_25th(() => {
+    set_terms(SentTerms { ..capped(100 * gb), household_bytes_per_second: 2_000_000 })
+    archive = declare(order(488_800_000_000, "05-02T06:00"))
+    expect archive.text_at("status") == "accepted" and metered_bytes(archive) == 100 * gb
+    set_terms(capped(100 * gb))
+    expect latest(archive).text_at("status") == "accepted" and metered_bytes(latest(archive)) == 0
+    expect budget_at("this_month.left_bytes") == 100 * gb
+  })
+}
+
+test "a transfer goes back to waiting once what's left of it can wait" {
+  on_the_25th(cap_bytes: 400 * gb, () => {
+    // April's and May's nights carry only 658.8 GB at its speed.
+    archive = declare(paced(order(660 * gb, "12-31T00:00")))
+    expect archive.text_at("status") == "accepted" and metered_bytes(archive) == 271_200_000_000
+    wait(16m)
+    waiting = latest(archive)
+    expect has_reason(waiting, "waiting", "free_hours_later")
+    expect times(waiting) == ["25T09:02-10:02"] and metered_bytes(waiting) == 1_800_000_000
   })
 }

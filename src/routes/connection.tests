@@ -1,7 +1,8 @@
 import server/scenarios { Reply, move_clock }
 import ../scenes {
-  SentHours, SentTerms, capped, client, declare, gb, latest, order, restart, second_at, send_terms,
-  set_terms, usual_terms, with_server, with_terms,
+  SentHours, SentTerms, budget_at, capped, client, declare, gb, has_reason, latest, move_to,
+  nights_only, of_slots, order, restart, second_at, send_terms, set_terms, times, usual_terms,
+  with_server, with_terms,
 }
 
 with scenarios
@@ -71,6 +72,30 @@ test "slots follow the free hours when those change" {
     backup = declare(order(900_000, "03T00:00"))
     set_terms(SentTerms { ..usual_terms, time_zone: "America/New_York" })
     expect latest(backup).int_at("slots.0.metered_bytes") == 0
+  })
+}
+
+test "a fixed slot stays when the free hours shrink, and the budget shows the overrun" {
+  with_terms(nights_only, () => {
+    image = declare(order(45 * gb, "02T06:00", can_pause: false))
+    expect times(image) == ["02T00:00-05:00"]
+    move_to(2, 0, 30)
+    set_terms(SentTerms { ..nights_only, free_hours: SentHours { from: "00:00", to: "01:00" } })
+    kept = latest(image)
+    expect kept.text_at("status") == "accepted" and times(kept) == times(image)
+    expect of_slots(kept, "metered_bytes") == [36 * gb]
+    expect budget_at("this_month.left_bytes") == -36 * gb
+  })
+}
+
+test "the night when the clocks go forward carries an hour less" {
+  with_server(() => {
+    move_to(27, 9)
+    set_terms(SentTerms { ..nights_only, time_zone: "Europe/Berlin" })
+    too_large = declare(order(45 * gb + 1, "28T12:00", can_pause: false))
+    expect has_reason(too_large, "waiting", "not_enough_data")
+    image = declare(order(45 * gb, "28T12:00", can_pause: false))
+    expect times(image) == ["27T23:00-04:00"] and of_slots(image, "metered_bytes") == [0]
   })
 }
 
