@@ -1,12 +1,14 @@
 // The stored data, and the rules that every change to it has to pass.
 import error
+import server/http { Request }
+import server/rules as store_rules
 import server/saved_state { Tx }
 import server/store
 import ./audit
 import ./budget { Budget }
 import ./connection { Connection }
-import ./report { Report, are_in_order }
 import ./idempotency { UsedKeys }
+import ./report { Report, are_in_order }
 import ./rules { are_apart, keeps_promises, leave_reserve, leave_speed, waits_if_it_can }
 import ./schedule { fixed_of, fixed_slots_of, is_replanned }
 import ./slot { Slot, running_at }
@@ -14,29 +16,25 @@ import ./span { Span }
 import ./transfer { Order, Transfer, slots_of, stays_possible }
 import ./units { ByteCount, Second, day, hour }
 
-part validity, proofs/state
+part timekeeping, validity, proofs/state
 
 // How long the past is kept. It's longer than a billing month, and than the estimates look back.
 pub const kept_seconds = 35 * day
-
-// How far the clock may be ahead of the last plan before it's in doubt.
-const longest_step = 72 * hour
 
 pub type Reports = store.Table<Int, Report>       // by the start of their span
 pub type Transfers = store.Table<Text, Transfer>  // by id, so the oldest is first
 
 pub type State {
   pub connection: Connection? = none,
-  pub planned_at: Second = 0,
-  pub readonly seen_at: Second = 0,  // the latest time that a reply went by, without a new plan
-  // the planning time when the owner last confirmed the clock
-  pub readonly confirmed_at: Second = 0,
+  pub planned_at: Second = 0,             // the time that the plan went by
+  pub readonly replied_at: Second = 0,    // the latest that a reply went by, without a new plan
+  pub readonly confirmed_at: Second = 0,  // the plan's time when the owner last confirmed the clock
   pub reports: Reports = store.Table(),
   pub transfers: Transfers = store.Table(),
   pub used_keys: UsedKeys = store.Table(),
 }
 
-pub State is store.Tables
+pub State is store.Tables { replied_at as "seen_at" }
 
 pub const database = saved_state.Database<State>.new()
 
@@ -77,57 +75,6 @@ pub fn State.add_report(edit self, report: Report) -> Bool {
   if @overlaps_another(report) { return false }
   @reports.put(report.span.start, report)
   true
-}
-
-// Returns the latest time that a plan or a reply has gone by.
-pub fn State.saved_time(self) -> Second { max(@planned_at, @seen_at) }
-
-// Returns the time to plan by, which never goes back. A home server may start with its clock in the
-// past, and slots that have run mustn't then be planned again.
-//
-// It fails while the clock is in doubt, since a wrong clock looks just like a long stop.
-pub fn State.time(self, clock: Moment) -> Second {
-  claim fails
-    == (@connection is not none and max(clock.seconds(), @seen_at) > @planned_at + 72 * hour)
-  claim if succeeds { result == max(clock.seconds(), max(@planned_at, @seen_at)) }
-  claim if succeeds and @is_valid() { is_sound(@transfers, @connection, result) }
-
-  now = max(clock.seconds(), @saved_time())
-  proof stays_sound(@transfers, @connection, @planned_at, now)
-  if @connection is not none and now - @planned_at > longest_step {
-    last_planned = Moment.from_seconds(@planned_at)
-    fail error.conflict(
-      "the clock went from {last_planned} to {clock}; if that's right, call POST /clock/confirm",
-      code: "clock_jumped",
-    )
-  }
-
-  now
-}
-
-// Until the connection is set, there are no slots to show, and so there's no time to save.
-pub fn State.has_seen(self, clock: Moment) -> Bool {
-  @connection is none or @time(clock) == @saved_time()
-}
-
-// Moves planning time up to the clock, and leaves the plan as it is.
-pub fn State.see(edit self, clock: Moment) {
-  if not @has_seen(clock) { @seen_at = @time(clock) }
-}
-
-// Returns whether a slot that's fixed by this clock hadn't ended by the saved time.
-pub fn State.has_unsaved_slot_time(self, clock: Moment) -> Bool {
-  fixed = fixed_slots_of(@transfers.all().values(), @time(clock))
-  fixed.any(slot => slot.span.end > @saved_time())
-}
-
-// Believes the clock, however far ahead it is, and brings the plan up to date.
-pub fn State.confirm_clock(edit self, clock: Moment) {
-  require @confirmed_at <= @planned_at  // since planning time never goes back
-
-  @confirmed_at = max(clock.seconds(), @saved_time())
-  proof stays_sound(@transfers, @connection, @planned_at, @confirmed_at)
-  @replan(@confirmed_at)
 }
 
 pub fn State.required_connection(self) -> Connection {
@@ -195,7 +142,8 @@ pub fn State.count_progress(edit self, id: Str, sent_bytes: ByteCount, now: Seco
   _ = @transfers.update(id, transfer => transfer.count(sent_bytes, now))
 }
 
-// Brings the plan up to date. Every change but `see` ends with this, since any may alter what fits.
+// Brings the plan up to date. Any change may alter what fits, so each ends with this, unless it
+// only saves a reply's time.
 pub fn State.replan(edit self, now: Second) {
   claim identical(self, State { ..old self, planned_at: now, transfers: @transfers })
   claim if @connection is none { identical(@transfers, old @transfers) }
@@ -256,15 +204,15 @@ pub State is saved_state.Stored {
   keeps_jobs = true
 
   fn rules(before: State, after: State, edit tx: Tx) {
-    State { connection, planned_at, seen_at, confirmed_at, reports, transfers, used_keys: _ } =
+    State { connection, planned_at, replied_at, confirmed_at, reports, transfers, used_keys: _ } =
       after
 
     // A change that saves a reply's time does nothing else, so it needs none of the slower checks.
-    if seen_at != before.seen_at {
-      is_in_step = before.seen_at < seen_at <= before.planned_at + 72 * hour
+    if replied_at != before.replied_at {
+      is_in_step = before.replied_at < replied_at <= before.planned_at + 72 * hour
       seen_is_steady = tx.keeps_rule("replies' time doesn't go back or leap", is_in_step)
       proved require seen_is_steady
-      proved require tx.skips_proof or identical(after, State { ..before, seen_at })
+      proved require tx.skips_proof or identical(after, State { ..before, replied_at })
       return
     }
 
@@ -279,7 +227,7 @@ pub State is saved_state.Stored {
     proved require time_goes_on
 
     // Nothing is changed by an earlier time than a reply has gone by.
-    proved require tx.skips_proof or planned_at >= seen_at or identical(before, after)
+    proved require tx.skips_proof or planned_at >= replied_at or identical(before, after)
 
     is_confirming = confirmed_at != before.confirmed_at
     tx.guard_rule("only the owner confirms the clock", not is_confirming or tx.user_id == "owner")

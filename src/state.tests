@@ -104,17 +104,20 @@ test "the planning time can't go back" {
 
 test "a reply's time is kept, but doesn't put off doubting the clock" {
   var state = planned()
-  state.see(Moment.from_seconds(march(3)))
-  expect state.time(Moment.from_seconds(march(2))) == march(3)
-  expect state.time(Moment.from_seconds(march(4, 9) + 1)) fails error.Error { status: 409, .. }
+  state.advance_reply_time(Moment.from_seconds(march(3)))
+  expect state.planning_time(Moment.from_seconds(march(2))) == march(3)
+  expect state.planning_time(Moment.from_seconds(march(4, 9) + 1)) fails error.Error {
+    status: 409,
+    ..,
+  }
 }
 
 test "a reply's time can't go back, or leap more than 72 hours from the plan" {
   refused = "replies' time doesn't go back or leap"
-  (seen_at, expected) =
+  (replied_at, expected) =
     each((march(2) - 1, refused), (march(4, 9), "none"), (march(4, 9) + 1, refused))
-  before = State { ..planned(), seen_at: march(2) }
-  expect broken_rule(before, state => { state.seen_at = seen_at }) == expected
+  before = State { ..planned(), replied_at: march(2) }
+  expect broken_rule(before, state => { state.replied_at = replied_at }) == expected
 }
 
 test "the planning time can't leap more than 72 hours, once there's a connection" {
@@ -143,6 +146,9 @@ test "even the owner can't leap past the time that was confirmed, then or later"
 }
 
 test "the clock is believed for 72 hours after the last plan, and not a second more" {
-  expect planned().time(Moment.from_seconds(march(4, 9))) == march(4, 9)
-  expect planned().time(Moment.from_seconds(march(4, 9) + 1)) fails error.Error { status: 409, .. }
+  expect planned().planning_time(Moment.from_seconds(march(4, 9))) == march(4, 9)
+  expect planned().planning_time(Moment.from_seconds(march(4, 9) + 1)) fails error.Error {
+    status: 409,
+    ..,
+  }
 }

@@ -10,7 +10,7 @@ import ./units { Second }
 pub fn add_job(edit router: http.Router<Text>) {
   router.background(() => {
     jobs.every(database, "replan", 15m, (state, tx) => {
-      now = state.time(tx.now)
+      now = state.planning_time(tx.now)
       forget_reports(edit state.reports, now - kept_seconds)
       forget_transfers(edit state.transfers, now - kept_seconds)
       forget_keys(edit state.used_keys, now)

@@ -4,7 +4,7 @@ part of state
 pub spec fn State.is_valid(self) -> Bool {
   is_sound(@transfers, @connection, @planned_at)
     and are_filed_apart(@reports)
-    and @seen_at <= @planned_at + 72 * hour
+    and @replied_at <= @planned_at + 72 * hour
 }
 
 // Each report is stored under its start, and ends before any later one starts.

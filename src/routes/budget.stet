@@ -6,8 +6,7 @@ import server/verbs { Verbs }
 import ../access
 import ../budget { Month }
 import ../slot { Slot, total_metered_bytes }
-import ../state { database }
-import ../timekeeping { saved_clock }
+import ../state { read_now }
 import ../units { timestamp }
 
 pub fn add_routes(edit router: http.Router<Text>) { router.write("GET /budget", show) }
@@ -33,9 +32,7 @@ data BudgetView is Json {
 }
 
 fn show(_: access.Owner, request: Request) -> BudgetView {
-  clock = saved_clock(request)
-  database.read(request, state => {
-    now = state.time(clock)
+  read_now(request, (state, now) => {
     budget = state.budget(state.required_connection(), now)
     slots = state.slots()
     BudgetView {

@@ -5,8 +5,7 @@ import server/http { Request, Response }
 import server/verbs { Verbs }
 import ../access
 import ../connection { Connection }
-import ../state { database }
-import ../timekeeping { save_time }
+import ../state { database, save_reply_time }
 
 pub fn add_routes(edit router: http.Router<Text>) {
   router.read("GET /connection", show)
@@ -21,9 +20,12 @@ fn show(_: access.Owner, request: Request) -> Connection {
 
 fn set(by: access.Owner, request: Request, connection: Connection) -> Response {
   _ = error.check_field("time_zone", tzdata.load(connection.time_zone), "isn't an IANA time zone")
-  clock = Clock.now()
+
+  // A 409 `slot_running` tells of a slot, so its time has to be saved. But a change that fails
+  // saves nothing, and its `tx.now` is lost with it.
+  reply_clock = Clock.now()
   database.write(request, by.caller, (state, tx) => {
-    now = state.time(tx.now)
+    now = state.planning_time(tx.now)
     if not state.set_connection(connection, now) {
       fail error.conflict(
         "a faster slot has begun, so cancel its transfer or wait",
@@ -34,7 +36,7 @@ fn set(by: access.Owner, request: Request, connection: Connection) -> Response {
     state.replan(now)
     http.json_of(200, connection)
   }) catch e {
-    if e.code == "slot_running" { save_time(request, clock) }  // It says that a slot has begun.
+    if e.code == "slot_running" { save_reply_time(request, reply_clock) }
     fail e
   }
 }

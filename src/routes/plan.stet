@@ -6,8 +6,7 @@ import server/http { Request }
 import server/verbs { Verbs }
 import ../access
 import ../calendar { Calendar }
-import ../state { State, database }
-import ../timekeeping { saved_clock }
+import ../state { State, read_now }
 import ../transfer { Order }
 import ../units { Second, timestamp }
 import ../views { SlotView, TransferView, slot_view, transfer_view }
@@ -27,8 +26,7 @@ data PlanView is Json {
 }
 
 fn show(_: access.Owner, request: Request) -> PlanView {
-  clock = saved_clock(request)
-  database.read(request, state => plan_view(state, state.time(clock)))
+  read_now(request, (state, now) => plan_view(state, now))
 }
 
 fn plan_view(state: State, now: Second) -> PlanView {

@@ -6,8 +6,7 @@ import server/verbs { Verbs }
 import ../access
 import ../calendar { Calendar }
 import ../idempotency { KeyUse, key_hash }
-import ../state { State, can_be_planned, database }
-import ../timekeeping { save_time, saved_clock }
+import ../state { State, can_be_planned, database, read_now, save_reply_time }
 import ../transfer { Name, Order, Priority, Transfer }
 import ../units { ByteCount, Second, Speed, TransferSize }
 import ../views { TransferView, transfer_view }
@@ -38,15 +37,18 @@ fn add(by: access.Script, request: Request, new: NewTransfer) -> Response {
   // `database.write` refuses a key that can't be read, with the same error as on other routes.
   header = request.header("idempotency-key") catch error.Error { status: 400, .. } { none }
   key = header.map(sent => key_hash(by.caller.id, sent))
-  clock = Clock.now()
+
+  // A repeat shows slots, so its time has to be saved. But its change is rolled back, or isn't run
+  // if the library has the first reply, so that time can't be `tx.now`.
+  reply_clock = Clock.now()
   response = database.write(request, by.caller, (state, tx) => {
-    now = state.time(tx.now)
+    now = state.planning_time(tx.now)
     deadline = error.check_field("deadline", Second.of(new.deadline.seconds()), "is out of range")
     NewTransfer { name, bytes, priority, can_pause, reports_progress, bytes_per_second, .. } = new
     order = Order { name, bytes, deadline, priority, can_pause, reports_progress, bytes_per_second }
     if key is some(hash) and state.used_keys.get(hash) is some(used) and not used.has_expired(now) {
       tx.rollback()  // so that the library doesn't keep the key for another day from now
-      return answer_repeat(state, used.transfer_id, order, state.time(clock))
+      return answer_repeat(state, used.transfer_id, order, state.planning_time(reply_clock))
     }
 
     if deadline <= now {
@@ -65,7 +67,7 @@ fn add(by: access.Script, request: Request, new: NewTransfer) -> Response {
     Created(view_of(state, id, now)).respond()
   })
 
-  save_time(request, clock)  // A repeat shows slots too, but its write saves nothing.
+  save_reply_time(request, reply_clock)
   response
 }
 
@@ -92,9 +94,7 @@ data Wanted is http.Query { cursor: Text = "", limit: PageSize = 50 }
 data Page is Json { transfers: List<TransferView>, next: Text? }
 
 fn list(_: access.Script, request: Request, wanted: Wanted) -> Page {
-  clock = saved_clock(request)
-  database.read(request, state => {
-    now = state.time(clock)
+  read_now(request, (state, now) => {
     calendar = Calendar(state.required_connection())
     page = state.transfers.all().reversed().page(wanted.cursor, wanted.limit, (id, transfer) => {
       some(transfer_view(id, transfer, calendar, now))
@@ -105,13 +105,12 @@ fn list(_: access.Script, request: Request, wanted: Wanted) -> Page {
 }
 
 fn show(_: access.Script, request: Request, id: Str) -> TransferView {
-  clock = saved_clock(request)
-  database.read(request, state => view_of(state, id, state.time(clock)))
+  read_now(request, (state, now) => view_of(state, id, now))
 }
 
 fn cancel(by: access.Script, request: Request, id: Str) -> Response {
   database.write(request, by.caller, (state, tx) => {
-    now = state.time(tx.now)
+    now = state.planning_time(tx.now)
     if not state.cancel_transfer(id, now) { fail error.not_found() }
     state.replan(now)
     http.json_of(200, view_of(state, id, now))
@@ -122,7 +121,7 @@ data Count is Json { sent_bytes: ByteCount }
 
 fn count(by: access.Script, request: Request, id: Str, body: Count) -> Response {
   database.write(request, by.caller, (state, tx) => {
-    now = state.time(tx.now)
+    now = state.planning_time(tx.now)
     transfer = error.found(state.transfers.get(id))
     check_count(transfer, body.sent_bytes, now)
     if transfer.status(now) is not :done { state.count_progress(id, body.sent_bytes, now) }

@@ -23,7 +23,7 @@ data Receipt is Json { stored: Int }
 
 fn add(by: access.Router, request: Request, usage: Usage) -> Response {
   database.write(request, by.caller, (state, tx) => {
-    now = state.time(tx.now)
+    now = state.planning_time(tx.now)
     var stored = 0
     for index, sent in usage.reports {
       report = sent.checked(now) catch e { fail error.with_field(e, "reports[{index}]") }
