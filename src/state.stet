@@ -203,85 +203,92 @@ fn put_changed(edit table: Transfers, before: [Transfer], after: [Transfer]) {
 pub State is saved_state.Stored {
   keeps_jobs = true
 
+  // There are two kinds of change. One only saves a reply's time, and so needs none of the slower
+  // checks. The other makes a new plan.
+  //
+  // A `proved require` in these checks never runs. It's proved of every route and job, and only
+  // tests skip it.
   fn rules(before: State, after: State, edit tx: Tx) {
-    State { connection, planned_at, replied_at, confirmed_at, reports, transfers, used_keys: _ } =
-      after
+    // Naming every field makes whoever adds one decide on its rules.
+    State {
+      connection,
+      planned_at: _,
+      replied_at,
+      confirmed_at: _,
+      reports: _,
+      transfers: _,
+      used_keys: _,
+    } = after
 
-    // A change that saves a reply's time does nothing else, so it needs none of the slower checks.
     if replied_at != before.replied_at {
-      is_in_step = before.replied_at < replied_at <= before.planned_at + 72 * hour
-      seen_is_steady = tx.keeps_rule("replies' time doesn't go back or leap", is_in_step)
-      proved require seen_is_steady
-      proved require tx.skips_proof or identical(after, State { ..before, replied_at })
-      return
+      check_reply_time(before, after, edit tx)
+    } else {
+      check_plan_time(before, after, edit tx)
+      check_reports(before, after, edit tx)
+      check_transfers(before, after, edit tx)
+      if not tx.skips_proof {
+        proved require if before.is_valid() { after.is_valid() }
+      }
+
+      if connection is some(line) { check_plan(before, after, line, edit tx) }
     }
+  }
+}
 
-    reports_are_apart = reports.all_changes(before.reports, (start, _, new_report) => {
-      report = new_report else return true
-      start == report.span.start and not after.overlaps_another(report)
-    })
+fn check_reports(before: State, after: State, edit tx: Tx) {
+  State { reports, planned_at, .. } = after
+  reports_are_apart = reports.all_changes(before.reports, (start, _, new_report) => {
+    report = new_report else return true
+    start == report.span.start and not after.overlaps_another(report)
+  })
 
-    tx.guard_rule("no usage is counted twice", reports_are_apart)
+  tx.guard_rule("no usage is counted twice", reports_are_apart)
+  if tx.skips_proof { return }
 
-    time_goes_on = tx.keeps_rule("time doesn't go back", planned_at >= before.planned_at)
-    proved require time_goes_on
-
-    // Nothing is changed by an earlier time than a reply has gone by.
-    proved require tx.skips_proof or planned_at >= replied_at or identical(before, after)
-
-    is_confirming = confirmed_at != before.confirmed_at
-    tx.guard_rule("only the owner confirms the clock", not is_confirming or tx.user_id == "owner")
-
-    is_confirmed = is_confirming and planned_at == confirmed_at
-    is_small_step = before.connection is none or planned_at <= before.planned_at + 72 * hour
-    time_is_steady = tx.keeps_rule("time doesn't leap ahead", is_small_step or is_confirmed)
-    proved require time_is_steady
-
-    fixed_are_kept = transfers.all_changes(before.transfers, (_, old_one, new_one) => {
-      audit.keeps_fixed_slots(old_one, new_one, planned_at)
-    })
-
-    tx.guard_rule("a slot that has begun is kept", fixed_are_kept)
-
-    // A `proved require` never runs. It's proved of every route and job, and only tests skip it.
-    if not tx.skips_proof {
-      proved require if before.is_valid() { after.is_valid() }
-
-      // No report is removed while a budget may need it.
-      proved require every start: Int {
-        if before.reports.row(start) is not none and reports.row(start) is none {
-          start < planned_at - 35 * day
-        }
-      }
-
-      // None is added from outside those days, which limits how many there can be.
-      proved require every start: Int {
-        if before.reports.row(start) is none and reports.row(start) is not none {
-          planned_at - 35 * day <= start <= planned_at
-        }
-      }
-
-      proved require every id: Text {
-        keeps_promises(before.transfers.row(id), transfers.row(id), planned_at)
-      }
+  // No report is removed while a budget may need it.
+  proved require every start: Int {
+    if before.reports.row(start) is not none and reports.row(start) is none {
+      start < planned_at - 35 * day
     }
+  }
 
-    line = connection else return
-    slots = after.slots()
-    tx.guard_rule("slots fit the line", audit.fits_line(slots, line, planned_at))
-
-    budget = after.budget(line, planned_at)
-    tx.guard_rule("slots leave the reserve alone", audit.keeps_reserve(slots, budget, planned_at))
-
-    // A change that edits nothing leaves a state of which this has been proved already.
-    if not tx.skips_proof {
-      proved require if before.is_valid() and not identical(before, after) {
-        every month in budget.months { leave_reserve(slots, month, planned_at) }
-      }
-
-      proved require if before.is_valid() and not identical(before, after) {
-        every transfer in listed(transfers) { waits_if_it_can(transfer, line, budget, planned_at) }
-      }
+  // None is added from outside those days, which limits how many there can be.
+  proved require every start: Int {
+    if before.reports.row(start) is none and reports.row(start) is not none {
+      planned_at - 35 * day <= start <= planned_at
     }
+  }
+}
+
+fn check_transfers(before: State, after: State, edit tx: Tx) {
+  State { transfers, planned_at, .. } = after
+  fixed_are_kept = transfers.all_changes(before.transfers, (_, old_one, new_one) => {
+    audit.keeps_fixed_slots(old_one, new_one, planned_at)
+  })
+
+  tx.guard_rule("a slot that has begun is kept", fixed_are_kept)
+  if tx.skips_proof { return }
+
+  proved require every id: Text {
+    keeps_promises(before.transfers.row(id), transfers.row(id), planned_at)
+  }
+}
+
+fn check_plan(before: State, after: State, line: Connection, edit tx: Tx) {
+  State { transfers, planned_at, .. } = after
+  slots = after.slots()
+  tx.guard_rule("slots fit the line", audit.fits_line(slots, line, planned_at))
+
+  budget = after.budget(line, planned_at)
+  tx.guard_rule("slots leave the reserve alone", audit.keeps_reserve(slots, budget, planned_at))
+  if tx.skips_proof { return }
+
+  // A change that edits nothing leaves a state of which this has been proved already.
+  proved require if before.is_valid() and not identical(before, after) {
+    every month in budget.months { leave_reserve(slots, month, planned_at) }
+  }
+
+  proved require if before.is_valid() and not identical(before, after) {
+    every transfer in listed(transfers) { waits_if_it_can(transfer, line, budget, planned_at) }
   }
 }

@@ -80,3 +80,32 @@ fn State.slots_need_reply_time(self, clock: Moment) -> Bool {
   fixed = fixed_slots_of(@transfers.all().values(), @planning_time(clock))
   fixed.any(slot => slot.span.end > @last_plan_or_reply())
 }
+
+// What `State.rules` asks of a change that saves a reply's time.
+fn check_reply_time(before: State, after: State, edit tx: Tx) {
+  replied_at = after.replied_at
+  is_in_step = before.replied_at < replied_at <= before.planned_at + 72 * hour
+  time_is_steady = tx.keeps_rule("replies' time doesn't go back or leap", is_in_step)
+  proved require time_is_steady
+
+  // It does nothing else.
+  proved require tx.skips_proof or identical(after, State { ..before, replied_at })
+}
+
+// What `State.rules` asks of the time of any other change.
+fn check_plan_time(before: State, after: State, edit tx: Tx) {
+  State { planned_at, replied_at, confirmed_at, .. } = after
+  time_goes_on = tx.keeps_rule("time doesn't go back", planned_at >= before.planned_at)
+  proved require time_goes_on
+
+  // Nothing is changed by an earlier time than a reply has gone by.
+  proved require tx.skips_proof or planned_at >= replied_at or identical(before, after)
+
+  is_confirming = confirmed_at != before.confirmed_at
+  tx.guard_rule("only the owner confirms the clock", not is_confirming or tx.user_id == "owner")
+
+  is_confirmed = is_confirming and planned_at == confirmed_at
+  is_small_step = before.connection is none or planned_at <= before.planned_at + 72 * hour
+  time_is_steady = tx.keeps_rule("time doesn't leap ahead", is_small_step or is_confirmed)
+  proved require time_is_steady
+}
