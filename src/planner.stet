@@ -1,8 +1,9 @@
 // Decides which jobs get slots. A job keeps the slots that it has unless there's a reason to move.
-import ./board { Board, Grant, Job, Terms }
-import ./placing { place, place_latest, place_soonest }
+import ./board { Board, Job, Terms }
+import ./fitting { fit }
+import ./improving { improve }
 import ./slot { Slot, running_at }
-import ./span { Span, Spans }
+import ./span { Spans }
 
 part proofs/planner
 
@@ -162,188 +163,4 @@ fn admit(edit board: Board, job: Job) {
   }
 
   board = cleared
-}
-
-// Gives the job slots if that leaves every other job with some too, though it may move them. It
-// doesn't move them into metered hours for a job that can wait.
-fn fit(edit board: Board, job: Job) -> Bool {
-  claim identical(board.terms, old board.terms)
-  claim every grant in old board.grants { board.has(grant.job) }
-  claim if result { board.has(job) } else { identical(board, old board) }
-
-  if place(edit board, job) { return true }
-  can_wait = board.terms.can_wait(job)
-  if can_wait and board.idle_free_seconds() < board.terms.seconds_for(job) { return false }
-  jobs = board.jobs() + [job]
-  if is_overbooked(board.terms, jobs) or lacks_time(board.terms, jobs) { return false }
-  for layout in layouts_for(jobs) {
-    fresh = laid_out(board, jobs, layout) else continue
-    if can_wait and fresh.spent() > board.spent() { continue }
-    board = fresh
-    return true
-  }
-
-  false
-}
-
-// Returns whether more bytes are due by some deadline than any plan could send. Most jobs that wait
-// do so for this reason, which is far quicker to find than by trying each layout. It
-// goes by the line's speed, so slower jobs may pass it and still not fit.
-fn is_overbooked(terms: Terms, jobs: [Job]) -> Bool {
-  var due = 0
-  for job in jobs.sorted_by(job => job.deadline) {
-    due += job.bytes
-    span = Span { start: terms.open.start, end: max(job.deadline, terms.open.start) }
-    metered =
-      terms.allowances.sum(month => min(month.bytes, terms.speed * month.metered.overlap(span)))
-    if due > terms.speed * terms.free.overlap(span) + metered { return true }
-  }
-
-  false
-}
-
-// If there's time for the jobs at all, there's time for them back to back, the most urgent first.
-fn lacks_time(terms: Terms, jobs: [Job]) -> Bool {
-  var end: Int = terms.open.start
-  for job in jobs.sorted_by(job => job.deadline) {
-    end += terms.seconds_for(job)
-    if end > min(job.deadline, terms.open.end) { return true }
-  }
-
-  false
-}
-
-// The ways to place jobs afresh. If some jobs can't pause, or their speeds differ, all of them may
-// miss a plan that fits.
-type Layout =
-  | by_deadline     // each job in turn takes the cheapest time that's left
-  | unbroken_stay   // the same, but those that can't pause keep their slots
-  | unbroken_first  // the same, but those that can't pause choose first
-  | back_to_back    // each job in turn takes the soonest time, whatever it costs
-
-fn layouts_for(jobs: [Job]) -> List<Layout> {
-  if jobs.all(job => job.can_pause) { return [:by_deadline] }  // At one speed, it's the best.
-  if jobs.any(job => job.can_pause) { Layout.all } else { [:by_deadline, :back_to_back] }
-}
-
-// Returns a board with just these jobs, placed the most urgent first, or none if one doesn't fit.
-// If the free hours can't hold them all, then those that can wait go before the layout, and take
-// the last free hours, which are the least use to the others.
-fn laid_out(board: Board, jobs: [Job], layout: Layout) -> Board? {
-  claim if result is some(fresh) {
-    identical(fresh.terms, board.terms) and every job in jobs { fresh.has(job) }
-  }
-
-  var fresh = board.keeping(job => layout is :unbroken_stay and not job.can_pause)
-  is_crowded =
-    jobs.sum(job => board.terms.seconds_for(job)) > board.terms.free.overlap(board.terms.open)
-  ordered = jobs.sorted_by(job => {
-    goes_first = is_crowded and board.terms.can_wait(job)
-    fills_in = job.can_pause and (goes_first or layout is :unbroken_stay | :unbroken_first)
-    (not goes_first, fills_in, job.deadline, job.can_pause, -job.rank, job.id)
-  })
-
-  for done, job in ordered {
-    invariant identical(fresh.terms, board.terms) and every i in 0..done { fresh.has(ordered[i]) }
-
-    if fresh.has(job) { continue }
-    is_placed = if is_crowded and board.terms.can_wait(job) {
-      place_latest(edit fresh, job)
-    } else if layout is :back_to_back {
-      place_soonest(edit fresh, job)
-    } else {
-      place(edit fresh, job)
-    }
-
-    if not is_placed { return none }
-  }
-
-  fresh
-}
-
-// Moves jobs for as long as that makes the plan better, as it may once room has been freed.
-fn improve(edit board: Board) {
-  claim identical(board.terms, old board.terms)
-  claim every job: Job {
-    if (old board).has(job) { board.has(job) }
-  }
-
-  while board.grants.any(grant => could_improve(board.terms, grant)) {
-    before = drawback(board)
-    movable =
-      board.grants.filter(grant => could_improve(board.terms, grant)).map(grant => grant.job)
-    for job in movable.sorted_by(job => (-job.rank, job.id)) {
-      var moved = board.keeping(other => other != job)
-      if place(edit moved, job) and is_better(moved, board) { board = moved }
-    }
-
-    if drawback(board) != before { continue }
-    for layout in layouts_for(board.jobs()) {
-      fresh = laid_out(board, board.jobs(), layout) else continue
-      if is_better(fresh, board) { board = fresh }
-    }
-
-    if drawback(board) == before { return }
-  }
-}
-
-fn could_improve(terms: Terms, grant: Grant) -> Bool {
-  is_slow(terms, grant)
-    or grant.slots.any(slot => not terms.free.covers(slot.span) or slot.span.end > terms.month_end)
-}
-
-fn is_slow(terms: Terms, grant: Grant) -> Bool {
-  grant.slots.any(slot => slot.speed < terms.speed_for(grant.job))
-}
-
-// A slot's last second is charged in full, so speeding one up is worth a second's metered bytes. No
-// move slows a job down again, so this can't go round in circles.
-fn is_better(after: Board, before: Board) -> Bool {
-  if drawback(after) < drawback(before) { return true }
-  added = after.spent() - before.spent()
-  before.grants.any(was => {
-    added <= before.terms.speed_for(was.job)
-      and is_slow(before.terms, was)
-      and after.grants.any(grant => grant.job == was.job and not is_slow(after.terms, grant))
-  })
-}
-
-// A plan is better if it has fewer metered bytes, or else leaves less for next month, or else has
-// less in slots that were planned when the line was slower.
-fn drawback(board: Board) -> (Int, Int, Int) {
-  late = bytes_where(board, (_, slot) => slot.span.end > board.terms.month_end)
-  slow = bytes_where(board, (job, slot) => slot.speed < board.terms.speed_for(job))
-  (board.spent(), late, slow)
-}
-
-fn bytes_where(board: Board, is_counted: fn(Job, Slot) -> Bool) -> Int {
-  board.grants.sum(grant => {
-    grant.slots.sum(slot => if is_counted(grant.job, slot) { slot.bytes } else { 0 })
-  })
-}
-
-// Why a job has no slots: the line hasn't the time for it and the jobs that it can't displace, or
-// it has, and a larger cap would get the job in, or the job can wait and the free hours are full.
-pub type Obstacle = not_enough_time | not_enough_data | free_hours_later
-
-pub fn obstacle(board: Board, job: Job) -> Obstacle {
-  if board.terms.can_wait(job) { return :free_hours_later }
-  jobs = board.jobs().filter(other => other.rank >= job.rank) + [job]
-  if lacks_time(board.terms, jobs) { return :not_enough_time }
-
-  // No cap would let those that can wait give up their free hours.
-  if jobs.any(other => board.terms.can_wait(other)) and not fits_without_cap(board, job) {
-    return :not_enough_time
-  }
-
-  :not_enough_data
-}
-
-fn fits_without_cap(board: Board, job: Job) -> Bool {
-  var uncapped = Board(board.terms.without_cap())
-  for grant in board.grants {
-    if grant.job.rank >= job.rank { _ = uncapped.grant(grant.job, grant.slots) }
-  }
-
-  fit(edit uncapped, job)
 }

@@ -1,4 +1,8 @@
 import random
+import ./explaining { Obstacle, obstacle }
+import ./fitting { is_overbooked }
+import ./layouts { Layout, laid_out }
+import ./placing { place }
 import ./samples { is_free, small_outlook, small_terms }
 
 fn job(id: Int, bytes: Int, deadline: Int, rank: Int = 0, can_pause: Bool = true) -> Job {

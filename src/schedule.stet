@@ -2,6 +2,7 @@
 import ./board { Allowance, Board, Grant, Terms, are_free }
 import ./budget { Budget, Month }
 import ./connection { Connection }
+import ./explaining { obstacle }
 import ./planner { Request }
 import ./rules { are_apart, can_wait, leave_reserve, leave_speed, waits_if_it_can }
 import ./slot { Slot, running_at }
@@ -149,7 +150,7 @@ fn hand_out(edit transfers: [Transfer], requests: [Request], board: Board, now: 
     }
 
     if not board.has(request.job) {
-      transfers[request.job.id].put_off(planner.obstacle(board, request.job), now)
+      transfers[request.job.id].put_off(obstacle(board, request.job), now)
     }
   }
 }

@@ -1,7 +1,8 @@
 // One transfer, from when a script declares it until it's over.
 import server/store
 import ./board { Grant, Job }
-import ./planner { Obstacle, Request }
+import ./explaining { Obstacle }
+import ./planner { Request }
 import ./slot { Slot, cutting_adds_nothing, running_at, shortened_to, takes_no_more }
 import ./units { ByteCount, Second, Speed, TransferSize, max_speed, minute }
 
