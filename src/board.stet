@@ -52,6 +52,9 @@ pub data Job {
   top_speed: Speed = max_speed,  // what its script can keep up
 }
 
+// Sorts the most urgent job first.
+pub fn Job.urgency(self) -> (Int, Bool, Int, Int) { (@deadline, @can_pause, -@rank, @id) }
+
 pub fn Terms.speed_for(self, job: Job) -> Speed { min(job.top_speed, @speed) }
 
 pub fn Terms.seconds_for(self, job: Job) -> Int { job.bytes.ceil_div(@speed_for(job)) }

@@ -8,18 +8,16 @@ pub type Obstacle = not_enough_time | not_enough_data | free_hours_later
 
 pub fn obstacle(board: Board, job: Job) -> Obstacle {
   if board.terms.can_wait(job) { return :free_hours_later }
-  jobs = board.jobs().filter(other => other.rank >= job.rank) + [job]
-  if lacks_time(board.terms, jobs) { return :not_enough_time }
-
-  // No cap would let those that can wait give up their free hours.
-  if jobs.any(other => board.terms.can_wait(other)) and not fits_without_cap(board, job) {
-    return :not_enough_time
-  }
-
-  :not_enough_data
+  if fits_without_cap(board, job) { :not_enough_data } else { :not_enough_time }
 }
 
 fn fits_without_cap(board: Board, job: Job) -> Bool {
+  jobs = board.jobs().filter(other => other.rank >= job.rank) + [job]
+  if lacks_time(board.terms, jobs) { return false }
+
+  // With no cap they'd fit back to back, unless some have to keep to the free hours.
+  if not jobs.any(other => board.terms.can_wait(other)) { return true }
+
   var uncapped = Board(board.terms.without_cap())
   for grant in board.grants {
     if grant.job.rank >= job.rank { _ = uncapped.grant(grant.job, grant.slots) }

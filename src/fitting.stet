@@ -3,22 +3,21 @@ import ./board { Board, Job, Terms }
 import ./layouts { laid_out, layouts_for }
 import ./placing { place }
 import ./span { Span }
+import ./waiting
 
-// Gives the job slots if that leaves every other job with some too, though it may move them. It
-// doesn't move them into metered hours for a job that can wait.
+// Gives the job slots if that leaves every other job with some too, though it may move them.
 pub fn fit(edit board: Board, job: Job) -> Bool {
   claim identical(board.terms, old board.terms)
   claim every grant in old board.grants { board.has(grant.job) }
   claim if result { board.has(job) } else { identical(board, old board) }
 
   if place(edit board, job) { return true }
-  can_wait = board.terms.can_wait(job)
-  if can_wait and board.idle_free_seconds() < board.terms.seconds_for(job) { return false }
+  if waiting.lacks_free_hours(board, job) { return false }
   jobs = board.jobs() + [job]
   if is_overbooked(board.terms, jobs) or lacks_time(board.terms, jobs) { return false }
   for layout in layouts_for(jobs) {
     fresh = laid_out(board, jobs, layout) else continue
-    if can_wait and fresh.spent() > board.spent() { continue }
+    if not waiting.may_move_others_for(job, board, fresh) { continue }
     board = fresh
     return true
   }
@@ -27,8 +26,8 @@ pub fn fit(edit board: Board, job: Job) -> Bool {
 }
 
 // Returns whether more bytes are due by some deadline than any plan could send. Most jobs that wait
-// do so for this reason, which is far quicker to find than by trying each layout. It
-// goes by the line's speed, so slower jobs may pass it and still not fit.
+// do so for this reason, which is far quicker to find than by trying each layout. It goes by the
+// line's speed, so slower jobs may pass it and still not fit.
 pub fn is_overbooked(terms: Terms, jobs: [Job]) -> Bool {
   var due = 0
   for job in jobs.sorted_by(job => job.deadline) {
