@@ -59,26 +59,27 @@ pub fn Terms.speed_for(self, job: Job) -> Speed { min(job.top_speed, @speed) }
 
 pub fn Terms.seconds_for(self, job: Job) -> Int { job.bytes.ceil_div(@speed_for(job)) }
 
-pub spec fn Terms.has_room_later(self, job: Job) -> Bool {
-  @outlook.has_room_later(@seconds_for(job), job.deadline, job.can_pause)
+pub spec fn Terms.can_wait_spec(self, job: Job) -> Bool {
+  @outlook.can_wait_spec(@seconds_for(job), job.deadline, job.can_pause)
 }
 
 pub fn Terms.can_wait(self, job: Job) -> Bool {
-  claim result == @has_room_later(job)
+  claim result == @can_wait_spec(job)
 
-  @outlook.lets_wait(@seconds_for(job), job.deadline, job.can_pause)
+  @outlook.can_wait(@seconds_for(job), job.deadline, job.can_pause)
 }
 
-pub spec fn Job.is_met_by(self, slots: [Slot]) -> Bool {
+// The slots carry the whole job as its script asked, whether they're in free hours or metered ones.
+pub spec fn Job.is_carried_by(self, slots: [Slot]) -> Bool {
   slots.sum(slot => slot.bytes) == @bytes
     and slots.all(slot => slot.span.end <= @deadline)
     and slots.all(slot => slot.speed <= @top_speed)
     and (@can_pause or slots.size == 1)
 }
 
-// The slots are what the job needs, and have no metered bytes if it can wait.
-pub spec fn Job.is_served_by(self, slots: [Slot], terms: Terms) -> Bool {
-  @is_met_by(slots) and (not terms.has_room_later(self) or are_free(slots, terms))
+// The slots carry the job, and have no metered bytes if it can wait.
+pub spec fn Job.is_carried_in_allowed_hours(self, slots: [Slot], terms: Terms) -> Bool {
+  @is_carried_by(slots) and (not terms.can_wait_spec(self) or are_free(slots, terms))
 }
 
 pub spec fn are_free(slots: [Slot], terms: Terms) -> Bool {
@@ -130,7 +131,7 @@ pub type Board {
 
   // A job that can wait has no metered bytes.
   claim every grant in @grants {
-    if @terms.has_room_later(grant.job) { are_free(grant.slots, @terms) }
+    if @terms.can_wait_spec(grant.job) { are_free(grant.slots, @terms) }
   }
 
   // Neither month's allowance is overspent, since what's left of it is never negative.
@@ -188,7 +189,8 @@ pub spec fn Board.has_room_for(self, slots: [Slot]) -> Bool {
 
 // Gives the job these slots, or returns false if they'd break a claim.
 pub fn Board.grant(edit self, job: Job, slots: [Slot]) -> Bool {
-  claim result == (job.is_served_by(slots, @terms) and (old self).has_room_for(slots))
+  claim result
+    == (job.is_carried_in_allowed_hours(slots, @terms) and (old self).has_room_for(slots))
   claim if not result { identical(self, old self) }
   claim identical(@terms, old @terms)
   claim if result { @has(job) }

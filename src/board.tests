@@ -35,9 +35,9 @@ test "slots that break a rule are refused" {
 
 test "a job that can wait is refused even one metered second, in either month" {
   var board = Board(small_terms(60, 20, outlook: small_outlook()))
-  patient = Job { ..job, deadline: 41 }
-  expect not board.grant(patient, [Slot(5, 50, 10)])
-  expect not board.grant(patient, [Slot(23, 50, 10)])
-  expect board.grant(patient, [Slot(4, 50, 10)])
+  due_late = Job { ..job, deadline: 41 }
+  expect not board.grant(due_late, [Slot(5, 50, 10)])
+  expect not board.grant(due_late, [Slot(23, 50, 10)])
+  expect board.grant(due_late, [Slot(4, 50, 10)])
   expect board.grant(Job { ..job, deadline: 40 }, [Slot(23, 50, 10)])
 }

@@ -18,7 +18,7 @@ pub fn plan(terms: Terms, requests: [Request]) -> Board {
   // While the slots of a job's rank and above still fit, it loses its place only if a job of a
   // higher rank, which was waiting, is accepted.
   claim every request in requests {
-    if request.job.is_served_by(request.held, terms)
+    if request.job.is_carried_in_allowed_hours(request.held, terms)
         and still_fit(terms, requests.filter(other => other.job.rank >= request.job.rank)) {
       result.has(request.job) or is_outranked(request.job, requests, result)
     }
@@ -30,7 +30,8 @@ pub fn plan(terms: Terms, requests: [Request]) -> Board {
   prove every rank: Int {
     if still_fit(terms, requests.filter(other => other.job.rank >= rank)) {
       every request in ranked {
-        if request.job.rank >= rank and request.job.is_served_by(request.held, terms) {
+        if request.job.rank >= rank
+            and request.job.is_carried_in_allowed_hours(request.held, terms) {
           board.has(request.job)
         }
       }
@@ -68,7 +69,7 @@ spec fn held_cost(requests: [Request], metered: Spans) -> Int {
 pub spec fn is_outranked(job: Job, requests: [Request], board: Board) -> Bool {
   any other in requests {
     other.job.rank > job.rank
-      and not other.job.is_served_by(other.held, board.terms)
+      and not other.job.is_carried_in_allowed_hours(other.held, board.terms)
       and board.has(other.job)
   }
 }
@@ -77,7 +78,8 @@ pub spec fn is_outranked(job: Job, requests: [Request], board: Board) -> Bool {
 fn with_held_slots(terms: Terms, ranked: [Request]) -> Board {
   claim identical(result.terms, terms)
   claim every i, request in ranked {
-    if request.job.is_served_by(request.held, terms) and still_fit(terms, ranked[..i + 1]) {
+    if request.job.is_carried_in_allowed_hours(request.held, terms)
+        and still_fit(terms, ranked[..i + 1]) {
       result.has(request.job)
     }
   }
@@ -88,7 +90,8 @@ fn with_held_slots(terms: Terms, ranked: [Request]) -> Board {
     invariant every time: Int { board.slots_at(time) <= held_at(ranked[..done], time) }
     invariant every metered: Spans { board.cost(metered) <= held_cost(ranked[..done], metered) }
     invariant every i in 0..done {
-      if ranked[i].job.is_served_by(ranked[i].held, terms) and still_fit(terms, ranked[..i + 1]) {
+      if ranked[i].job.is_carried_in_allowed_hours(ranked[i].held, terms)
+          and still_fit(terms, ranked[..i + 1]) {
         board.has(ranked[i].job)
       }
     }

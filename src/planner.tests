@@ -401,12 +401,12 @@ test "on a faster line, a job stays slow just if speed would cost over a second'
   }
 }
 
-fn patient_terms(this_month: Int, next_month: Int) -> Terms {
+fn terms_with_outlook(this_month: Int, next_month: Int) -> Terms {
   small_terms(10 * this_month, 10 * next_month, outlook: small_outlook())
 }
 
 // This is like `for_crowded_plans`, but about a third of the jobs can wait.
-fn for_patient_plans(seed: u64, all_can_pause: Bool, check: fn(Board, [Job])) {
+fn for_plans_with_outlook(seed: u64, all_can_pause: Bool, check: fn(Board, [Job])) {
   var rng = random.new(seed)
   for _ in 0..200 {
     jobs = List.filled_by(2 + rng.below(4), id => {
@@ -414,8 +414,8 @@ fn for_patient_plans(seed: u64, all_can_pause: Bool, check: fn(Board, [Job])) {
       job(id, 10 + 10 * rng.below(14), deadline, rng.below(2), all_can_pause or rng.below(2) == 0)
     })
 
-    before = declare_all(patient_terms(rng.below(13), rng.below(13)), jobs)
-    check(plan_again(patient_terms(rng.below(13), rng.below(13)), before, jobs), jobs)
+    before = declare_all(terms_with_outlook(rng.below(13), rng.below(13)), jobs)
+    check(plan_again(terms_with_outlook(rng.below(13), rng.below(13)), before, jobs), jobs)
   }
 }
 
@@ -429,15 +429,15 @@ test "beside jobs that can wait, those that can pause get in if they can, and at
   seed: u64,
 ) {
   set_time_limit(120s)
-  for_patient_plans(seed, all_can_pause: true, (board, jobs) => {
+  for_plans_with_outlook(seed, all_can_pause: true, (board, jobs) => {
     terms = board.terms
-    pressed = board.jobs().filter(job => not terms.can_wait(job))
-    expect board.spent() == 10 * seconds_short(pressed, (0, 0), set_aside(terms, board.jobs()))
+    cannot_wait = board.jobs().filter(job => not terms.can_wait(job))
+    expect board.spent() == 10 * seconds_short(cannot_wait, (0, 0), set_aside(terms, board.jobs()))
 
     allowed = (terms.allowances[0].bytes / 10, terms.allowances[1].bytes / 10)
     for waiting in jobs.filter(job => not board.has(job) and not terms.can_wait(job)) {
       taken = set_aside(terms, board.jobs().filter(job => job.rank >= waiting.rank))
-      ahead = pressed.filter(job => job.rank >= waiting.rank)
+      ahead = cannot_wait.filter(job => job.rank >= waiting.rank)
       expect seconds_short(ahead + [waiting], allowed, taken) > 0
     }
   })
@@ -445,9 +445,9 @@ test "beside jobs that can wait, those that can pause get in if they can, and at
 
 test "jobs that can wait have only free time, and nobody is kept from idle room" (seed: u64) {
   set_time_limit(120s)
-  for_patient_plans(seed, all_can_pause: false, (board, jobs) => {
-    patient = jobs.filter(job => board.terms.can_wait(job))
-    expect seconds_in(patient.flat_map(job => slots_of(board, job))).all(at => is_free(at))
+  for_plans_with_outlook(seed, all_can_pause: false, (board, jobs) => {
+    can_wait = jobs.filter(job => board.terms.can_wait(job))
+    expect seconds_in(can_wait.flat_map(job => slots_of(board, job))).all(at => is_free(at))
     expect_free_time_first(board)
     expect_settled(board, jobs)
   })
@@ -458,8 +458,8 @@ test "beside jobs that can wait, a job lacks data just if more would get it in" 
   all_can_pause: Bool,
 ) {
   set_time_limit(120s)
-  uncapped = patient_terms(40, 40)
-  for_patient_plans(seed, all_can_pause, (board, jobs) => {
+  uncapped = terms_with_outlook(40, 40)
+  for_plans_with_outlook(seed, all_can_pause, (board, jobs) => {
     for waiting in jobs.filter(job => not board.has(job) and not board.terms.can_wait(job)) {
       ahead = board.jobs().filter(job => job.rank >= waiting.rank)
       gets_in = plan_again(uncapped, board, ahead + [waiting]).has(waiting)

@@ -26,11 +26,16 @@ pub spec fn leave_reserve(slots: [Slot], month: Month, now: Int) -> Bool {
   changeable == 0 or committed + month.household_bytes + month.margin_bytes <= month.cap_bytes
 }
 
-pub spec fn can_wait(transfer: Transfer, connection: Connection, budget: Budget, now: Int) -> Bool {
+pub spec fn can_wait_spec(
+  transfer: Transfer,
+  connection: Connection,
+  budget: Budget,
+  now: Int,
+) -> Bool {
   order = transfer.order
   speed = min(order.bytes_per_second else max_speed, connection.transfer_speed())
   seconds = transfer.left_to_plan(now).ceil_div(speed)
-  budget.outlook.has_room_later(seconds, order.deadline, order.can_pause)
+  budget.outlook.can_wait_spec(seconds, order.deadline, order.can_pause)
 }
 
 // If the transfer can wait, then its slots that aren't fixed have no metered bytes in either month.
@@ -40,7 +45,7 @@ pub spec fn waits_if_it_can(
   budget: Budget,
   now: Int,
 ) -> Bool {
-  not can_wait(transfer, line, budget, now) or every month in budget.months {
+  not can_wait_spec(transfer, line, budget, now) or every month in budget.months {
     transfer.changeable(now).sum(slot => slot.cost(month.metered)) == 0
   }
 }

@@ -4,7 +4,7 @@ import ./budget { Budget, Month }
 import ./connection { Connection }
 import ./explaining { obstacle }
 import ./planner { Request }
-import ./rules { are_apart, can_wait, leave_reserve, leave_speed, waits_if_it_can }
+import ./rules { are_apart, can_wait_spec, leave_reserve, leave_speed, waits_if_it_can }
 import ./slot { Slot, running_at }
 import ./span { Span }
 import ./transfer { Transfer, changeable_from, slots_of }

@@ -214,7 +214,7 @@ pub fn Transfer.request(self, id: Size, now: Second) -> Request? {
 
   claim if result is some(request) { @needs(request.job, now) }
   claim if result is some(request) and @standing is :accepted {
-    request.job.is_met_by(request.held)
+    request.job.is_carried_by(request.held)
   }
 
   proof filter_sum(@slots, slot => slot.is_fixed(now), slot => slot.bytes)

@@ -110,7 +110,7 @@ proof fn stay_in_free_hours(
       waits_if_it_can(transfer, connection, budget, now)
     }
   } by {
-    prove can_wait(transfer, connection, budget, now) == board.terms.has_room_later(grant.job)
+    prove can_wait_spec(transfer, connection, budget, now) == board.terms.can_wait_spec(grant.job)
     prove every index in 0..2 {
       if are_free(grant.slots, board.terms) {
         grant.slots.sum(slot => slot.cost(budget.months[index].metered)) == 0
