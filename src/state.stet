@@ -114,6 +114,9 @@ pub fn State.add_transfer(edit self, id: Str, take order: Order) {
   claim @transfers.differs_only_at(old @transfers, id) and (old @transfers).row(id) is none
   claim @transfers.row(id) is some(added) and added.order == old order and added.slots.is_empty()
   claim if (old self).is_valid() { @is_valid() }
+  claim every now: Int {
+    if is_sound(old @transfers, @connection, now) { can_be_planned(@transfers, @connection, now) }
+  }
 
   @transfers.insert(id, Transfer(order))
 }

@@ -1,7 +1,7 @@
 // Keeps the plan up to date while nobody calls, and forgets what no budget needs any more.
 import server/http
 import server/jobs
-import ./idempotency { UsedKeys }
+import ./idempotency
 import ./state { Reports, Transfers, database, kept_seconds }
 import ./units { Second }
 
@@ -13,7 +13,7 @@ pub fn add_job(edit router: http.Router<Text>) {
       now = state.planning_time(tx.now)
       forget_reports(edit state.reports, now - kept_seconds)
       forget_transfers(edit state.transfers, now - kept_seconds)
-      forget_keys(edit state.used_keys, now)
+      idempotency.forget_expired(edit state.used_keys, now)
       state.replan(now)
     })
   })
@@ -39,11 +39,5 @@ fn forget_transfers(edit transfers: Transfers, cutoff: Second) {
 
   for (id, transfer) in transfers.all().to_list() {
     if transfer.ends_at() < cutoff { transfers.remove(id) }
-  }
-}
-
-fn forget_keys(edit keys: UsedKeys, now: Second) {
-  for (hash, used) in keys.all().to_list() {
-    if used.has_expired(now) { keys.remove(hash) }
   }
 }

@@ -5,8 +5,8 @@ import server/http { Created, Reply, Request, Response }
 import server/verbs { Verbs }
 import ../access
 import ../calendar { Calendar }
-import ../idempotency { KeyUse, key_hash }
-import ../state { State, can_be_planned, database, read_now, save_reply_time }
+import ../idempotency { KeyHash }
+import ../state { State, database, read_now, save_reply_time }
 import ../transfer { Name, Order, Priority, Transfer }
 import ../units { ByteCount, Second, Speed, TransferSize }
 import ../views { TransferView, transfer_view }
@@ -33,42 +33,39 @@ data NewTransfer is Json {
   bytes_per_second: Speed? = none,
 }
 
+fn NewTransfer.order(self) -> Order {
+  NewTransfer { name, bytes, priority, can_pause, reports_progress, bytes_per_second, .. } = self
+  deadline = error.check_field("deadline", Second.of(@deadline.seconds()), "is out of range")
+  Order { name, bytes, deadline, priority, can_pause, reports_progress, bytes_per_second }
+}
+
 fn add(by: access.Script, request: Request, new: NewTransfer) -> Response {
-  // `database.write` refuses a key that can't be read, with the same error as on other routes.
-  header = request.header("idempotency-key") catch error.Error { status: 400, .. } { none }
-  key = header.map(sent => key_hash(by.caller.id, sent))
+  key = idempotency.key_of(request, by.caller.id)
 
   // A repeat shows slots, so its time has to be saved. But its change is rolled back, or isn't run
   // if the library has the first reply, so that time can't be `tx.now`.
   reply_clock = Clock.now()
   response = database.write(request, by.caller, (state, tx) => {
     now = state.planning_time(tx.now)
-    deadline = error.check_field("deadline", Second.of(new.deadline.seconds()), "is out of range")
-    NewTransfer { name, bytes, priority, can_pause, reports_progress, bytes_per_second, .. } = new
-    order = Order { name, bytes, deadline, priority, can_pause, reports_progress, bytes_per_second }
-    if key is some(hash) and state.used_keys.get(hash) is some(used) and not used.has_expired(now) {
+    order = new.order()
+    if idempotency.recall(state.used_keys, key, now) is some(id) {
       tx.rollback()  // so that the library doesn't keep the key for another day from now
-      return answer_repeat(state, used.transfer_id, order, state.planning_time(reply_clock))
+      answer_repeat(state, id, order, state.planning_time(reply_clock))
+    } else {
+      check_order(state, order, now)
+      add_new(edit state, tx.new_id(), order, key, now)
     }
-
-    if deadline <= now {
-      fail error.with_field(error.bad_request("has passed"), "deadline")
-    }
-
-    check_room(state, now)
-
-    id = tx.new_id()
-    if key is some(hash) { state.used_keys.put(hash, KeyUse(id, now)) }
-
-    spec was_valid = state.is_valid()
-    state.add_transfer(id, order)
-    prove if was_valid { can_be_planned(state.transfers, state.connection, now) }
-    state.replan(now)
-    Created(view_of(state, id, now)).respond()
   })
 
   save_reply_time(request, reply_clock)
   response
+}
+
+fn add_new(edit state: State, id: Str, take order: Order, key: KeyHash?, now: Second) -> Response {
+  idempotency.remember(edit state.used_keys, key, id, now)
+  state.add_transfer(id, order)
+  state.replan(now)
+  Created(view_of(state, id, now)).respond()
 }
 
 fn answer_repeat(state: State, id: Str, order: Order, now: Second) -> Response {
@@ -79,7 +76,11 @@ fn answer_repeat(state: State, id: Str, order: Order, now: Second) -> Response {
   Created(view_of(state, id, now)).respond()
 }
 
-fn check_room(state: State, now: Second) {
+fn check_order(state: State, order: Order, now: Second) {
+  if order.deadline <= now {
+    fail error.with_field(error.bad_request("has passed"), "deadline")
+  }
+
   if state.transfers.size() >= max_stored {
     fail error.conflict("{max_stored} transfers are stored already", code: "too_many_stored")
   }
