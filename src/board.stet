@@ -49,13 +49,13 @@ pub data Job {
   bytes: TransferSize,
   deadline: Second,
   can_pause: Bool,
-  top_speed: Speed = max_speed,  // what its script can keep up
+  bytes_per_second: Speed = max_speed,  // its Order's, or no limit if that names none
 }
 
 // Sorts the most urgent job first.
 pub fn Job.urgency(self) -> (Int, Bool, Int, Int) { (@deadline, @can_pause, -@rank, @id) }
 
-pub fn Terms.speed_for(self, job: Job) -> Speed { min(job.top_speed, @speed) }
+pub fn Terms.speed_for(self, job: Job) -> Speed { min(job.bytes_per_second, @speed) }
 
 pub fn Terms.seconds_for(self, job: Job) -> Int { job.bytes.ceil_div(@speed_for(job)) }
 
@@ -73,7 +73,7 @@ pub fn Terms.can_wait(self, job: Job) -> Bool {
 pub spec fn Job.is_carried_by(self, slots: [Slot]) -> Bool {
   slots.sum(slot => slot.bytes) == @bytes
     and slots.all(slot => slot.span.end <= @deadline)
-    and slots.all(slot => slot.speed <= @top_speed)
+    and slots.all(slot => slot.speed <= @bytes_per_second)
     and (@can_pause or slots.size == 1)
 }
 
@@ -93,19 +93,15 @@ pub type Grant { pub readonly job: Job, pub readonly slots: List<Slot> }
   claim @slots.sum(slot => slot.bytes) == @job.bytes
   claim every slot in @slots { slot.span.end <= @job.deadline }
   // None is too fast for the job's script.
-  claim every slot in @slots { slot.speed <= @job.top_speed }
+  claim every slot in @slots { slot.speed <= @job.bytes_per_second }
   // A job that can't pause has one unbroken slot.
   claim @job.can_pause or @slots.size == 1
 
 fn Grant.of(job: Job, slots: [Slot]) -> Grant? {
   is_whole = slots.sum(slot => slot.bytes) == job.bytes and (job.can_pause or slots.size == 1)
   if not is_whole or slots.any(slot => slot.span.end > job.deadline) { return none }
-  if slots.any(slot => slot.speed > job.top_speed) { return none }
+  if slots.any(slot => slot.speed > job.bytes_per_second) { return none }
   Grant { job, slots }
-}
-
-spec fn one_if(condition: Bool) -> Int {
-  if condition { 1 } else { 0 }
 }
 
 spec fn cost_of(grants: [Grant], metered: Spans) -> Int {
@@ -120,8 +116,8 @@ pub type Board {
 }
   // Each second that's open is either idle or in exactly one slot, and no other second is in any.
   claim every time: Int {
-    @grants.sum(grant => running_at(grant.slots, time)) + one_if(@idle.has(time))
-      == one_if(@terms.open.has(time))
+    @grants.sum(grant => running_at(grant.slots, time)) + Int(@idle.has(time))
+      == Int(@terms.open.has(time))
   }
 
   // No slot is too fast.
@@ -180,7 +176,7 @@ pub fn Board.spent(self) -> Int {
 pub fn Board.idle_free_seconds(self) -> Int { @idle.items.sum(gap => @terms.free.overlap(gap)) }
 
 pub spec fn Board.has_room_for(self, slots: [Slot]) -> Bool {
-  (every time: Int { running_at(slots, time) <= one_if(@idle.has(time)) })
+  (every time: Int { running_at(slots, time) <= Int(@idle.has(time)) })
     and slots.all(slot => slot.speed <= @terms.speed)
     and every month in 0..2 {
       slots.sum(slot => slot.cost(@terms.allowances[month].metered)) <= @left[month]
@@ -216,16 +212,16 @@ pub fn Board.grant(edit self, job: Job, slots: [Slot]) -> Bool {
 fn without(idle: Spans, slots: [Slot]) -> Spans? {
   claim if result is some(rest) {
     every time: Int {
-      running_at(slots, time) + one_if(rest.has(time)) == one_if(idle.has(time))
+      running_at(slots, time) + Int(rest.has(time)) == Int(idle.has(time))
     }
   } else {
-    any time: Int { running_at(slots, time) > one_if(idle.has(time)) }
+    any time: Int { running_at(slots, time) > Int(idle.has(time)) }
   }
 
   var rest = copy idle
   for done, slot in slots {
     invariant every time: Int {
-      running_at(slots[..done], time) + one_if(rest.has(time)) == one_if(idle.has(time))
+      running_at(slots[..done], time) + Int(rest.has(time)) == Int(idle.has(time))
     }
 
     if not rest.covers(slot.span) { return none }

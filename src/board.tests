@@ -22,7 +22,7 @@ test "slots that break a rule are refused" {
   expect not board.grant(job, [Slot(4, 49, 10)])  // too few bytes
   expect not board.grant(job, [Slot(4, 51, 10)])  // too many
   expect not board.grant(job, [Slot(4, 50, 11)])  // too fast
-  expect not board.grant(Job { ..job, top_speed: 9 }, [Slot(4, 50, 10)])  // for its script
+  expect not board.grant(Job { ..job, bytes_per_second: 9 }, [Slot(4, 50, 10)])  // for its script
   expect not board.grant(job, [Slot(3, 50, 10)])  // in another's time
   expect not board.grant(job, [Slot(4, 30, 10), Slot(6, 20, 10)])  // in its own
   expect not board.grant(job, [Slot(-5, 50, 10)])  // before the plan opens

@@ -62,12 +62,15 @@ fn Model.metered_part(self, report: Report, first: Int, end: Int) -> Int {
 
 fn length(report: Report) -> Int { report.span.end - report.span.start }
 
-fn Model.top_speed(self, report: Report) -> Int {
+// Returns the fastest that a report's bytes may have gone.
+fn Model.burst_speed(self, report: Report) -> Int {
   max(@connection.line_bytes_per_second, report.bytes.ceil_div(length(report)))
 }
 
 fn Model.used_bytes(self, first: Int, end: Int) -> Int {
-  @reports.sum(report => min(report.bytes, @top_speed(report) * @metered_part(report, first, end)))
+  @reports.sum(
+    report => min(report.bytes, @burst_speed(report) * @metered_part(report, first, end))
+  )
 }
 
 data Day { metered: Int, reported: Int, household: Int, counts: Bool }
@@ -89,7 +92,7 @@ fn Model.day(self, date: Int, slots: [Slot]) -> Day {
     reported += seconds
     on_any_day = @metered_seconds(report.span.start, report.span.end)
     server_bytes = report.server_bytes else min(report.bytes, could_carry(slots, report))
-    charged = min(report.bytes - server_bytes, @top_speed(report) * on_any_day)
+    charged = min(report.bytes - server_bytes, @burst_speed(report) * on_any_day)
     household += (charged * seconds).ceil_div(on_any_day)
   }
 

@@ -13,7 +13,9 @@ pub data Connection {
   time_zone: Text,
   reset_day: time.Day = 1,  // A month that's too short resets on its last day.
   free_hours: FreeHours? = none,
-  household_daily_bytes: ByteCount,  // a guess, for the days that the router hasn't reported yet
+  // A guess. In a weekday's estimate, it stands in for each of the last four weeks that has no day
+  // that counts, unless it would lower the mean.
+  household_daily_bytes: ByteCount,
   household_bytes_per_second: ByteCount = 0,
   margin_bytes: ByteCount = 0,  // held back each month, on top of the estimate
 }

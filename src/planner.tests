@@ -232,8 +232,8 @@ fn for_crowded_plans(seed: u64, check: fn(Board, [Job]), speeds_differ: Bool = f
 
     if speeds_differ {
       for edit job in jobs {
-        job.top_speed = 1 + rng.below(12)
-        job.bytes = 1 + rng.below(14 * job.top_speed)
+        job.bytes_per_second = 1 + rng.below(12)
+        job.bytes = 1 + rng.below(14 * job.bytes_per_second)
       }
     }
 
@@ -299,7 +299,7 @@ fn expect_true_obstacles(board: Board, jobs: [Job]) {
 
 // Returns a job that fills the line for as long as this one takes.
 fn at_full_speed(slow: Job) -> Job {
-  job(slow.id, 10 * slow.bytes.ceil_div(min(slow.top_speed, 10)), slow.deadline)
+  job(slow.id, 10 * slow.bytes.ceil_div(min(slow.bytes_per_second, 10)), slow.deadline)
 }
 
 test "jobs that can pause get room by rank, then those that had it, and then the older" (
@@ -327,7 +327,7 @@ test "jobs that name the same speed get the plan that a line of that speed would
   set_time_limit(120s)
   for_crowded_plans(seed, (board, jobs) => {
     [this_month, next_month] = board.terms.allowances
-    named = jobs.map(job => Job { ..job, top_speed: 10 })
+    named = jobs.map(job => Job { ..job, bytes_per_second: 10 })
     on_fast_line = declare_all(small_terms(this_month.bytes, next_month.bytes, speed: 37), named)
     on_slow_line = declare_all(board.terms, jobs)
     expect named.map(job => slots_of(on_fast_line, job))
@@ -338,7 +338,9 @@ test "jobs that name the same speed get the plan that a line of that speed would
 test "where speeds differ, each job has its own, and none is kept from idle room" (seed: u64) {
   set_time_limit(120s)
   for_crowded_plans(seed, speeds_differ: true, (board, jobs) => {
-    expect jobs.all(job => slots_of(board, job).all(slot => slot.speed == min(job.top_speed, 10)))
+    expect jobs.all(
+      job => slots_of(board, job).all(slot => slot.speed == min(job.bytes_per_second, 10))
+    )
     expect_free_time_first(board)
     expect_settled(board, jobs)
   })
@@ -360,7 +362,7 @@ test "where speeds differ, jobs that some layout has room for aren't overbooked"
 
 // Returns whether some start would give this job its full speed, for at most a second's bytes more.
 fn could_speed_up(board: Board, slow: Job) -> Bool {
-  speed = min(slow.top_speed, board.terms.speed)
+  speed = min(slow.bytes_per_second, board.terms.speed)
   for start in 0..40 {
     var tried = board.keeping(other => other != slow)
     if not tried.grant(slow, [Slot(start, slow.bytes, speed)]) { continue }
@@ -378,7 +380,7 @@ test "on a faster line, a job stays slow just if speed would cost over a second'
   for _ in 0..200 {
     jobs = List.filled_by(1 + rng.below(3), id => {
       drawn = job(id, 1 + rng.below(350), 10 + rng.below(35), can_pause: rng.below(4) == 0)
-      Job { ..drawn, top_speed: 8 + rng.below(30) }
+      Job { ..drawn, bytes_per_second: 8 + rng.below(30) }
     })
 
     allowed = (rng.below(200), rng.below(200))
@@ -388,7 +390,7 @@ test "on a faster line, a job stays slow just if speed would cost over a second'
     expect accepted(after) == accepted(before)
     var most = before.spent()
     for job in after.jobs() {
-      full_speed = min(job.top_speed, speed)
+      full_speed = min(job.bytes_per_second, speed)
       if slots_of(after, job).any(slot => slot.speed < full_speed) {
         expect not job.can_pause and not could_speed_up(after, job)
       } else if full_speed > 10 {

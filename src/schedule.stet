@@ -183,7 +183,7 @@ fn draw_up(
   }
 
   // If a month grants any metered bytes, all that it's committed to still fits under the cap.
-  claim every index in 0..2 { keeps_reserve(budget.months[index], fixed, result) }
+  claim every index in 0..2 { grants_fit_under_cap(budget.months[index], fixed, result) }
 
   claim are_drawn_from(result.terms, connection, budget)
 
@@ -209,7 +209,7 @@ spec fn are_drawn_from(terms: Terms, connection: Connection, budget: Budget) -> 
     }
 }
 
-spec fn keeps_reserve(month: Month, fixed: [Slot], board: Board) -> Bool {
+spec fn grants_fit_under_cap(month: Month, fixed: [Slot], board: Board) -> Bool {
   granted = board.cost(month.metered)
   committed = month.used_bytes + fixed.sum(slot => slot.cost(month.unreported))
   reserve = month.household_bytes + month.margin_bytes

@@ -33,6 +33,10 @@ pub type Standing =
   | confirmed(Second)  // by a full count, and over since then or earlier
   | given_up(Second)   // after too many retries
 
+// The standing of a transfer that's about to be planned. The plan replaces it in the same change,
+// so this reason is never saved or shown.
+const not_planned_yet: Standing = :waiting(:not_enough_time)
+
 // What has come of the script's counts.
 pub data Progress {
   sent_bytes: ByteCount = 0,
@@ -80,7 +84,7 @@ pub type Transfer {
 pub Transfer is store.Row, Equal
 
 pub fn Transfer.new(take order: Order) -> Transfer {
-  Transfer { order, standing: :waiting(:not_enough_time), slots: [] }
+  Transfer { order, standing: not_planned_yet, slots: [] }
 }
 
 // Rule 12, as a script sees it: at the speed that it named, it gets through each slot in time.
@@ -166,7 +170,7 @@ pub spec fn Transfer.needs(self, job: Job, now: Int) -> Bool {
   job.bytes == @left_to_plan(now)
     and job.deadline == @order.deadline
     and job.can_pause == @order.can_pause
-    and job.top_speed == (@order.bytes_per_second else max_speed)
+    and job.bytes_per_second == (@order.bytes_per_second else max_speed)
 }
 
 pub spec fn slots_of(transfers: [Transfer]) -> [Slot] {
@@ -228,9 +232,10 @@ pub fn Transfer.request(self, id: Size, now: Second) -> Request? {
 
   // Dropping a transfer that has begun would waste what it has sent, so that breaks a tie.
   rank = 2 * @order.priority + Int(not fixed.is_empty())
-  top_speed = @order.bytes_per_second else max_speed
+  Order { deadline, can_pause, .. } = @order
+  bytes_per_second = @order.bytes_per_second else max_speed
   Request {
-    job: Job { id, rank, bytes, deadline: @order.deadline, can_pause: @order.can_pause, top_speed },
+    job: Job { id, rank, bytes, deadline, can_pause, bytes_per_second },
     held: @changeable_slots(now),
   }
 }
@@ -366,7 +371,7 @@ fn Transfer.resume_from(edit self, sent_bytes: ByteCount, now: Second) {
     @standing = :given_up(now)
   } else if is_retry {
     // It holds its coming slots until it's planned again, so it still ranks as accepted already.
-    @standing = :waiting(:not_enough_time)
+    @standing = not_planned_yet
     @progress.retries += 1
     @progress.shortfall = shortfall
   } else if @order.can_pause {

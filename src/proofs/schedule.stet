@@ -74,7 +74,7 @@ proof fn stay_apart(transfers: [Transfer], board: Board, now: Int) {
 
 proof fn stay_out_of_reserve(transfers: [Transfer], board: Board, month: Month, now: Int) {
   require every id, transfer in transfers { follows(transfer, id, board, now) }
-  require keeps_reserve(month, fixed_of(transfers, now), board)
+  require grants_fit_under_cap(month, fixed_of(transfers, now), board)
   claim leave_reserve(slots_of(transfers), month, now)
 
   changeable = slots_of(transfers).filter(slot => not slot.is_fixed(now))
