@@ -134,7 +134,6 @@ pub fn State.cancel_transfer(edit self, id: Str, now: Second) -> Bool {
 }
 
 pub fn State.count_progress(edit self, id: Str, sent_bytes: ByteCount, now: Second) {
-  require @transfers.has(id)
   claim identical(self, State { ..old self, transfers: @transfers })
   claim every other: Text {
     keeps_promises((old @transfers).row(other), @transfers.row(other), now)
@@ -142,7 +141,9 @@ pub fn State.count_progress(edit self, id: Str, sent_bytes: ByteCount, now: Seco
 
   claim if is_sound(old @transfers, @connection, now) { is_sound(@transfers, @connection, now) }
 
-  _ = @transfers.update(id, transfer => transfer.count(sent_bytes, now))
+  // allow(slow-guard): it walks one transfer's slots, and stops a count reviving one that's over.
+  is_found = @transfers.update(id, transfer => transfer.count(sent_bytes, now))
+  if not is_found { panic("the caller has looked the transfer up") }
 }
 
 // Brings the plan up to date. Any change may alter what fits, so each ends with this, unless it
